@@ -62,8 +62,8 @@ fn scatter(land: Land, edit rng: Rng) -> List<Point> {
   var sites = [-0.9, 0.9].map(x => land.at(nest) + Point { x, y: 0.436 } * neighbor_km)
   for _ in 0..1500 {
     at = Point { x: 500.0 + jitter(edit rng, 425.0), y: 485.0 + jitter(edit rng, 375.0) }
-    is_crowded =
-      (sites + [land.at(nest), land.at(coast)]).any(site => site.distance_to(at) < least_spacing)
+    is_crowded = sites.any(site => site.distance_to(at) < least_spacing)
+      or land.places.any(home => home.at.distance_to(at) < least_spacing)
     is_blocked = min(land.ridge.distance_to(at), land.lake.distance_to(at)) < barrier_margin
     if not is_crowded and not is_blocked and sites.size < first_words.size { sites.push(at) }
   }
