@@ -7,6 +7,7 @@
 //                           fen (180, 360), rich
 //   lake ~~~~~         oak (90, 480)
 //              coast (0, 600)
+import ./crane { Band, Crane, hatch }
 import ./geometry { Line, Point }
 import ./land { Food, Kind, Land, Place, PlaceId, coast, nest }
 
@@ -40,4 +41,11 @@ pub fn small_land() -> Land {
     ridge: barrier(200.0),
     lake: barrier(400.0),
   }
+}
+
+// A bird that has flown this route, and found the land as it's given.
+pub fn veteran(id: Size, route: [PlaceId], land: Land) -> Crane {
+  var bird = hatch(Band { id, hatch_year: 1, lifespan: 9 })
+  for stop in route { bird.visit(stop, land.food(stop)) }
+  bird
 }

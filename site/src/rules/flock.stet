@@ -1,0 +1,63 @@
+// What a flock knows between its members, and whose word it takes when they disagree.
+import ./crane { Crane }
+import ./land { Food, PlaceId }
+
+// The most experienced bird. Of equals, it's the one listed first, which is the eldest.
+pub fn leader(flock: [Crane]) -> Crane? {
+  claim (result is none) == flock.is_empty()
+  claim if result is some(chosen) {
+    (any crane in flock { identical(crane, chosen) })
+      and (every crane in flock { crane.experience <= chosen.experience })
+  }
+
+  flock[try most_experienced(flock, _ => true)]
+}
+
+pub fn is_remembered(flock: [Crane], place: PlaceId) -> Bool {
+  flock.any(crane => crane.remembers(place))
+}
+
+// One bird's word on what there is to eat at a place.
+pub data Account { witness: Size, food: Food }
+
+// What the flock believes about a place, or none if no member has been there.
+pub fn belief(flock: [Crane], place: PlaceId) -> Account? {
+  claim (result is none) == (every crane in flock { not crane.remembers(place) })
+  claim if result is some(account) {
+    any elder in flock {
+      elder.band.id == account.witness
+        and elder.memory.get(place) == account.food
+        and (every crane in flock {
+          if crane.remembers(place) { crane.experience <= elder.experience }
+        })
+    }
+  }
+
+  elder = flock[try most_experienced(flock, crane => crane.remembers(place))]
+  Account { witness: elder.band.id, food: try elder.memory.get(place) }
+}
+
+pub data Dispute { key place: PlaceId, believed: Account, overruled: Account }
+
+// Finds a bird that remembers a place differently from the one that the flock believes.
+pub fn dispute(flock: [Crane], place: PlaceId) -> Dispute? {
+  believed = try belief(flock, place)
+  for crane in flock {
+    if crane.memory.get(place) is some(food) and food != believed.food {
+      return Dispute { place, believed, overruled: Account { witness: crane.band.id, food } }
+    }
+  }
+
+  none
+}
+
+fn most_experienced(flock: [Crane], counts: fn(Crane) -> Bool) -> Size? {
+  var best: Size? = none
+  for i, crane in flock {
+    if not counts(crane) { continue }
+    if best is some(rival) and flock[rival].experience >= crane.experience { continue }
+    best = i
+  }
+
+  best
+}

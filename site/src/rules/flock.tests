@@ -1,0 +1,32 @@
+import ./crane { name_of }
+import ./land { coast, nest }
+import ./samples { fen, long_way, pan, small_land, veteran }
+
+expect [name_of(0), name_of(59), name_of(60)] == ["Ada", "Inka", "Ada 2"]
+
+test "the bird with the most stops leads, and the first of equals" {
+  land = small_land()
+  birds = [veteran(0, [nest, coast], land), veteran(1, long_way, land), veteran(2, long_way, land)]
+  expect leader(birds)?.band.id == 1
+  expect leader([]) is none
+}
+
+test "an elder's stale memory outweighs two fresher ones" {
+  var land = small_land()
+  elder = veteran(2, long_way, land)
+  land.places[fen].food = :dry
+  birds = [veteran(0, [fen], land), veteran(1, [fen], land), elder]
+  expect dispute(birds, fen) == Dispute {
+    place: fen,
+    believed: Account { witness: 2, food: :rich },
+    overruled: Account { witness: 0, food: :dry },
+  }
+}
+
+test "a youngster is believed about a place that its elders never saw" {
+  land = small_land()
+  birds = [veteran(0, long_way, land), veteran(1, [pan], land)]
+  expect belief(birds, pan) == Account { witness: 1, food: :dry }
+  expect dispute(birds, pan) is none
+  expect belief(birds[..1], pan) is none
+}
