@@ -1,0 +1,133 @@
+// How a flock chooses its way. It starts from the route that its leader last flew, and dares one
+// change to it at most, so a tradition wears smooth slowly.
+import ./crane { Crane }
+import ./flock { belief, is_remembered, leader }
+import ./land { Food, Land, PlaceId, legs, stopovers }
+
+// Young birds tend to fall behind on a leg that's longer than this.
+pub const easy_leg_km = 300
+
+// The flock likes to land with this much flying still in it.
+const spare_km = 60
+
+pub type Change =
+  | repeat
+  | cut(stop: PlaceId)
+  | swap(stop: PlaceId, other: PlaceId)
+  | add(other: PlaceId, next: PlaceId)
+
+// The whole way, from one home to the other, and how it differs from the leader's last route.
+pub data Plan { path: List<PlaceId>, leader: Size, change: Change }
+
+// Returns none if the flock has lost the memory of either home.
+pub fn plan(flock: [Crane], land: Land, from: PlaceId, to: PlaceId, may_change: Bool) -> Plan? {
+  claim (result is not none) == (is_remembered(flock, from) and is_remembered(flock, to))
+  claim if result is some(made) {
+    made.path.size >= 2 and made.path.first() == from and made.path.last() == to
+  }
+
+  // It plans only through places that at least one member remembers.
+  claim if result is some(made) {
+    every place in made.path {
+      any crane in flock { crane.memory.has(place) }
+    }
+  }
+
+  // It retraces the route of its most experienced bird, apart from the one change.
+  claim if result is some(made) {
+    any elder in flock {
+      elder.band.id == made.leader
+        and (every crane in flock { crane.experience <= elder.experience })
+        and made.path == [from] + changed(way_back(elder), made.change) + [to]
+    }
+  }
+
+  claim if result is some(made) { may_change or made.change == :repeat }
+
+  if not is_remembered(flock, from) or not is_remembered(flock, to) { return none }
+  elder = try leader(flock)
+  tradition = way_back(elder)
+  change = if may_change { best_change(tradition, flock, land, from, to) } else { :repeat }
+  Plan { path: [from] + changed(tradition, change) + [to], leader: elder.band.id, change }
+}
+
+fn way_back(crane: Crane) -> List<PlaceId> { stopovers(crane.route).reversed() }
+
+pub fn Change.dropped(self) -> PlaceId? {
+  match self {
+    :cut(stop) | :swap(stop, _) => stop
+    else => none
+  }
+}
+
+pub fn Change.added(self) -> PlaceId? {
+  match self {
+    :swap(_, other) | :add(other, _) => other
+    else => none
+  }
+}
+
+fn changed(stops: [PlaceId], change: Change) -> List<PlaceId> {
+  // No more than one stop is lost, and no more than one is new.
+  claim every stop in stops { result.has(stop) or change.dropped() == stop }
+  claim every stop in result { stops.has(stop) or change.added() == stop }
+  claim if change == :repeat { result == stops }
+
+  match change {
+    :repeat => stops
+    :cut(dropped) => stops.filter(stop => stop != dropped)
+    :swap(dropped, other) => stops.map(stop => if stop == dropped { other } else { stop })
+    :add(other, next) => {
+      at = stops.find(next) else stops.size
+      stops[..at] + [other] + stops[at..]
+    }
+  }
+}
+
+fn best_change(stops: [PlaceId], flock: [Crane], land: Land, from: PlaceId, to: PlaceId) -> Change {
+  claim if result.added() is some(place) { is_remembered(flock, place) }
+
+  believed = land.ids().map(place => belief(flock, place)?.food else :dry)
+  endurance = flock.map(crane => crane.endurance()).min() else 0
+  changes(stops, stopovers(land.ids()), to)
+      .filter(change => is_thinkable(change, flock))
+      .min_by(change => effort([from] + changed(stops, change) + [to], land, believed, endurance))
+    else :repeat
+}
+
+fn is_thinkable(change: Change, flock: [Crane]) -> Bool {
+  is_remembered(flock, change.added() else return true)
+}
+
+// Every change that could be made. Repeating comes first, so that it wins a tie.
+fn changes(stops: [PlaceId], places: [PlaceId], to: PlaceId) -> List<Change> {
+  var found: List<Change> = [:repeat]
+  for stop in stops { found.push(:cut(stop)) }
+  for other in places.filter(place => not stops.has(place)) {
+    found.push(:add(other, to))
+    for stop in stops { found.extend([:swap(stop, other), :add(other, stop)]) }
+  }
+
+  found
+}
+
+// How hard a path seems, in kilometers, going by the food that the flock believes is at each place.
+fn effort(path: [PlaceId], land: Land, believed: [Food], endurance: Int) -> Int {
+  var total = 0, reserve = endurance
+  for (from, to) in legs(path) {
+    km = land.km(from, to)
+    hunger = max(km + spare_km - reserve, 0)
+    total += km + 3 * hunger + max(km - easy_leg_km, 0) - appeal(believed[to])
+    reserve = min(max(reserve - km, 0) + believed[to].km, endurance)
+  }
+
+  total
+}
+
+// How far out of its way a flock will go for a stop, even if it isn't hungry.
+table appeal(food: Food) -> Int {
+  :dry  => -15
+  :thin => 0
+  :fair => 8
+  :rich => 20
+}
