@@ -13,6 +13,8 @@ pub fn leader(flock: [Crane]) -> Crane? {
   flock[try most_experienced(flock, _ => true)]
 }
 
+pub fn least_endurance(flock: [Crane]) -> Int { flock.map(crane => crane.endurance()).min() else 0 }
+
 pub fn is_remembered(flock: [Crane], place: PlaceId) -> Bool {
   flock.any(crane => crane.remembers(place))
 }

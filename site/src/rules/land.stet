@@ -15,6 +15,11 @@ pub table Food | km: Size | worse: Food | better: Food {
   rich         | 380      | :fair       | :rich
 }
 
+// A bird's reserve after this meal. A debt from flying hungry isn't carried over.
+pub fn Food.refill(self, reserve: Int, endurance: Int) -> Int {
+  min(max(reserve, 0) + @km, endurance)
+}
+
 pub type Landmark = steeple | windmill | tower | butte | oak
 pub type Kind = home | marsh | landmark(Landmark)
 

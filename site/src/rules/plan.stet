@@ -1,7 +1,7 @@
 // How a flock chooses its way. It starts from the route that its leader last flew, and dares one
 // change to it at most, so a tradition wears smooth slowly.
 import ./crane { Crane }
-import ./flock { belief, is_remembered, leader }
+import ./flock { belief, is_remembered, leader, least_endurance }
 import ./land { Food, Land, PlaceId, legs, stopovers }
 
 // Young birds tend to fall behind on a leg that's longer than this.
@@ -88,7 +88,7 @@ fn best_change(stops: [PlaceId], flock: [Crane], land: Land, from: PlaceId, to: 
   claim if result.added() is some(place) { is_remembered(flock, place) }
 
   believed = land.ids().map(place => belief(flock, place)?.food else :dry)
-  endurance = flock.map(crane => crane.endurance()).min() else 0
+  endurance = least_endurance(flock)
   changes(stops, stopovers(land.ids()), to)
       .filter(change => is_thinkable(change, flock))
       .min_by(change => effort([from] + changed(stops, change) + [to], land, believed, endurance))
@@ -118,7 +118,7 @@ fn effort(path: [PlaceId], land: Land, believed: [Food], endurance: Int) -> Int 
     km = land.km(from, to)
     hunger = max(km + spare_km - reserve, 0)
     total += km + 3 * hunger + max(km - easy_leg_km, 0) - appeal(believed[to])
-    reserve = min(max(reserve - km, 0) + believed[to].km, endurance)
+    reserve = believed[to].refill(reserve - km, endurance)
   }
 
   total

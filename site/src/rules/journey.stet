@@ -1,0 +1,70 @@
+// The record of a finished migration.
+import ./crane { Crane }
+import ./land { PlaceId, coast, nest }
+import ./plan { Plan }
+import ./trip { Trip }
+
+pub table Season | title: Str | heading: Str | from: PlaceId | to: PlaceId {
+  spring         | "Spring"   | "north"      | coast         | nest
+  autumn         | "Autumn"   | "south"      | nest          | coast
+}
+
+pub data Date { year: Int, season: Season }
+
+pub const first_autumn = Date { year: 1, season: :autumn }
+
+pub fn Date.next(self) -> Date {
+  match @season {
+    :spring => Date { year: @year, season: :autumn }
+    :autumn => Date { year: @year + 1, season: :spring }
+  }
+}
+
+pub fn Date.title(self) -> Text { "{@season.title}, year {@year}" }
+
+pub type Journey {
+  pub readonly date: Date,
+  // This is none for the journey that the ultralight led.
+  pub readonly plan: Plan?,
+  // Where the main body of the flock set down, which may include a stop that it hadn't planned.
+  pub readonly course: List<PlaceId>,
+  pub readonly trips: List<Trip>,
+}
+  // Nobody is left in the air.
+  claim every trip in @trips { trip.fate != :flying }
+
+pub fn Journey.new(
+  date: Date,
+  take plan: Plan?,
+  course: [PlaceId],
+  take trips: List<Trip>,
+) -> Journey {
+  proved require every trip in trips { trip.fate != :flying }
+
+  Journey { date, plan, course, trips }
+}
+
+pub data Tally { departed: Int, arrived: Int, settled: Int, died: Int }
+
+pub fn Journey.tally(self) -> Tally {
+  claim result.departed == @trips.size
+  claim result.departed == result.arrived + result.settled + result.died
+
+  Tally {
+    departed: @trips.size,
+    arrived: @trips.count(trip => trip.fate == :arrived),
+    settled: @trips.count(trip => trip.fate == :settled),
+    died: @trips.count(trip => trip.fate is :exhausted | :caught),
+  }
+}
+
+pub fn Journey.arrivals(self) -> List<Crane> {
+  claim result.size == @tally().arrived
+
+  @trips.filter(trip => trip.fate == :arrived).map(trip => trip.crane)
+}
+
+// Whether there's one trip for each of these birds, in the same order, and no others.
+pub spec fn accounts_for(trips: [Trip], flock: [Crane]) -> Bool {
+  trips.size == flock.size and (every i in 0..flock.size { identical(trips[i].departed, flock[i]) })
+}

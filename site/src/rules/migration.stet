@@ -1,0 +1,105 @@
+// A journey that the cranes make on their own.
+import random { Rng }
+import ./crane { Crane }
+import ./flock { belief, least_endurance }
+import ./journey { Date, Journey, accounts_for }
+import ./land { Land, PlaceId, legs }
+import ./plan { Plan, easy_leg_km }
+import ./trip { Trip, set_out }
+
+// From the air, cranes can see a rich marsh this far to either side.
+pub const sight_km = 80.0
+
+const stray_km = 170
+
+// A dry roost has no water to keep a bobcat off.
+const dry_roost_risk = 0.012
+
+pub fn migrate(flock: [Crane], plan: Plan, land: Land, date: Date, edit rng: Rng) -> Journey {
+  proved require plan.path.size >= 2
+  claim accounts_for(result.trips, flock)
+  claim every trip in result.trips { plan.path.last() == trip.goal }
+  claim result.plan == plan and result.date == date
+
+  path = course(plan, flock, land)
+  var trips = List<Trip>()
+  for crane in flock {
+    may_stray = crane.age(date.year) <= 1 and crane.band.id != plan.leader
+    trips.push(follow(path, crane, may_stray, land, edit rng))
+  }
+
+  Journey(date, plan, path, trips)
+}
+
+// The plan, with an unplanned landing at the first rich marsh that takes the flock by surprise.
+pub fn course(plan: Plan, flock: [Crane], land: Land) -> List<PlaceId> {
+  claim plan.path.size <= result.size <= plan.path.size + 1
+  claim result.first() == plan.path.first() and result.last() == plan.path.last()
+
+  surprises = land.marshes().filter(marsh => {
+    land.food(marsh) == :rich and belief(flock, marsh)?.food != :rich and not plan.path.has(marsh)
+  })
+
+  for i in 1..plan.path.size {
+    leg = land.leg(plan.path[i - 1], plan.path[i])
+    if surprises.first_where(marsh => leg.distance_to(land.at(marsh)) <= sight_km) is some(marsh) {
+      return plan.path[..i] + [marsh] + plan.path[i..]
+    }
+  }
+
+  plan.path
+}
+
+// For each leg of a path, how far the weakest bird would have to fly on an empty stomach.
+pub fn hunger(path: [PlaceId], flock: [Crane], land: Land) -> List<Int> {
+  endurance = least_endurance(flock)
+  var reserve = endurance, shortfalls = List<Int>()
+  for (from, to) in legs(path) {
+    shortfalls.push(max(land.km(from, to) - reserve, 0))
+    reserve = land.food(to).refill(reserve - land.km(from, to), endurance)
+  }
+
+  shortfalls
+}
+
+fn follow(path: [PlaceId], crane: Crane, may_stray: Bool, land: Land, edit rng: Rng) -> Trip {
+  proved require path.size >= 2
+  claim identical(result.departed, crane) and path.last() == result.goal
+  claim result.fate != :flying
+
+  var trip = set_out(crane, land, path[0], path[path.size - 1])
+  for stop in path[1..path.size - 1] {
+    strays = may_stray and rng.chance(stray_risk(land.km(trip.last_stop(), stop)))
+    next = if strays { refuge(stop, path, trip, land, edit rng) } else { stop }
+    fly_leg(edit trip, next, land, edit rng)
+    if trip.fate != :flying { return trip }
+  }
+
+  fly_leg(edit trip, path[path.size - 1], land, edit rng)
+  trip
+}
+
+fn stray_risk(km: Int) -> F64 { 0.03 + F64(max(km - easy_leg_km, 0)) / 500.0 }
+
+// A bird that has lost the flock spends the night at another marsh nearby, and catches up next day.
+fn refuge(missed: PlaceId, path: [PlaceId], trip: Trip, land: Land, edit rng: Rng) -> PlaceId {
+  var nearby = land.marshes().filter(marsh => land.km(missed, marsh) <= stray_km)
+  nearby.retain(marsh => not path.has(marsh) and not trip.crane.route.has(marsh))
+  rng.choice(nearby) else missed
+}
+
+fn fly_leg(edit trip: Trip, to: PlaceId, land: Land, edit rng: Rng) {
+  proved require trip.fate == :flying
+
+  km = land.km(trip.last_stop(), to)
+  if rng.chance(hunger_risk(km - trip.reserve)) {
+    can_stay = land.is_marsh(trip.last_stop()) and land.food(trip.last_stop()) != :dry
+    trip.end_early(if can_stay and rng.chance(0.5) { :settled } else { :exhausted })
+    return
+  }
+
+  trip.land_at(to, km, land)
+  if land.food(to) == :dry and rng.chance(dry_roost_risk) { trip.end_early(:caught) }
+}
+
+fn hunger_risk(shortfall: Int) -> F64 { (F64(shortfall) / 500.0).clamp(0.0, 0.4) }

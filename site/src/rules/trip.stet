@@ -1,0 +1,64 @@
+// One bird's journey, whether it follows the ultralight or its elders.
+import ./crane { Crane }
+import ./land { Land, PlaceId }
+
+// A bird that has `settled` gave up, and lives on at the last marsh that it reached.
+pub type Fate = flying | arrived | settled | exhausted | caught
+
+pub type Trip {
+  // The bird as it was when it left, and as it is now.
+  pub readonly departed: Crane,
+  pub readonly crane: Crane,
+  pub readonly goal: PlaceId,
+  // How much further it can fly without eating, in kilometers.
+  pub readonly reserve: Int,
+  pub readonly fate: Fate,
+}
+  claim @crane.band == @departed.band
+  // It learns the stops that it really makes and no others, and it forgets nothing.
+  claim every place: PlaceId {
+    @crane.memory.has(place) == (@departed.memory.has(place) or @crane.route.has(place))
+  }
+  // Even news of a place that it knows has to be seen for itself.
+  claim every place: PlaceId {
+    @crane.route.has(place) or @crane.memory.get(place) == @departed.memory.get(place)
+  }
+  claim not @crane.route.is_empty()
+  claim if @fate == :arrived { @crane.route.last() == @goal }
+
+pub fn set_out(departed: Crane, land: Land, from: PlaceId, goal: PlaceId) -> Trip {
+  claim identical(result.departed, departed) and result.goal == goal
+  claim result.crane.route == [from] and result.fate == :flying
+
+  var crane = departed
+  crane.start_new_route()
+  crane.visit(from, land.food(from))
+  Trip { departed, crane, goal, reserve: departed.endurance(), fate: :flying }
+}
+
+pub fn Trip.last_stop(self) -> PlaceId { @crane.route[@crane.route.size - 1] }
+
+// The bird lands after flying this far, and eats what it finds.
+pub fn Trip.land_at(edit self, place: PlaceId, km: Int, land: Land) {
+  proved require @fate == :flying
+  claim identical(@departed, old @departed) and @goal == old @goal
+  claim @crane.route == old @crane.route + [place]
+  claim @fate == if place == @goal { Fate.arrived } else { Fate.flying }
+
+  @crane.visit(place, land.food(place))
+  @reserve = land.food(place).refill(@reserve - km, @departed.endurance())
+  if place == @goal { @fate = :arrived }
+}
+
+// A bird in a crate is fed, but sees nothing.
+pub fn Trip.ride_in_van(edit self) {
+  claim identical(self, Trip { ..old self, reserve: @reserve })
+
+  @reserve = max(@reserve, @departed.endurance() / 2)
+}
+
+pub fn Trip.end_early(edit self, fate: Fate) {
+  proved require fate is :settled | :exhausted | :caught
+
+  @fate = fate
+}
