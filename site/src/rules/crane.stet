@@ -2,6 +2,8 @@
 // learn.
 import ./land { Food, PlaceId, nest }
 
+pub const chick_endurance = 360
+
 // What's recorded on the day that a chick is banded. The founders have no parent.
 pub data Band {
   id: Size,
@@ -38,7 +40,7 @@ pub fn Crane.age(self, year: Int) -> Int { year - @band.hatch_year }
 pub fn Crane.is_founder(self) -> Bool { @band.parent is none }
 
 // How far it can fly on a full stomach. Seasoned birds soar better.
-pub fn Crane.endurance(self) -> Int { 360 + 5 * min(@experience, 20) }
+pub fn Crane.endurance(self) -> Int { chick_endurance + 8 * min(@experience, 20) }
 
 pub fn Crane.visit(edit self, place: PlaceId, food: Food) {
   claim @memory.get(place) == food

@@ -1,14 +1,14 @@
 // How a flock chooses its way. It starts from the route that its leader last flew, and dares one
 // change to it at most, so a tradition wears smooth slowly.
-import ./crane { Crane }
-import ./flock { belief, is_remembered, leader, least_endurance }
+import ./crane { Crane, chick_endurance }
+import ./flock { belief, is_remembered, leader }
 import ./land { Food, Land, PlaceId, legs, stopovers }
 
 // Young birds tend to fall behind on a leg that's longer than this.
 pub const easy_leg_km = 300
 
 // The flock likes to land with this much flying still in it.
-const spare_km = 60
+const spare_km = 20
 
 pub type Change =
   | repeat
@@ -88,11 +88,15 @@ fn best_change(stops: [PlaceId], flock: [Crane], land: Land, from: PlaceId, to: 
   claim if result.added() is some(place) { is_remembered(flock, place) }
 
   believed = land.ids().map(place => belief(flock, place)?.food else :dry)
-  endurance = least_endurance(flock)
-  changes(stops, stopovers(land.ids()), to)
-      .filter(change => is_thinkable(change, flock))
-      .min_by(change => effort([from] + changed(stops, change) + [to], land, believed, endurance))
-    else :repeat
+  options = changes(stops, stopovers(land.ids()), to).filter(change => is_thinkable(change, flock))
+
+  // A route has to serve in both directions, or each spring would undo the autumn's change.
+  best = options.min_by(change => {
+    path = [from] + changed(stops, change) + [to]
+    effort(path, land, believed) + effort(path.reversed(), land, believed)
+  })
+
+  best else :repeat
 }
 
 fn is_thinkable(change: Change, flock: [Crane]) -> Bool {
@@ -111,14 +115,14 @@ fn changes(stops: [PlaceId], places: [PlaceId], to: PlaceId) -> List<Change> {
   found
 }
 
-// How hard a path seems, in kilometers, going by the food that the flock believes is at each place.
-fn effort(path: [PlaceId], land: Land, believed: [Food], endurance: Int) -> Int {
-  var total = 0, reserve = endurance
+// How hard a path would be for a chick, in kilometers, if the food is as the flock believes.
+fn effort(path: [PlaceId], land: Land, believed: [Food]) -> Int {
+  var total = 0, reserve = chick_endurance
   for (from, to) in legs(path) {
     km = land.km(from, to)
     hunger = max(km + spare_km - reserve, 0)
     total += km + 3 * hunger + max(km - easy_leg_km, 0) - appeal(believed[to])
-    reserve = believed[to].refill(reserve - km, endurance)
+    reserve = believed[to].refill(reserve - km, chick_endurance)
   }
 
   total

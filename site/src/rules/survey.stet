@@ -39,7 +39,7 @@ fn sketch(edit rng: Rng) -> Land {
   var words = copy first_words
   rng.shuffle(edit words)
   for i, at in scatter(land, edit rng) {
-    is_marsh = i == 0 or (i > 1 and rng.chance(0.62))
+    is_marsh = i == 0 or (i > 1 and rng.chance(0.68))
     kind: Kind = if is_marsh { :marsh } else { :landmark(Landmark.all[i % Landmark.all.size]) }
     food = if i == 0 { Food.fair } else if is_marsh { first_food(land, at, edit rng) } else { :dry }
     land.places.push(Place { name: "{words[i]} {noun(kind, i)}", at, kind, food })
@@ -74,7 +74,7 @@ fn scatter(land: Land, edit rng: Rng) -> List<Point> {
 // The marshes along the straight way south were drained for farms, and are the ones to win back.
 fn first_food(land: Land, at: Point, edit rng: Rng) -> Food {
   if land.leg(nest, coast).distance_to(at) < 75.0 { return :dry }
-  [Food.dry, :thin, :fair, :fair, :rich, :rich][rng.below(6)]
+  [Food.thin, :fair, :fair, :rich, :rich][rng.below(5)]
 }
 
 fn noun(kind: Kind, index: Size) -> Str {

@@ -1,0 +1,177 @@
+// A whole game. It depends only on its seed and the player's moves, so those are all that's saved.
+import json { Json }
+import random { Rng }
+import ./crane { Crane }
+import ./escort { Escort }
+import ./family
+import ./journey { Date, Journey, accounts_for, first_autumn }
+import ./land { Food, Land, PlaceId, coast }
+import ./migration
+import ./plan { Plan, plan }
+import ./school { School }
+import ./survey
+import ./weather { Shift }
+
+pub const last_autumn = Date { year: 10, season: :autumn }
+
+pub type Move = fly_to(PlaceId) | restore(PlaceId) | migrate
+pub Move is Json
+
+pub type Stage = practice(School) | leading(Escort) | wild(Plan) | over
+
+// What has happened since the last journey ended.
+pub data News { hatched: List<Crane> = [], died_old: List<Crane> = [], shifts: List<Shift> = [] }
+
+pub type Game {
+  pub readonly seed: Int,
+  pub readonly land: Land,
+  pub readonly flock: List<Crane>,
+  pub readonly date: Date = first_autumn,
+  pub readonly stage: Stage = :practice(School {}),
+  pub readonly journeys: List<Journey> = [],
+  pub readonly restorations: Map<Date, PlaceId> = Map(),
+  pub readonly news: News = News {},
+  pub readonly ever_hatched: Size = family.founder_count,
+}
+  claim if @stage is :leading(escort) {
+    escort.here() != coast and accounts_for(escort.trips, @flock)
+  }
+  // The plan that will be flown rests on the birds that are alive now.
+  claim if @stage is :wild(next) {
+    next.path.size >= 2
+      and (every place in next.path {
+        any crane in @flock { crane.memory.has(place) }
+      })
+  }
+
+pub fn Game.new(seed: Int) -> Game {
+  var rng = random.stream(seed, 0)
+  Game { seed, land: survey.generate(seed), flock: family.founders(edit rng) }
+}
+
+pub fn replay(seed: Int, moves: [Move]) -> Game {
+  var game = Game(seed)
+  for move in moves { _ = game.play(move) }
+  game
+}
+
+// Returns false, and changes nothing, if the move isn't open to the player now.
+pub fn Game.play(edit self, move: Move) -> Bool {
+  claim result or identical(self, old self)
+
+  // A journey that this move ends has a trip for every bird of the flock that set out.
+  claim identical(@journeys, old @journeys)
+    or (@journeys.size == old @journeys.size + 1
+      and accounts_for(@journeys[@journeys.size - 1].trips, old @flock))
+
+  // One marsh can be restored each season, and no more.
+  claim if move is :restore(place) {
+    result
+        == (old @stage is :wild(_)
+          and (old @land).is_marsh(place)
+          and not (old @restorations).has(old @date))
+      and @date == old @date
+      and (not result or @restorations.get(@date) == place)
+  }
+
+  claim every date, place in old @restorations { @restorations.get(date) == place }
+
+  match move {
+    :fly_to(place) => @practice(place) or @lead(place)
+    :restore(place) => @restore(place)
+    :migrate => @migrate()
+  }
+}
+
+// Each step has its own dice, so taking back a restoration doesn't roll them again.
+fn Game.dice(self, step: Int) -> Rng { random.stream(@seed, 1 + 100 * @journeys.size + step) }
+
+fn Game.practice(edit self, place: PlaceId) -> Bool {
+  :practice(so_far) = @stage else return false
+  if not so_far.choices(@land).has(place) { return false }
+
+  var school = so_far
+  school.practice(place, edit @flock, @land)
+  @stage = if school.is_over() {
+    :leading(Escort(@flock, school.training, @land))
+  } else {
+    :practice(school)
+  }
+
+  true
+}
+
+fn Game.lead(edit self, place: PlaceId) -> Bool {
+  :leading(so_far) = @stage else return false
+  if not so_far.choices(@land).has(place) { return false }
+
+  var escort = so_far, rng = @dice(so_far.course.size)
+  escort.fly_to(place, @land, edit rng)
+  if place == coast { @finish(escort.journey()) } else { @stage = :leading(escort) }
+  true
+}
+
+fn Game.restore(edit self, place: PlaceId) -> Bool {
+  claim @land.places.size == old @land.places.size
+  claim every id in 0..@land.places.size {
+    @land.food(id) == if result and id == place { Food.rich } else { (old @land).food(id) }
+  }
+
+  if @stage is not :wild(_) or not @land.is_marsh(place) or @restorations.has(@date) {
+    return false
+  }
+
+  @land.places[place].food = :rich
+  @restorations[@date] = place
+  true
+}
+
+fn Game.migrate(edit self) -> Bool {
+  :wild(next) = @stage else return false
+  var rng = @dice(1)
+  @finish(migration.migrate(@flock, next, @land, @date, edit rng))
+  true
+}
+
+// Records a journey, and lets the months pass until it's time for the next.
+fn Game.finish(edit self, take journey: Journey) {
+  claim identical(@journeys, old @journeys + [journey])
+  claim identical(@restorations, old @restorations)
+
+  // Between journeys, the count changes only by the hatchings and deaths that are in the news.
+  claim @flock.size == journey.tally().arrived + @news.hatched.size - @news.died_old.size
+
+  @stage = :over
+  @flock = journey.arrivals()
+  @news = News {}
+  @journeys.push(journey)
+  if @date == last_autumn or @flock.is_empty() { return }
+
+  var rng = @dice(0)
+  if @date.season == :spring { @pass_summer(edit rng) } else { @pass_winter() }
+  @news.shifts = weather.pass_season(edit @land, edit rng)
+  @date = @date.next()
+
+  // On their first journey alone, they repeat what they were shown.
+  may_change = @journeys.size > 1
+  if plan(@flock, @land, @date.season.from, @date.season.to, may_change) is some(next) {
+    @stage = :wild(next)
+  }
+}
+
+fn Game.pass_summer(edit self, edit rng: Rng) {
+  proved require @stage is :over
+  claim @flock.size == old @flock.size + @news.hatched.size
+
+  @news.hatched = family.brood(@flock, @date.year, @ever_hatched, edit rng)
+  @ever_hatched += @news.hatched.size
+  @flock.extend(@news.hatched)
+}
+
+fn Game.pass_winter(edit self) {
+  proved require @stage is :over
+  claim @flock.size == old @flock.size - @news.died_old.size
+
+  @news.died_old = @flock.filter(crane => not family.outlives_winter(crane, @date.year))
+  @flock = @flock.filter(crane => family.outlives_winter(crane, @date.year))
+}

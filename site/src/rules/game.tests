@@ -1,0 +1,65 @@
+import ./flock { leader }
+import ./land { nest, stopovers }
+import ./players { moves_for }
+
+fn after_journeys(seed: Int, count: Int) -> Game { replay(seed, moves_for(seed, journeys: count)) }
+
+test "moves that belong to another stage, or name no place, are refused" {
+  var game = Game(1)
+  expect not game.play(each(Move.migrate, Move.restore(2), Move.fly_to(coast), Move.fly_to(-1)))
+  game = after_journeys(1, 1)
+  expect not game.play(:fly_to(2)) and not game.play(:restore(99)) and not game.play(:restore(nest))
+}
+
+test "each season brings one more restoration" {
+  var game = after_journeys(1, 1)
+  [first, second, ..] = game.land.marshes() else panic("too few marshes")
+  expect game.play(:restore(first)) and not game.play(:restore(second))
+  expect game.play(:migrate) and game.play(:restore(second))
+}
+
+test "the flock repeats the led route, then shortens it, and outlives its founders" {
+  game = after_journeys(1, 99)
+  [led, repeated, .., latest] = game.journeys else panic("too few journeys")
+  elder = leader(led.arrivals()) else panic("nobody arrived")
+  expect repeated.plan?.path == elder.route.reversed()
+  expect game.land.length(latest.course) < game.land.length(led.course) * 85 / 100
+  expect stopovers(latest.course).count(stop => led.course.has(stop)) <= 4
+  expect game.journeys.size == 19 and game.stage is :over and latest.date == last_autumn
+  expect game.flock.size > 8 and latest.trips.all(trip => not trip.crane.is_founder())
+}
+
+// This follows every bird from outside, with a ledger of its own.
+test "over a whole game, no bird appears or vanishes unexplained, or knows a place it never saw" {
+  (seed, tend) = (each(1..5), each(true, false))
+  var game = Game(seed), living = Set.of(game.flock.map(crane => crane.band.id))
+  var seen = Set<(Size, PlaceId)>()
+  for move in moves_for(seed, tend: tend) {
+    if game.stage is :practice(_) and move is :fly_to(place) {
+      for id in living { seen.add((id, place)) }
+    }
+
+    flown = game.journeys.size
+    expect game.play(move)
+    journey = game.journeys.get(flown) else continue
+    expect journey.trips.map(trip => trip.crane.band.id) == living.keys().sorted()
+    for trip in journey.trips {
+      for stop in trip.crane.route { seen.add((trip.crane.band.id, stop)) }
+      if trip.fate != :arrived { living.swap_remove(trip.crane.band.id) }
+    }
+
+    for crane in game.news.died_old { living.swap_remove(crane.band.id) }
+    for crane in game.news.hatched { living.add(crane.band.id) }
+    expect game.flock.map(crane => crane.band.id) == living.keys().sorted()
+    for crane in game.flock {
+      expect crane.memory.all((place, _) => place == nest or seen.has((crane.band.id, place)))
+    }
+  }
+}
+
+test "tending the marshes makes a flock at least twice as large" {
+  seeds = [1, 2, 3, 4]
+  tended = seeds.sum(seed => after_journeys(seed, 99).flock.size)
+  neglected = seeds.sum(seed => replay(seed, moves_for(seed, tend: false)).flock.size)
+  expect tended > 2 * neglected
+}
