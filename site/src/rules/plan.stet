@@ -130,8 +130,8 @@ fn effort(path: [PlaceId], land: Land, believed: [Food]) -> Int {
 
 // How far out of its way a flock will go for a stop, even if it isn't hungry.
 table appeal(food: Food) -> Int {
-  :dry  => -15
-  :thin => 0
-  :fair => 8
-  :rich => 20
+  :dry  => -25
+  :thin => -12
+  :fair => -4
+  :rich => 6
 }

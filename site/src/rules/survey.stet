@@ -1,8 +1,9 @@
 // Generates a country from a seed. A ridge reaches in from one side and a long lake from the other,
 // so the ultralight has to fly an S, which leaves the cranes two big corners to cut.
 import random { Rng }
+import ./crane { chick_endurance }
 import ./geometry { Line, Point }
-import ./land { Food, Kind, Land, Landmark, Place, coast, nest }
+import ./land { Food, Kind, Land, Landmark, Place, PlaceId, coast, nest }
 
 pub const map_size = 1000.0
 
@@ -19,8 +20,26 @@ pub fn generate(seed: Int) -> Land {
   var rng = random.new(seed)
   loop {
     land = sketch(edit rng)
-    if land.linked_to_coast(sure_range, []).has(nest) { return land }
+    if can_cross_fed(land) { return land }
   }
+}
+
+// Whether the least trained chicks can be led to the coast without running out of food.
+fn can_cross_fed(land: Land) -> Bool {
+  var best_reserve = List.filled(land.places.size, -1)
+  best_reserve[nest] = chick_endurance
+  var frontier: List<PlaceId> = [nest]
+  while frontier.pop() is some(from) {
+    for to in 0..land.places.size {
+      if not land.can_hop(from, to, min(sure_range, best_reserve[from])) { continue }
+      reserve = land.food(to).refill(best_reserve[from] - land.km(from, to), chick_endurance)
+      if reserve <= best_reserve[to] { continue }
+      best_reserve[to] = reserve
+      frontier.push(to)
+    }
+  }
+
+  best_reserve[coast] >= 0
 }
 
 fn sketch(edit rng: Rng) -> Land {
