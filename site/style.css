@@ -32,3 +32,25 @@ body, .desk { background: var(--paper) }
   .desk { grid-template-columns: minmax(0, 40rem); gap: 1rem; padding: .6rem }
   .desk > :first-child { position: relative; top: 0 }
 }
+
+.notebook, .page { display: grid; grid-template-columns: minmax(0, 1fr); gap: .7rem }
+.notebook > header { display: flex; align-items: center; gap: .2rem }
+.notebook :is(h1, h2, h3, p, ul, ol, dl) { margin: 0 }
+.notebook h1 { flex: 1; font-size: clamp(1.35rem, 2.2vw, 1.9rem); font-style: italic; font-weight: 600 }
+.notebook [tabindex="-1"] { outline: none }
+
+.page h2 { font-size: 1.45rem }
+
+.page h3 {
+  margin-top: .4rem;
+  font: 600 .72rem var(--font-sans);
+  letter-spacing: .08em;
+  text-transform: uppercase;
+  color: var(--muted-foreground);
+}
+
+.choices { display: grid; gap: .35rem }
+
+@media (prefers-reduced-motion: reduce) {
+  * { animation: none !important }
+}

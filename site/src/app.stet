@@ -1,6 +1,15 @@
+import widgets/tooltips
 import ./map/chart { Chart }
-import ./rules/game { Game }
+import ./panel/journal { Journal }
+import ./session
 
 view Page() {
-  <main class="desk light"><Chart game={Game(7)}/></main>
+  <main class="desk light">
+    <Chart game={session.current}/>
+    <div class="notebook">
+      <header><h1>"Teaching Cranes the Way"</h1></header>
+      <Journal game={session.current}/>
+    </div>
+    <tooltips.Tooltips/>
+  </main>
 }

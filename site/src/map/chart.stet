@@ -1,24 +1,48 @@
 // The big map.
+import extra/zoomable { Zoomable }
 import ../rules/game { Game }
-import ../rules/land { Place }
+import ../rules/land { Place, PlaceId, coast, nest }
+import ../session
+import ../words { describe }
 import ./paths { moved_to }
+import ./routes { Outlook }
 import ./scenery { Scenery }
 import ./symbols { Symbol }
 
 pub view Chart(game: Game) {
   <div class="chart">
-    <svg viewBox="0 0 1000 1000" role="img" aria-label="A map of the flyway">
-      <Scenery seed={game.seed} season={game.date.season}/>
-      for id, place in game.land.places key id { <Marker place={place}/> }
-    </svg>
+    <Zoomable label="The flyway" most={3.0}>
+      <svg viewBox="0 0 1000 1000" role="img" aria-label="A map of the flyway">
+        <Scenery land={session.opening.land} seed={game.seed} season={game.date.season}/>
+        <Outlook game={game}/>
+        for id, place in game.land.places key id { <Marker id={id} place={place}/> }
+      </svg>
+    </Zoomable>
   </div>
 }
 
-view Marker(place: Place) {
-  <g class="place" class.home={place.kind == :home} transform={moved_to(place.at)}>
+// The journal has a button for each choice too, so a marker doesn't need to take the focus.
+view Marker(id: PlaceId, place: Place) {
+  live is_choice = session.choices.has(id)
+
+  <g
+    id="place-{id}"
+    class="place"
+    class.home={place.kind == :home}
+    class.open={@is_choice}
+    class.pointed={session.pointed == id}
+    transform={moved_to(place.at)}
+    data-tip="{place.name}: {describe(place)}"
+    on.click={session.choose(id)}
+    on.pointerenter={if @is_choice { session.point_at(id) }}
+    on.pointerleave={session.point_at(none)}
+  >
+    <circle class="halo" cy="-3" r="34"/>
     <Symbol kind={place.kind} food={place.food}/>
-    <text y={if place.kind == :home { 43 } else { 31 }}>
-      {place.name}
-    </text>
+    <text y={label_offset(id)}>{place.name}</text>
   </g>
+}
+
+fn label_offset(id: PlaceId) -> Int {
+  if id == nest { -31 } else if id == coast { 48 } else { 31 }
 }

@@ -1,11 +1,11 @@
 // The ground that everything else is drawn on.
 import ../rules/journey { Season }
-import ../rules/survey
+import ../rules/land { Land }
 import ./paths { moved_to, stamped }
 import ./terrain { terrain }
 
-pub view Scenery(seed: Int, season: Season) {
-  live ground = terrain(survey.generate(seed), seed)
+pub view Scenery(land: Land, seed: Int, season: Season) {
+  live ground = terrain(land, seed)
 
   <g class.spring={season == :spring} aria-hidden="true">
     <linearGradient id="latitude" x2="0" y2="1">

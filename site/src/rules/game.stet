@@ -49,8 +49,9 @@ pub fn Game.new(seed: Int) -> Game {
   Game { seed, land: survey.generate(seed), flock: family.founders(edit rng) }
 }
 
-pub fn replay(seed: Int, moves: [Move]) -> Game {
-  var game = Game(seed)
+// Any of the moves that can't be played is passed over.
+pub fn Game.after(self, moves: [Move]) -> Game {
+  var game = self
   for move in moves { _ = game.play(move) }
   game
 }

@@ -2,7 +2,9 @@ import ./flock { leader }
 import ./land { nest, stopovers }
 import ./players { moves_for }
 
-fn after_journeys(seed: Int, count: Int) -> Game { replay(seed, moves_for(seed, journeys: count)) }
+fn after_journeys(seed: Int, count: Int) -> Game {
+  Game(seed).after(moves_for(seed, journeys: count))
+}
 
 test "moves that belong to another stage, or name no place, are refused" {
   var game = Game(1)
@@ -60,6 +62,6 @@ test "over a whole game, no bird appears or vanishes unexplained, or knows a pla
 test "tending the marshes makes a flock at least twice as large" {
   seeds = [1, 2, 3, 4]
   tended = seeds.sum(seed => after_journeys(seed, 99).flock.size)
-  neglected = seeds.sum(seed => replay(seed, moves_for(seed, tend: false)).flock.size)
+  neglected = seeds.sum(seed => Game(seed).after(moves_for(seed, tend: false)).flock.size)
   expect tended > 2 * neglected
 }

@@ -1,0 +1,47 @@
+import test_tabs { browser_only, css }
+import ../helpers { fly, open_game, read_all, summer }
+
+with test_tabs
+
+test "each practice flight gives what its button promised" {
+  tab = open_game([])
+  expect read_all(tab, ".choice .effect")
+    == ["+1 trust, +5 km range", "+15 km range", "+15 km range"]
+  fly(tab, ["Hollow Fen", "Cinder Mill", "Fox Bog"])
+  expect read_all(tab, ".journal h2") == ["Practice flight 4 of 5"]
+  expect read_all(tab, ".gauge b") == ["175 km", "1 of 5"]
+  tab.reload()
+  fly(tab, ["Hollow Fen", "Hollow Fen"])
+  expect read_all(tab, ".journal h2") == ["Lead them to Winter Bay"]
+}
+
+test "a click on the map flies there, unless it's out of range" {
+  browser_only()
+  tab = open_game([])
+  tab.click(css("#place-16"))
+  expect read_all(tab, ".gauge b") == ["140 km", "0 of 5"]
+  tab.click(css("#place-2"))
+  expect read_all(tab, ".gauge b") == ["145 km", "1 of 5"]
+}
+
+test "the legs on offer are those in range that haven't been visited" {
+  tab = open_game(summer)
+  fly(tab, ["Hollow Fen", "Crow Oak"])
+  expect read_all(tab, ".choice b") == ["Bittern Fen", "Amber Butte", "Elk Flats"]
+  expect read_all(tab, ".place.open text") == read_all(tab, ".choice b")
+  expect read_all(tab, ".choice .effect") == ["125 km", "182 km", "139 km"]
+  expect read_all(tab, ".gauge b")[0] == "{400 - 121} km"
+  expect tab.attribute(css(".route-yours"), "points") == "475.5,72.0 365.7,125.2 247.0,146.2"
+}
+
+test "a leg that the chicks are too hungry for is flagged, and they ride it in the van" {
+  tab = open_game(List.filled(5, :fly_to(2)))
+  fly(tab, ["Cinder Mill", "Alder Mill"])
+  expect tab.has_text("Fly to Fox Bog", "8 too hungry for 130 km")
+  fly(tab, ["Fox Bog"])
+  expect tab.has_text(
+    css(".alert"),
+    "Ada, Bram, Cleo, Dash, Effie, Finn, Greta and Hugo went by van",
+  )
+  expect read_all(tab, ".gauge b")[1] == "0 of 8"
+}

@@ -1,0 +1,21 @@
+// Phrases that several parts of the page share.
+import ./rules/crane { Crane }
+import ./rules/land { Place }
+
+pub fn describe(place: Place) -> Text {
+  match place.kind {
+    :home => "home"
+    :marsh => "{place.food.name} marsh"
+    :landmark(_) => "landmark"
+  }
+}
+
+pub fn listed(items: [Text]) -> Text {
+  if items.size < 2 { return items.join("") }
+  "{items[..items.size - 1].join(", ")} and {items[items.size - 1]}"
+}
+
+pub fn names(cranes: [Crane]) -> Text { listed(cranes.map(crane => crane.name())) }
+
+expect listed(["Ada"]) == "Ada"
+expect listed(["Ada", "Bram", "Cleo"]) == "Ada, Bram and Cleo"
