@@ -22,6 +22,8 @@ body, .desk { background: var(--paper) }
   grid-template-columns: min(100dvh - 2rem, 100vw - 28rem) minmax(24rem, 36rem);
   justify-content: center;
   align-items: start;
+  align-content: start;
+  min-height: 100dvh;
   gap: 1.5rem;
   padding: 1rem;
 }

@@ -1,21 +1,23 @@
 // Steps that the page tests share.
 import json
-import test_tabs { BrowserTab, css, open_blank_tab }
+import test_tabs { BrowserTab, css, open_tab, wait }
 import ./rules/game { Move }
 import ./session { Save }
 
-// Opens a saved game on map 17. With reduced motion, each flight is over at once.
+// Opens a saved game on map 17.
 pub fn open_game(moves: [Move]) -> BrowserTab {
-  tab = open_blank_tab()
-  tab.set_reduced_motion(true)
-  tab.visit("/")
+  tab = open_tab("/")
+  tab.set_frame_rate(5)
   tab.store(:local, "cranes", json.encode(Save { moves }))
   tab.reload()
   tab
 }
 
 pub fn fly(tab: BrowserTab, places: [Str]) {
-  for place in places { tab.click("Fly to {place}") }
+  for place in places {
+    tab.click("Fly to {place}")
+    wait(3s)
+  }
 }
 
 pub fn read_all(tab: BrowserTab, selector: Str) -> List<Text> { tab.texts(css(selector)) }

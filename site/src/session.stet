@@ -1,6 +1,7 @@
 // The game in progress, which is kept in the browser as a seed and a list of moves.
 import json { Json }
 import storage
+import ./map/flight { Flight, flight_of }
 import ./rules/game { Game, Move }
 import ./rules/land { PlaceId }
 
@@ -9,13 +10,22 @@ pub type MapNumber = Int where 1 <= it <= 9999, "Choose a map from 1 to 9999."
 pub data Save { seed: MapNumber = 17, moves: List<Move> = [] }
 pub Save is Json
 
-live save = storage.slot("cranes", Save {})
+live save = storage.slot("cranes", Save {}, on.outside_change: skip_flight())
 
 // The opening is kept apart, so that the map isn't generated again for each move.
 live seed = @save.value.seed
 pub live opening = Game(@seed)
 
-pub live current = @opening.after(@save.value.moves)
+live latest = @opening.after(@save.value.moves)
+
+// A move is saved at once, but the page shows the game as it was until the birds have landed.
+data Playback { earlier: Game, flight: Flight }
+
+var playback: Playback? = none
+pub var progress = 0.0
+
+pub live current: Game = @playback?.earlier else @latest
+pub live airborne: Flight? = @playback?.flight
 
 // The places that the player can pick now.
 pub live choices: List<PlaceId> = match @current.stage {
@@ -34,6 +44,39 @@ pub fn choose(place: PlaceId) {
 }
 
 fn play(move: Move) {
+  if @playback is not none { return }
+  earlier = copy @latest
   @pointed = none
   @save.change(it => it.moves.push(move))
+
+  if Window.matches_media("(prefers-reduced-motion: reduce)") { return }
+  if flight_of(move, earlier, @latest) is some(flight) { show(Playback { earlier, flight }) }
+}
+
+action show(shown: Playback) {
+  restart if running
+
+  @playback = shown
+  @progress = 0.0
+  var last_frame = await Window.next_frame()
+  while @progress < shown.flight.end() {
+    now = await Window.next_frame()
+
+    // A hidden tab gets no frames, so a long gap counts as a short one.
+    seconds = min(now - last_frame, 250.0) / 1000.0
+    @progress += seconds * shown.flight.legs_per_second(@progress, shown.earlier.land)
+    last_frame = now
+  }
+
+  touch_down()
+}
+
+pub fn skip_flight() {
+  show.stop()
+  touch_down()
+}
+
+fn touch_down() {
+  @playback = none
+  @pointed = none
 }

@@ -1,4 +1,5 @@
 .chart {
+  container-type: inline-size;
   border: 1px solid #8b7f6f;
   border-radius: 4px;
   padding: 5px;
@@ -6,6 +7,7 @@
   box-shadow: 0 6px 24px #4b3a1a26;
 }
 
+.layers { position: relative; width: 100cqw }
 svg { display: block; width: 100% }
 
 .place text {

@@ -7,23 +7,27 @@ import ../words { describe }
 import ./paths { moved_to }
 import ./routes { Outlook }
 import ./scenery { Scenery }
+import ./sky { Sky }
 import ./symbols { Symbol }
 
 pub view Chart(game: Game) {
   <div class="chart">
     <Zoomable label="The flyway" most={3.0}>
-      <svg viewBox="0 0 1000 1000" role="img" aria-label="A map of the flyway">
-        <Scenery land={session.opening.land} seed={game.seed} season={game.date.season}/>
-        <Outlook game={game}/>
-        for id, place in game.land.places key id { <Marker id={id} place={place}/> }
-      </svg>
+      <div class="layers">
+        <svg viewBox="0 0 1000 1000" role="img" aria-label="A map of the flyway">
+          <Scenery land={session.opening.land} seed={game.seed} season={game.date.season}/>
+          <Outlook game={game}/>
+          for id, place in game.land.places key id { <Marker id={id} place={place}/> }
+        </svg>
+        <Sky game={game}/>
+      </div>
     </Zoomable>
   </div>
 }
 
 // The journal has a button for each choice too, so a marker doesn't need to take the focus.
 view Marker(id: PlaceId, place: Place) {
-  live is_choice = session.choices.has(id)
+  live is_choice = session.choices.has(id) and session.airborne is none
 
   <g
     id="place-{id}"

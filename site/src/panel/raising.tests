@@ -1,4 +1,4 @@
-import test_tabs { browser_only, css }
+import test_tabs { css, wait }
 import ../helpers { fly, open_game, read_all, summer }
 
 with test_tabs
@@ -15,9 +15,10 @@ test "each practice flight gives what its button promised" {
   expect read_all(tab, ".journal h2") == ["Lead them to Winter Bay"]
 }
 
+// With reduced motion, a flight is over at once. Asking for it also moves this test to Chromium.
 test "a click on the map flies there, unless it's out of range" {
-  browser_only()
   tab = open_game([])
+  tab.set_reduced_motion(true)
   tab.click(css("#place-16"))
   expect read_all(tab, ".gauge b") == ["140 km", "0 of 5"]
   tab.click(css("#place-2"))
@@ -44,4 +45,22 @@ test "a leg that the chicks are too hungry for is flagged, and they ride it in t
     "Ada, Bram, Cleo, Dash, Effie, Finn, Greta and Hugo went by van",
   )
   expect read_all(tab, ".gauge b")[1] == "0 of 8"
+}
+
+test "a second click during a flight is ignored, and a reload doesn't lose the first" {
+  tab = open_game([])
+  tab.click("Fly to Hollow Fen")
+  wait(400ms)
+  expect tab.count(css(".sky .sail")) == 1 and tab.count(css(".sky .bird")) == 8
+  tab.click("Fly to Cinder Mill")
+  expect read_all(tab, ".gauge b") == ["140 km", "0 of 5"]
+  if each(true, false) { tab.reload() } else { wait(3s) }
+  expect read_all(tab, ".gauge b") == ["145 km", "1 of 5"] and tab.count(css(".sky .sail")) == 0
+}
+
+test "chicks that are in the van aren't drawn in the air" {
+  tab = open_game(List.filled(5, :fly_to(2)))
+  fly(tab, ["Cinder Mill", "Alder Mill"])
+  tab.click("Fly to Fox Bog")
+  expect tab.count(css(".sky .van")) == 1 and tab.count(css(".sky .bird")) == 0
 }

@@ -5,7 +5,7 @@ import ./crane { Crane }
 import ./escort { Escort }
 import ./family
 import ./journey { Date, Journey, accounts_for, first_autumn }
-import ./land { Food, Land, PlaceId, coast }
+import ./land { Food, Land, PlaceId, coast, nest }
 import ./migration
 import ./plan { Plan, plan }
 import ./school { School }
@@ -54,6 +54,11 @@ pub fn Game.after(self, moves: [Move]) -> Game {
   var game = self
   for move in moves { _ = game.play(move) }
   game
+}
+
+pub fn Game.whereabouts(self) -> PlaceId {
+  if @stage is :leading(escort) { return escort.here() }
+  @journeys.last()?.date.season.to else nest
 }
 
 // Returns false, and changes nothing, if the move isn't open to the player now.

@@ -1,5 +1,5 @@
 import ./flock { leader }
-import ./land { nest, stopovers }
+import ./land { stopovers }
 import ./players { moves_for }
 
 fn after_journeys(seed: Int, count: Int) -> Game {
