@@ -35,7 +35,7 @@ body, .desk { background: var(--paper) }
   .desk > :first-child { position: relative; top: 0 }
 }
 
-.notebook, .page { display: grid; grid-template-columns: minmax(0, 1fr); gap: .7rem }
+.notebook, .page { display: flex; flex-direction: column; flex: 1; align-self: stretch; gap: .7rem }
 .notebook > header { display: flex; align-items: center; gap: .2rem }
 .notebook :is(h1, h2, h3, p, ul, ol, dl) { margin: 0 }
 .notebook h1 { flex: 1; font-size: clamp(1.35rem, 2.2vw, 1.9rem); font-style: italic; font-weight: 600 }

@@ -2,6 +2,7 @@
 import json { Json }
 import storage
 import ./map/flight { Flight, flight_of }
+import ./rules/forecast { Offer }
 import ./rules/game { Game, Move }
 import ./rules/land { PlaceId }
 
@@ -27,11 +28,17 @@ pub var progress = 0.0
 pub live current: Game = @playback?.earlier else @latest
 pub live airborne: Flight? = @playback?.flight
 
+pub live offers: List<Offer> = match @current.stage {
+  :wild(plan) if not @current.restorations.has(@current.date) =>
+    forecast.offers(plan, @current.flock, @current.land)
+  else => []
+}
+
 // The places that the player can pick now.
 pub live choices: List<PlaceId> = match @current.stage {
   :practice(school) => school.choices(@current.land)
   :leading(escort) => escort.choices(@current.land)
-  else => []
+  else => @offers.map(offer => offer.place)
 }
 
 // The choice that's under the pointer or has the focus, which the map picks out.
@@ -40,7 +47,14 @@ pub var pointed: PlaceId? = none
 pub fn point_at(place: PlaceId?) { @pointed = place }
 
 pub fn choose(place: PlaceId) {
-  if @choices.has(place) { play(:fly_to(place)) }
+  if not @choices.has(place) { return }
+  play(if @current.stage is :wild(_) { :restore(place) } else { :fly_to(place) })
+}
+
+pub fn migrate() { play(:migrate) }
+
+pub fn undo_restoration() {
+  @save.change(it => if it.moves.last() is some(:restore(_)) { _ = it.moves.pop() })
 }
 
 fn play(move: Move) {

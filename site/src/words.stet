@@ -10,6 +10,8 @@ pub fn describe(place: Place) -> Text {
   }
 }
 
+pub fn km(distance: Int) -> Text { "{distance.with_commas()} km" }
+
 pub fn listed(items: [Text]) -> Text {
   if items.size < 2 { return items.join("") }
   "{items[..items.size - 1].join(", ")} and {items[items.size - 1]}"

@@ -28,3 +28,7 @@ svg { display: block; width: 100% }
 .place.pointed .halo { fill: #fffd; stroke: var(--yours); animation: none }
 
 @keyframes beckon { to { stroke-opacity: .25 } }
+
+.place { transition: opacity .6s }
+.place.choosable { cursor: pointer }
+.place.unknown:not(.open, .pointed) { opacity: .48 }

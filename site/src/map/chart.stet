@@ -1,5 +1,6 @@
 // The big map.
 import extra/zoomable { Zoomable }
+import ../rules/flock { is_remembered }
 import ../rules/game { Game }
 import ../rules/land { Place, PlaceId, coast, nest }
 import ../session
@@ -17,7 +18,9 @@ pub view Chart(game: Game) {
         <svg viewBox="0 0 1000 1000" role="img" aria-label="A map of the flyway">
           <Scenery land={session.opening.land} seed={game.seed} season={game.date.season}/>
           <Outlook game={game}/>
-          for id, place in game.land.places key id { <Marker id={id} place={place}/> }
+          for id, place in game.land.places key id {
+            <Marker id={id} place={place} is_known={is_lit(id, game)}/>
+          }
         </svg>
         <Sky game={game}/>
       </div>
@@ -25,15 +28,24 @@ pub view Chart(game: Game) {
   </div>
 }
 
+// Once the cranes are on their own, the places that none of them remembers are faint.
+fn is_lit(id: PlaceId, game: Game) -> Bool {
+  game.journeys.is_empty() or is_remembered(game.flock, id)
+}
+
 // The journal has a button for each choice too, so a marker doesn't need to take the focus.
-view Marker(id: PlaceId, place: Place) {
+view Marker(id: PlaceId, place: Place, is_known: Bool) {
   live is_choice = session.choices.has(id) and session.airborne is none
+  live is_out_of_the_way =
+    session.offers.any(offer => offer.place == id and not offer.prospect.is_on_course)
 
   <g
     id="place-{id}"
     class="place"
     class.home={place.kind == :home}
-    class.open={@is_choice}
+    class.unknown={not is_known}
+    class.choosable={@is_choice}
+    class.open={@is_choice and not @is_out_of_the_way}
     class.pointed={session.pointed == id}
     transform={moved_to(place.at)}
     data-tip="{place.name}: {describe(place)}"

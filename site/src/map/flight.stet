@@ -85,5 +85,5 @@ pub fn Pose.in_formation(self, slot: Size) -> Pose {
   (vee, position) = (slot / 11, slot % 11)
   rank = F64((position + 1) / 2)
   sideways = Point { x: -@heading.y, y: @heading.x } * (if position % 2 == 0 { 1.0 } else { -1.0 })
-  Pose { ..self, at: @at - @heading * (rank * 15.0 + F64(vee) * 30.0) + sideways * (rank * 14.0) }
+  Pose { ..self, at: @at - @heading * (rank * 19.0 + F64(vee) * 42.0) + sideways * (rank * 14.0) }
 }

@@ -6,5 +6,5 @@ test "a flight passes through its stops, with the flock in a V behind" {
     == [0.0, 150.0, 300.0, 600.0]
   front = pose(stops, 0.5, land)
   expect [0, 1, 2].map(slot => front.in_formation(slot).at)
-    == [Point { y: 150.0 }, Point { x: 14.0, y: 135.0 }, Point { x: -14.0, y: 135.0 }]
+    == [Point { y: 150.0 }, Point { x: 14.0, y: 131.0 }, Point { x: -14.0, y: 131.0 }]
 }

@@ -3,3 +3,8 @@
 .route-proposed { stroke: var(--yours); stroke-width: 3; stroke-dasharray: 8 8 }
 
 .reach { fill: #fff; fill-opacity: .3; stroke: var(--yours); stroke-width: 1.5; stroke-dasharray: 2 6 }
+
+.route-faded { stroke: var(--yours); stroke-width: 3; stroke-dasharray: .1 7; opacity: .8 }
+.route-expected { stroke: var(--theirs); stroke-width: 3.5; stroke-dasharray: 11 9 }
+.sight { fill: none; stroke: #fff; opacity: .24; stroke-linecap: round; stroke-linejoin: round }
+.hunger { stroke: var(--hunger); stroke-width: 14; stroke-linecap: round; opacity: .55 }

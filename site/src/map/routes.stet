@@ -1,10 +1,12 @@
 // The lines that are drawn over the map.
+import ../rules/forecast { Forecast, forecast }
 import ../rules/game { Game }
 import ../rules/land { Land, PlaceId, nest }
+import ../rules/migration { sight_km }
 import ../session
-import ./paths { moved_to, through }
+import ./paths { moved_to, through, xy }
 
-pub type Ink = yours | proposed
+pub type Ink = yours | proposed | faded | expected
 
 pub view Route(path: [PlaceId], land: Land, ink: Ink) {
   <polyline class="route route-{ink.name}" points={through(path, land)}/>
@@ -18,8 +20,22 @@ pub view Outlook(game: Game) {
       <Reach from={escort.here()} range={escort.training.range} land={game.land}/>
       <Route path={escort.course} land={game.land} ink={:yours}/>
     }
-    else => {}
+    :wild(plan) => {
+      <polyline class="sight" points={through(plan.path, game.land)} stroke-width={2.0 * sight_km}/>
+      <Expected outlook={forecast(plan, game.flock, game.land)} land={game.land}/>
+      <Route path={game.journeys[0].course} land={game.land} ink={:faded}/>
+    }
+    :over => {}
   }
+}
+
+view Expected(outlook: Forecast, land: Land) {
+  for shortfall in outlook.shortfalls {
+    backward = land.leg(shortfall.to, shortfall.from)
+    share = F64(shortfall.km) / F64(land.km(shortfall.from, shortfall.to))
+    <polyline class="hunger" points="{xy(backward.at(share))} {xy(backward.from)}"/>
+  }
+  <Route path={outlook.course} land={land} ink={:expected}/>
 }
 
 view Reach(from: PlaceId, range: Int, land: Land) {

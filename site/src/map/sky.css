@@ -3,7 +3,7 @@
 .trail { fill: none; stroke: var(--theirs); stroke-width: 4.5; stroke-linecap: round; stroke-linejoin: round }
 .trail.led { stroke: var(--yours) }
 
-.plumage, .feather { fill: #fff; stroke: #4a443b; stroke-width: .8; stroke-linejoin: round }
+.plumage, .feather { fill: #fff; stroke: #6b6356; stroke-width: .7; stroke-linejoin: round }
 .chick .plumage { fill: #e9b27c }
 .tips { fill: #25221e }
 .legs { stroke: #25221e; stroke-width: 1.2; stroke-linecap: round }
@@ -17,5 +17,5 @@
 .wheel { animation: wheel 26s linear infinite }
 .wheel .wings { animation-duration: 1.1s }
 
-@keyframes flap { to { scale: 1 .6 } }
+@keyframes flap { to { scale: 1 .68 } }
 @keyframes wheel { to { rotate: 1turn } }

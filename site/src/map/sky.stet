@@ -59,7 +59,7 @@ view Circling(game: Game) {
     <g class="wheel">
       for i in 0..@shown {
         crane = game.flock[i * game.flock.size / @shown]
-        <g transform="rotate({i * 360 / @shown}) translate(0 {-42 - i % 3 * 8}) scale(.75)">
+        <g transform="rotate({i * 27}) translate(0 {-50 - i % 3 * 8}) scale(.9)">
           <Bird id={crane.band.id} is_chick={crane.age(game.date.year) == 0}/>
         </g>
       }
@@ -69,11 +69,11 @@ view Circling(game: Game) {
 
 // The bird and the ultralight are seen from above, flying to the right.
 view Bird(id: Size, is_chick: Bool) {
-  <g class="bird" class.chick={is_chick}>
+  <g class="bird" class.chick={is_chick} transform="scale(.8)">
     <path class="legs" d="M-6 0 H-18 M13 0 H20"/>
     <g class="wings" style.animation-delay="{-130 * (id % 7)}ms">
-      <path class="plumage" d="M4 0 L6 -9 2 -20 -4 -19 -4 -8 -3 0 -4 8 -4 19 2 20 6 9z"/>
-      <path class="tips" d="M4.2 -14 L2 -21 -4 -20 -4 -14z M4.2 14 L2 21 -4 20 -4 14z"/>
+      <path class="plumage" d="M3 0 Q8 -9 -1 -21 L-4 -17 Q-2 -9 -4 0 Q-2 9 -4 17 L-1 21 Q8 9 3 0z"/>
+      <path class="tips" d="M2.6 -16 L-3 -24 -5 -19 -3.4 -15z M2.6 16 L-3 24 -5 19 -3.4 15z"/>
     </g>
     <path class="plumage" d="M-10 0 Q-1 -5.5 6 -1.2 H14 V1.2 H6 Q-1 5.5 -10 0z"/>
     <circle class="crown" cx="14.5" r="1.9"/>

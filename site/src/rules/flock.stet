@@ -39,10 +39,15 @@ pub fn belief(flock: [Crane], place: PlaceId) -> Account? {
   Account { witness: elder.band.id, food: try elder.memory.get(place) }
 }
 
-pub data Dispute { key place: PlaceId, believed: Account, overruled: Account }
+pub data Dispute { place: PlaceId, believed: Account, overruled: Account }
+
+pub fn sharpest_dispute(flock: [Crane], places: [PlaceId]) -> Dispute? {
+  disputes = places.filter_map(place => dispute(flock, place))
+  disputes.max_by(quarrel => (quarrel.believed.food.km - quarrel.overruled.food.km).abs())
+}
 
 // Finds a bird that remembers a place differently from the one that the flock believes.
-pub fn dispute(flock: [Crane], place: PlaceId) -> Dispute? {
+fn dispute(flock: [Crane], place: PlaceId) -> Dispute? {
   believed = try belief(flock, place)
   for crane in flock {
     if crane.memory.get(place) is some(food) and food != believed.food {

@@ -8,7 +8,7 @@ import ./plan { Plan, easy_leg_km }
 import ./trip { Trip, set_out }
 
 // From the air, cranes can see a rich marsh this far to either side.
-pub const sight_km = 80.0
+pub const sight_km = 120.0
 
 const stray_km = 170
 
@@ -31,7 +31,7 @@ pub fn migrate(flock: [Crane], plan: Plan, land: Land, date: Date, edit rng: Rng
   Journey(date, plan, path, trips)
 }
 
-// The plan, with an unplanned landing at the first rich marsh that takes the flock by surprise.
+// The plan, with an unplanned landing at the handiest rich marsh that takes the flock by surprise.
 pub fn course(plan: Plan, flock: [Crane], land: Land) -> List<PlaceId> {
   claim plan.path.size <= result.size <= plan.path.size + 1
   claim result.first() == plan.path.first() and result.last() == plan.path.last()
@@ -40,14 +40,19 @@ pub fn course(plan: Plan, flock: [Crane], land: Land) -> List<PlaceId> {
     land.food(marsh) == :rich and belief(flock, marsh)?.food != :rich and not plan.path.has(marsh)
   })
 
+  var best = plan.path, least_detour = Int.max_value()
   for i in 1..plan.path.size {
-    leg = land.leg(plan.path[i - 1], plan.path[i])
-    if surprises.first_where(marsh => leg.distance_to(land.at(marsh)) <= sight_km) is some(marsh) {
-      return plan.path[..i] + [marsh] + plan.path[i..]
+    (from, to) = (plan.path[i - 1], plan.path[i])
+    for marsh in surprises {
+      detour = land.length([from, marsh, to]) - land.km(from, to)
+      if detour < least_detour and land.leg(from, to).distance_to(land.at(marsh)) <= sight_km {
+        best = plan.path[..i] + [marsh] + plan.path[i..]
+        least_detour = detour
+      }
     }
   }
 
-  plan.path
+  best
 }
 
 // For each leg of a path, how far the weakest bird would have to fly on an empty stomach.

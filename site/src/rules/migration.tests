@@ -53,8 +53,8 @@ test "a flock drops in on a marsh that it didn't know, if that's rich and in sig
   birds = family(land)
   expect course(straight, birds, land) == [nest, coast]
   land.places[pan].food = :rich
-  land.places[pan].at.x = 80.0
+  land.places[pan].at.x = 120.0
   expect course(straight, birds, land) == [nest, pan, coast]
-  land.places[pan].at.x = 81.0
+  land.places[pan].at.x = 121.0
   expect course(straight, birds, land) == [nest, coast]
 }

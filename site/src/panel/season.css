@@ -1,0 +1,9 @@
+.restored { display: flex; align-items: center; justify-content: space-between; min-height: 3.2rem; padding-block: .4rem }
+.dispute { padding-inline-start: .7rem; border-inline-start: 3px solid var(--rule); font-style: italic }
+details .choices { margin-top: .5rem }
+summary { font-weight: normal; color: var(--muted-foreground) }
+
+/* The button stays in reach however much news there is. */
+.launch { position: sticky; bottom: 0; margin-top: auto; display: flex; gap: .5rem; padding-block: .5rem; background: var(--paper) }
+.launch button { min-height: 2.75rem }
+.launch .primary { flex: 1; font-size: 1rem }

@@ -1,0 +1,98 @@
+// The journal's page for a season in which the cranes will travel alone.
+import icons { Icon }
+import ../rules/crane { name_of }
+import ../rules/flock { sharpest_dispute }
+import ../rules/forecast { Offer, forecast }
+import ../rules/game { Game }
+import ../rules/land { Land }
+import ../rules/plan { Plan }
+import ../session
+import ../words { km, listed }
+import ./choice { Choice }
+
+pub view SeasonAhead(game: Game, plan: Plan) {
+  live outlook = forecast(plan, game.flock, game.land)
+
+  <h2>{game.date.title()}</h2>
+  <p class="intent">
+    {intent(plan, game.land)}
+    if @outlook.course.first_where(stop => not plan.path.has(stop)) is some(marsh) {
+      " They'll spot {game.land.name(marsh)} from the air, and drop in."
+    }
+  </p>
+  if sharpest_dispute(game.flock, game.land.marshes()) is some(quarrel) {
+    (elder, junior) = (name_of(quarrel.believed.witness), name_of(quarrel.overruled.witness))
+    <p class="dispute muted">
+      "{junior} remembers {game.land.name(quarrel.place)} as {quarrel.overruled.food.name}, "
+      "but the flock believes {elder}, who found it {quarrel.believed.food.name}."
+    </p>
+  }
+  if @outlook.hungry_km() > 0 {
+    <p class="alert danger">
+      "The weakest will fly {km(@outlook.hungry_km())} hungry, on the way to "
+      "{listed(@outlook.shortfalls.map(shortfall => game.land.name(shortfall.to)))}. Some may not make it."
+    </p>
+  }
+  <Restoration game={game}/>
+  <footer class="launch">
+    <button class="primary" disabled={session.airborne is not none} on.click={session.migrate()}>
+      <Icon name={icons.bird}/>
+      "Watch them fly {game.date.season.heading}"
+    </button>
+    if session.airborne is not none {
+      <button autofocus on.click={session.skip_flight()}>"Skip"</button>
+    }
+  </footer>
+}
+
+fn intent(plan: Plan, land: Land) -> Text {
+  aim = match plan.change {
+    :repeat => "retrace the last journey"
+    :cut(stop) => "cut the corner at {land.name(stop)}"
+    :swap(stop, other) => "try {land.name(other)} in place of {land.name(stop)}"
+    :add(other, _) => "add a stop at {land.name(other)}"
+  }
+
+  "{name_of(plan.leader)} leads, and means to {aim}."
+}
+
+view Restoration(game: Game) {
+  live shown = min(session.offers.size, 3)
+
+  if game.restorations.get(game.date) is some(marsh) {
+    <p class="alert success restored">
+      <span>"You restored {game.land.name(marsh)}."</span>
+      if session.airborne is none {
+        <button class="small" on.click={session.undo_restoration()}>"Undo"</button>
+      }
+    </p>
+  } else if session.airborne is none {
+    <h3>"Restore one marsh, here or on the map"</h3>
+    <Offers offers={session.offers[..@shown]}/>
+    <details>
+      <summary>"Other marshes"</summary>
+      <Offers offers={session.offers[@shown..]}/>
+    </details>
+  }
+}
+
+view Offers(offers: [Offer]) {
+  <div class="choices">
+    for offer in offers {
+      <Choice id={offer.place} verb="Restore">
+        if offer.relief > 0 {
+          <span class="success">"{km(offer.relief)} less hunger"</span>
+        } else if offer.relief < 0 {
+          <span class="danger">"{km(-offer.relief)} more hunger"</span>
+        } else {
+          match offer.prospect {
+            :planned => "on their route"
+            :in_sight => "they'd spot it"
+            :remembered => "remembered"
+            :unknown => "unknown to them"
+          }
+        }
+      </Choice>
+    }
+  </div>
+}

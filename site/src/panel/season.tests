@@ -1,0 +1,76 @@
+import test_tabs { css, open_tab, wait }
+import ../helpers { open_after, read_all }
+
+with test_tabs
+
+const pilgrim_oak = "191.4,500.6"
+
+test "only one marsh can be restored, until that's undone or the season turns" {
+  tab = open_after(1)
+  tab.click("Restore Sorrel Flats")
+  tab.click(css("#place-30"))
+  expect tab.count(css("#place-17 .food-rich")) == 1 and tab.count(css("#place-30 .food-dry")) == 1
+  tab.click("Undo")
+  tab.click(css("#place-30"))
+  expect tab.count(css("#place-17 .food-dry")) == 1 and tab.is_visible("You restored Fox Bog.")
+
+  tab.click("Watch them fly north")
+  expect not tab.is_visible("Undo") and tab.is_disabled("Watch them fly north")
+  tab.click("Skip")
+  tab.click("Restore Sorrel Flats")
+  expect read_all(tab, ".journal h2") == ["Autumn, year 2"]
+}
+
+test "a marsh that the flock is said to spot is known once it has flown" {
+  tab = open_after(1)
+  expect tab.has_text("Restore Fox Bog", "they'd spot it")
+  tab.click("Restore Fox Bog")
+  expect tab.has_text(css(".intent"), "They'll spot Fox Bog from the air")
+  tab.click("Watch them fly north")
+  expect tab.count(css("#place-30.unknown")) == 1
+  wait(15s)
+  expect tab.count(css("#place-30.unknown")) == 0
+}
+
+test "the corner that the journal says they'll cut is gone from their line, but not from yours" {
+  tab = open_after(2)
+  expect read_all(tab, ".intent") == ["Ada leads, and means to cut the corner at Pilgrim Oak."]
+  yours = tab.attribute(css(".route-faded"), "points") else ""
+  expect yours.contains(pilgrim_oak)
+  expect tab.attribute(css(".route-expected"), "points") == yours.replace(" {pilgrim_oak}", "")
+}
+
+// A chick leaves Lark Mere with 195 km in it, and its next meal is 161 + 136 km further on.
+test "hunger is forecast, and the offered restoration ends it" {
+  tab = open_after(6)
+  expect tab.has_text(css(".alert"), "fly 102 km hungry, on the way to Copper Pools.")
+  expect tab.count(css(".hunger")) == 1
+    and tab.has_text("Restore Sorrel Flats", "102 km less hunger")
+  tab.click("Restore Sorrel Flats")
+  expect tab.count(css(".hunger, .alert.danger")) == 0
+}
+
+test "a disagreement is reported, and goes to the leader" {
+  expect read_all(open_after(8), ".dispute")
+    == ["Milo remembers Copper Pools as fair, but the flock believes Ada, who found it thin."]
+}
+
+test "a move in a second tab ends the first tab's flight, and both show the same season" {
+  first = open_after(1)
+  second = open_tab("/")
+  first.click("Watch them fly north")
+  second.click("Watch them fly south")
+  second.click("Skip")
+  for tab in [first, second] { expect read_all(tab, ".journal h2") == ["Spring, year 3"] }
+}
+
+test "the game goes on when nothing can be saved" {
+  tab = open_after(1)
+  tab.set_storage_full(true)
+  for heading in ["north", "south"] {
+    tab.click("Watch them fly {heading}")
+    tab.click("Skip")
+  }
+
+  expect read_all(tab, ".journal h2") == ["Spring, year 3"]
+}
