@@ -42,6 +42,7 @@ view Marker(id: PlaceId, place: Place, is_known: Bool) {
   <g
     id="place-{id}"
     class="place"
+    role="presentation"
     class.home={place.kind == :home}
     class.unknown={not is_known}
     class.choosable={@is_choice}

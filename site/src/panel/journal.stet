@@ -1,10 +1,15 @@
 // Says where the game stands, and offers the next move.
 import ../rules/game { Game }
+import ../story
 import ./raising { Leading, Practice }
+import ./report { Report }
 import ./season { SeasonAhead }
 
 pub view Journal(game: Game) {
   <section class="page journal" tabindex="-1">
+    if game.journeys.last() is some(journey) {
+      <Report journey={journey} land={game.land} news={story.news(game)}/>
+    }
     match game.stage {
       :practice(school) => <Practice school={school} land={game.land}/>
       :leading(escort) => <Leading escort={escort} land={game.land}/>

@@ -1,0 +1,70 @@
+// Tells what happened, in sentences.
+import ./rules/crane { Crane }
+import ./rules/game { Game }
+import ./rules/journey { Journey }
+import ./rules/land { Land }
+import ./rules/trip { Trip }
+import ./words { listed, names }
+
+// Names every bird that didn't arrive, and says what became of it.
+pub fn losses(journey: Journey, land: Land) -> List<Text> {
+  var by_ending = Map<Text, List<Crane>>()
+  for trip in journey.trips {
+    if ending(trip, land) is some(words) { by_ending.get_or_insert(words, []).push(trip.crane) }
+  }
+
+  by_ending.map((words, cranes) => "{names(cranes)} {words}.")
+}
+
+fn ending(trip: Trip, land: Land) -> Text? {
+  place = land.name(trip.last_stop())
+  match trip.fate {
+    :settled => "gave up the journey, and stayed at {place}"
+    :exhausted => "died of hunger after leaving {place}"
+    :caught => "fell to a bobcat on dry ground at {place}"
+    :flying | :arrived => none
+  }
+}
+
+// Names the birds that didn't make the same stops as the rest.
+pub fn wanderings(journey: Journey, land: Land) -> List<Text> {
+  if journey.plan is none {
+    riders = journey.arrivals().filter(crane => crane.route != journey.course)
+    return if riders.is_empty() { [] } else { ["{names(riders)} rode part of the way in the van."] }
+  }
+
+  strays = journey.trips.filter_map(trip => {
+    refuges = trip.crane.route.filter(stop => not journey.course.has(stop))
+    if refuges.is_empty() { return none }
+    "{trip.crane.name()} to {refuges.map(stop => "{land.name(stop)}").join(" then ")}"
+  })
+
+  if strays.is_empty() { [] } else { ["Strayed on the way: {listed(strays)}."] }
+}
+
+// What has happened since the last journey. Only the marshes on its course are worth a mention.
+pub fn news(game: Game) -> List<Text> {
+  var lines = List<Text>()
+  journey = game.journeys.last() else return lines
+  if not game.news.hatched.is_empty() {
+    lines.push("{names(game.news.hatched)} hatched this summer.")
+  }
+
+  if not game.news.died_old.is_empty() {
+    lines.push("{names(game.news.died_old)} died of old age over the winter.")
+  }
+
+  had_founders = journey.trips.any(trip => trip.crane.is_founder())
+  if had_founders
+      and not game.flock.is_empty()
+      and not game.flock.any(crane => crane.is_founder()) {
+    lines.push("No bird in the flock remembers you now.")
+  }
+
+  shifts = game.news.shifts
+    .filter(shift => journey.course.has(shift.place))
+    .map(shift => { "{game.land.name(shift.place)} is now {shift.now.name}" })
+
+  if not shifts.is_empty() { lines.push("{listed(shifts)}.") }
+  lines
+}
