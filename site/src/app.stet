@@ -1,5 +1,8 @@
+import widgets/tabs
 import widgets/tooltips
 import ./map/chart { Chart }
+import ./notebook
+import ./panel/atlas { Atlas }
 import ./panel/journal { Journal }
 import ./session
 
@@ -8,7 +11,21 @@ view Page() {
     <Chart game={session.current}/>
     <div class="notebook">
       <header><h1>"Teaching Cranes the Way"</h1></header>
-      <Journal game={session.current}/>
+      <tabs.Tabs
+        id="sections"
+        aria-label="Notebook"
+        items={notebook.Section.all}
+        selected={notebook.section}
+        on.select={notebook.turn_to(value)}
+      >
+        view label(section) { {section.title} }
+      </tabs.Tabs>
+      <tabs.Panel id="sections" class="page">
+        match notebook.section {
+          :journal => <Journal game={session.current}/>
+          :atlas => <Atlas game={session.current}/>
+        }
+      </tabs.Panel>
     </div>
     <tooltips.Tooltips/>
   </main>

@@ -1,12 +1,13 @@
 // The big map.
 import extra/zoomable { Zoomable }
+import ../notebook
 import ../rules/flock { is_remembered }
 import ../rules/game { Game }
 import ../rules/land { Place, PlaceId, coast, nest }
 import ../session
 import ../words { describe }
 import ./paths { moved_to }
-import ./routes { Outlook }
+import ./routes { History, Outlook }
 import ./scenery { Scenery }
 import ./sky { Sky }
 import ./symbols { Symbol }
@@ -17,7 +18,10 @@ pub view Chart(game: Game) {
       <div class="layers">
         <svg viewBox="0 0 1000 1000" role="img" aria-label="A map of the flyway">
           <Scenery land={session.opening.land} seed={game.seed} season={game.date.season}/>
-          <Outlook game={game}/>
+          match notebook.section {
+            :journal => <Outlook game={game}/>
+            :atlas => <History game={game} upto={notebook.plate}/>
+          }
           for id, place in game.land.places key id {
             <Marker id={id} place={place} is_known={is_lit(id, game)}/>
           }
@@ -35,7 +39,8 @@ fn is_lit(id: PlaceId, game: Game) -> Bool {
 
 // The journal has a button for each choice too, so a marker doesn't need to take the focus.
 view Marker(id: PlaceId, place: Place, is_known: Bool) {
-  live is_choice = session.choices.has(id) and session.airborne is none
+  live is_choice =
+    session.choices.has(id) and session.airborne is none and notebook.section == :journal
   live is_out_of_the_way =
     session.offers.any(offer => offer.place == id and not offer.prospect.is_on_course)
 
@@ -50,7 +55,7 @@ view Marker(id: PlaceId, place: Place, is_known: Bool) {
     class.pointed={session.pointed == id}
     transform={moved_to(place.at)}
     data-tip="{place.name}: {describe(place)}"
-    on.click={session.choose(id)}
+    on.click={if @is_choice { session.choose(id) }}
     on.pointerenter={if @is_choice { session.point_at(id) }}
     on.pointerleave={session.point_at(none)}
   >

@@ -8,3 +8,6 @@
 .route-expected { stroke: var(--theirs); stroke-width: 3.5; stroke-dasharray: 11 9 }
 .sight { fill: none; stroke: #fff; opacity: .24; stroke-linecap: round; stroke-linejoin: round }
 .hunger { stroke: var(--hunger); stroke-width: 14; stroke-linecap: round; opacity: .55 }
+
+.route-flown { stroke: var(--theirs); stroke-width: 5 }
+.route-worn { stroke: var(--theirs); stroke-width: 9; opacity: .1 }

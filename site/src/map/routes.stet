@@ -6,7 +6,7 @@ import ../rules/migration { sight_km }
 import ../session
 import ./paths { moved_to, through, xy }
 
-pub type Ink = yours | proposed | faded | expected
+pub type Ink = yours | proposed | faded | expected | flown | worn
 
 pub view Route(path: [PlaceId], land: Land, ink: Ink) {
   <polyline class="route route-{ink.name}" points={through(path, land)}/>
@@ -25,7 +25,22 @@ pub view Outlook(game: Game) {
       <Expected outlook={forecast(plan, game.flock, game.land)} land={game.land}/>
       <Route path={game.journeys[0].course} land={game.land} ink={:faded}/>
     }
-    :over => {}
+    :over => <History game={game} upto={game.journeys.size - 1}/>
+  }
+}
+
+// One journey, over the tracks that those before it have worn.
+pub view History(game: Game, upto: Int) {
+  shown = game.journeys.get(upto) else return
+
+  if shown.plan is none {
+    <Route path={shown.course} land={game.land} ink={:yours}/>
+  } else {
+    for i in 1..upto {
+      <Route path={game.journeys[i].course} land={game.land} ink={:worn}/>
+    }
+    <Route path={game.journeys[0].course} land={game.land} ink={:faded}/>
+    <Route path={shown.course} land={game.land} ink={:flown}/>
   }
 }
 

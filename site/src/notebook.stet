@@ -1,0 +1,22 @@
+// Which page of the notebook is open, and what's picked out on it. The map follows along.
+import ./session
+
+pub table Section | title: Str {
+  journal         | "Journal"
+  atlas           | "Atlas"
+}
+
+pub var section = Section.journal
+
+var picked_journey: Size? = none
+
+// The position of the journey that the atlas is open at, which starts as the latest.
+pub live plate: Int = min(@picked_journey else Int.max_value(), session.current.journeys.size - 1)
+
+pub fn turn_to(next: Section) {
+  session.skip_flight()
+  @section = next
+  @picked_journey = none
+}
+
+pub fn pick_journey(index: Size) { @picked_journey = index }
