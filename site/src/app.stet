@@ -4,6 +4,7 @@ import ./map/chart { Chart }
 import ./notebook
 import ./panel/atlas { Atlas }
 import ./panel/journal { Journal }
+import ./panel/roster { Roster }
 import ./session
 
 view Page() {
@@ -24,6 +25,7 @@ view Page() {
         match notebook.section {
           :journal => <Journal game={session.current}/>
           :atlas => <Atlas game={session.current}/>
+          :flock => <Roster game={session.current}/>
         }
       </tabs.Panel>
     </div>

@@ -1,22 +1,31 @@
 // Which page of the notebook is open, and what's picked out on it. The map follows along.
+import ./rules/crane { Crane }
+import ./rules/flock { leader }
 import ./session
 
 pub table Section | title: Str {
   journal         | "Journal"
   atlas           | "Atlas"
+  flock           | "Flock"
 }
 
 pub var section = Section.journal
 
 var picked_journey: Size? = none
+var picked_bird: Size? = none
 
 // The position of the journey that the atlas is open at, which starts as the latest.
 pub live plate: Int = min(@picked_journey else Int.max_value(), session.current.journeys.size - 1)
+
+pub live bird: Crane? = session.current.birds().first_where(crane => @picked_bird == crane.band.id)
+  else leader(session.current.birds())
 
 pub fn turn_to(next: Section) {
   session.skip_flight()
   @section = next
   @picked_journey = none
+  @picked_bird = none
 }
 
 pub fn pick_journey(index: Size) { @picked_journey = index }
+pub fn pick_bird(id: Size) { @picked_bird = id }

@@ -7,7 +7,7 @@ import ../rules/land { Place, PlaceId, coast, nest }
 import ../session
 import ../words { describe }
 import ./paths { moved_to }
-import ./routes { History, Outlook }
+import ./routes { History, Outlook, Route }
 import ./scenery { Scenery }
 import ./sky { Sky }
 import ./symbols { Symbol }
@@ -21,9 +21,18 @@ pub view Chart(game: Game) {
           match notebook.section {
             :journal => <Outlook game={game}/>
             :atlas => <History game={game} upto={notebook.plate}/>
+            :flock => if notebook.bird is some(bird) and game.stage is not :practice(_) {
+              <Route path={bird.route} land={game.land} ink={:flown}/>
+            }
           }
           for id, place in game.land.places key id {
-            <Marker id={id} place={place} is_known={is_lit(id, game)}/>
+            if notebook.section == :flock and notebook.bird is some(bird) {
+              if bird.memory.get(id) is some(food) {
+                <Marker id={id} place={Place { ..place, food }} is_known={true}/>
+              }
+            } else {
+              <Marker id={id} place={place} is_known={is_lit(id, game)}/>
+            }
           }
         </svg>
         <Sky game={game}/>

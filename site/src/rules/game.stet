@@ -56,6 +56,11 @@ pub fn Game.after(self, moves: [Move]) -> Game {
   game
 }
 
+// The flock as it is this moment. While it's being led, `flock` has the birds as they set out.
+pub fn Game.birds(self) -> List<Crane> {
+  if @stage is :leading(escort) { escort.trips.map(trip => trip.crane) } else { @flock }
+}
+
 pub fn Game.whereabouts(self) -> PlaceId {
   if @stage is :leading(escort) { return escort.here() }
   @journeys.last()?.date.season.to else nest

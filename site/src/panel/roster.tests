@@ -1,0 +1,28 @@
+import test_tabs { css }
+import ../helpers { fly, open_after, open_game, read_all, summer }
+
+with test_tabs
+
+test "a chick that went by van has no memory of that stop, and less experience" {
+  tab = open_game(summer)
+  fly(tab, ["Hollow Fen", "Crow Oak"])
+  expect tab.has_text(css(".alert"), "Dash and Greta went by van")
+  tab.click("Flock")
+
+  // Ada has made five practice stops, and three on the journey if you count its start.
+  expect read_all(tab, "tr:has(.badge) td") == ["Ada leader", "1", "0", "8", "4"]
+  expect read_all(tab, ".place text") == ["Cradle Marsh", "Hollow Fen", "Cinder Mill", "Crow Oak"]
+  tab.click("Dash")
+  expect read_all(tab, "tr:has([aria-pressed=true]) td") == ["Dash", "1", "0", "7", "3"]
+  expect read_all(tab, ".place text") == ["Cradle Marsh", "Hollow Fen", "Cinder Mill"]
+}
+
+test "a new chick knows only the nest, and two elders can remember one marsh differently" {
+  tab = open_after(8)
+  tab.click("Flock")
+  expect tab.count(css("#place-13 .food-thin")) == 1
+  tab.click("Milo")
+  expect tab.count(css("#place-13 .food-fair")) == 1
+  tab.click("Quill")
+  expect read_all(tab, ".place text") == ["Cradle Marsh"]
+}
