@@ -41,6 +41,9 @@ body, .desk { background: var(--paper) }
 .notebook h1 { flex: 1; font-size: clamp(1.35rem, 2.2vw, 1.9rem); font-style: italic; font-weight: 600 }
 .notebook [tabindex="-1"] { outline: none }
 
+
+/* This shares a line with the tabs. */
+.notebook .standing { height: 0; margin-block: -.7rem; translate: 0 .55rem; text-align: end; color: var(--muted-foreground) }
 .notebook [role=tabpanel] { padding: 0; margin: 0 }
 
 .page h2 { font: 600 1.5rem var(--font-heading) }

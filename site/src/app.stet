@@ -5,6 +5,7 @@ import ./notebook
 import ./panel/atlas { Atlas }
 import ./panel/journal { Journal }
 import ./panel/roster { Roster }
+import ./rules/game { last_autumn }
 import ./session
 
 view Page() {
@@ -12,6 +13,9 @@ view Page() {
     <Chart game={session.current}/>
     <div class="notebook">
       <header><h1>"Teaching Cranes the Way"</h1></header>
+      <p class="standing">
+        "Year {session.current.date.year} of {last_autumn.year} · {session.current.flock.size.with_noun("crane", "cranes")}"
+      </p>
       <tabs.Tabs
         id="sections"
         aria-label="Notebook"

@@ -3,10 +3,12 @@ import ../rules/game { Game }
 import ../story
 import ./raising { Leading, Practice }
 import ./report { Report }
+import ./roost { Roost }
 import ./season { SeasonAhead }
 
 pub view Journal(game: Game) {
   <section class="page journal" tabindex="-1">
+    <Roost game={game}/>
     if game.journeys.last() is some(journey) {
       <Report journey={journey} land={game.land} news={story.news(game)}/>
     }
