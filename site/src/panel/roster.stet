@@ -6,14 +6,13 @@ import ../rules/crane { Crane, name_of }
 import ../rules/flock { leader }
 import ../rules/game { Game }
 
-data Row { id: Size, name: Text, generation: Int, age: Int, experience: Int, places: Int }
+data Row { id: Size, name: Text, age: Int, experience: Int, places: Int }
 pub Row is fields.Fields
 
 fn row_of(crane: Crane, year: Int) -> Row {
   Row {
     id: crane.band.id,
     name: crane.name(),
-    generation: crane.band.generation,
     age: crane.age(year),
     experience: crane.experience,
     places: crane.memory.size,
@@ -22,11 +21,10 @@ fn row_of(crane: Crane, year: Int) -> Row {
 
 pub view Roster(game: Game) {
   live columns = [
-    data_table.column("name", "Name"),
-    data_table.column("generation", "Gen.", numeric: true),
-    data_table.column("age", "Age", numeric: true),
-    data_table.column("experience", "Stops made", numeric: true),
-    data_table.column("places", "Places", numeric: true),
+    data_table.column("name", "Name", width: 125),
+    data_table.column("age", "Age", width: 60, numeric: true),
+    data_table.column("experience", "Stops", width: 85, numeric: true),
+    data_table.column("places", "Places", width: 80, numeric: true),
   ]
   live rows = game.birds().map(crane => row_of(crane, game.date.year))
   live table =
@@ -67,7 +65,7 @@ view Profile(bird: Crane, game: Game) {
     <h2>{bird.name()}</h2>
     <p>
       if bird.band.parent is some(parent) {
-        "Hatched to {name_of(parent)} in year {bird.band.hatch_year}. "
+        "Hatched to {name_of(parent)} in year {bird.band.hatch_year}, in generation {bird.band.generation}. "
       } else {
         "Raised by you. "
       }

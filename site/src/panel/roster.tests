@@ -10,10 +10,10 @@ test "a chick that went by van has no memory of that stop, and less experience" 
   tab.click("Flock")
 
   // Ada has made five practice stops, and three on the journey if you count its start.
-  expect read_all(tab, "tr:has(.badge) td") == ["Ada leader", "1", "0", "8", "4"]
+  expect read_all(tab, "tr:has(.badge) td") == ["Ada leader", "0", "8", "4"]
   expect read_all(tab, ".place text") == ["Cradle Marsh", "Hollow Fen", "Cinder Mill", "Crow Oak"]
   tab.click("Dash")
-  expect read_all(tab, "tr:has([aria-pressed=true]) td") == ["Dash", "1", "0", "7", "3"]
+  expect read_all(tab, "tr:has([aria-pressed=true]) td") == ["Dash", "0", "7", "3"]
   expect read_all(tab, ".place text") == ["Cradle Marsh", "Hollow Fen", "Cinder Mill"]
 }
 
@@ -23,6 +23,7 @@ test "a new chick knows only the nest, and two elders can remember one marsh dif
   expect tab.count(css("#place-13 .food-thin")) == 1
   tab.click("Milo")
   expect tab.count(css("#place-13 .food-fair")) == 1
+  expect tab.has_text(css(".profile"), "in year 4, in generation 2.")
   tab.click("Quill")
   expect read_all(tab, ".place text") == ["Cradle Marsh"]
 }
