@@ -1,9 +1,11 @@
+import icons { Icon }
 import widgets/tabs
 import widgets/tooltips
 import ./map/chart { Chart }
 import ./notebook
 import ./panel/atlas { Atlas }
 import ./panel/journal { Journal }
+import ./panel/new_flock { NewFlock }
 import ./panel/roster { Roster }
 import ./rules/game { last_autumn }
 import ./session
@@ -12,7 +14,17 @@ view Page() {
   <main class="desk light">
     <Chart game={session.current}/>
     <div class="notebook">
-      <header><h1>"Teaching Cranes the Way"</h1></header>
+      <header>
+        <h1>"Teaching Cranes the Way"</h1>
+        <button
+          class="ghost icon"
+          aria-label="New flock"
+          data-tip="New flock"
+          on.click={notebook.open(:new_flock)}
+        >
+          <Icon name={icons.rotate_ccw}/>
+        </button>
+      </header>
       <p class="standing">
         "Year {session.current.date.year} of {last_autumn.year} · {session.current.flock.size.with_noun("crane", "cranes")}"
       </p>
@@ -33,6 +45,7 @@ view Page() {
         }
       </tabs.Panel>
     </div>
+    if notebook.dialog == some(:new_flock) { <NewFlock/> }
     <tooltips.Tooltips/>
   </main>
 }

@@ -9,7 +9,10 @@ pub table Section | title: Str {
   flock           | "Flock"
 }
 
+pub type Dialog = new_flock | guide
+
 pub var section = Section.journal
+pub var dialog: Dialog? = none
 
 var picked_journey: Size? = none
 var picked_bird: Size? = none
@@ -26,6 +29,9 @@ pub fn turn_to(next: Section) {
   @picked_journey = none
   @picked_bird = none
 }
+
+pub fn open(wanted: Dialog) { @dialog = wanted }
+pub fn close() { @dialog = none }
 
 pub fn pick_journey(index: Size) { @picked_journey = index }
 pub fn pick_bird(id: Size) { @picked_bird = id }

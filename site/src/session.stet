@@ -57,6 +57,11 @@ pub fn undo_restoration() {
   @save.change(it => if it.moves.last() is some(:restore(_)) { _ = it.moves.pop() })
 }
 
+pub fn start_over(map: MapNumber) {
+  skip_flight()
+  @save.set(Save { seed: map })
+}
+
 fn play(move: Move) {
   if @playback is not none { return }
   earlier = copy @latest

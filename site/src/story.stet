@@ -1,6 +1,7 @@
 // Tells what happened, in sentences.
 import ./rules/crane { Crane }
 import ./rules/game { Game }
+import ./rules/hopes { Hope }
 import ./rules/journey { Journey }
 import ./rules/land { Land }
 import ./rules/trip { Trip }
@@ -59,6 +60,10 @@ pub fn news(game: Game) -> List<Text> {
       and not game.flock.is_empty()
       and not game.flock.any(crane => crane.is_founder()) {
     lines.push("No bird in the flock remembers you now.")
+  }
+
+  for hope in Hope.all {
+    if hope.met_on(game.journeys, game.land) == journey.date { lines.push("★ {hope.title}.") }
   }
 
   shifts = game.news.shifts

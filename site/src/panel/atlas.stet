@@ -6,6 +6,7 @@ import ../rules/journey { Journey }
 import ../rules/land { Land, stopovers }
 import ../rules/tradition { inherited, threads }
 import ../words { km }
+import ./ending { Hopes }
 import ./report { Report }
 
 pub view Atlas(game: Game) {
@@ -28,6 +29,7 @@ pub view Atlas(game: Game) {
     } else {
       <p class="empty">"The atlas is blank. Its first plate will be the journey that you lead."</p>
     }
+    <Hopes game={game}/>
   </section>
 }
 

@@ -1,6 +1,7 @@
 // Says where the game stands, and offers the next move.
 import ../rules/game { Game }
 import ../story
+import ./ending { Ending, Hopes }
 import ./raising { Leading, Practice }
 import ./report { Report }
 import ./roost { Roost }
@@ -13,10 +14,13 @@ pub view Journal(game: Game) {
       <Report journey={journey} land={game.land} news={story.news(game)}/>
     }
     match game.stage {
-      :practice(school) => <Practice school={school} land={game.land}/>
+      :practice(school) => {
+        <Practice school={school} land={game.land}/>
+        <Hopes game={game}/>
+      }
       :leading(escort) => <Leading escort={escort} land={game.land}/>
       :wild(plan) => <SeasonAhead game={game} plan={plan}/>
-      :over => <h2>"The end"</h2>
+      :over => <Ending game={game}/>
     }
   </section>
 }

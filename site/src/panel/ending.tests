@@ -1,0 +1,51 @@
+import test_tabs { css, wait }
+import ../helpers { open_after, read_all }
+
+with test_tabs
+
+test "a tended flock outlives its founders, and the ending counts what they forgot" {
+  tab = open_after(19, tend: true)
+  expect read_all(tab, ".journal h2") == ["They know the way"]
+  expect tab.has_text(css(".epilogue"), "1,829 km. This autumn 40 cranes")
+  expect tab.has_text(css(".epilogue"), "in 1,030 km")
+  taught = [2, 26, 8, 4, 6, 16, 17, 13, 20, 11, 19, 15]
+  faint = taught.sum(id => tab.count(css("#place-{id}.unknown")))
+  expect faint > 0 and tab.has_text(css(".epilogue"), "Of your 12 stops, {faint} have passed")
+
+  // Three of its four stops are yours, and 1,030 km is 22% more than the straight line's 844.
+  expect read_all(tab, ".hopes li:not(.met) span") == [Hope.their_own.title, Hope.straight.title]
+  expect read_all(tab, ".hopes small")[0] == "Autumn, year 3"
+}
+
+test "a neglected flock dies out, and every page still draws" {
+  tab = open_after(19)
+  expect read_all(tab, ".journal h2") == ["The sky is empty"]
+    and tab.count(css(".bird, .figure")) == 0
+  tab.click("Open the atlas")
+
+  // Cleo, the last founder, stayed behind in the spring of year 7, and two birds arrived without
+  // her.
+  expect read_all(tab, ".hopes small") == ["Autumn, year 3", "Autumn, year 7"]
+  tab.click("Flock")
+  expect tab.is_visible("No cranes are left.")
+}
+
+test "starting over needs a real map number, can be canceled, and stops a flight" {
+  tab = open_after(1)
+  tab.click("New flock")
+  for mistake in ["", "0", "ten"] {
+    tab.type("Map number", "5")
+    tab.type("Map number", mistake)
+    expect tab.is_disabled("Hatch the eggs")
+  }
+
+  tab.click("Cancel")
+
+  tab.click("Watch them fly north")
+  tab.click("New flock")
+  tab.type("Map number", "4")
+  tab.click("Hatch the eggs")
+  expect read_all(tab, ".place text") == Game(4).land.places.map(place => place.name)
+  wait(15s)
+  expect read_all(tab, ".journal h2") == ["Practice flight 1 of 5"]
+}

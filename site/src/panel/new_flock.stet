@@ -1,0 +1,29 @@
+// Asks before starting over, and lets the player choose a map.
+import widgets/dialog
+import ../notebook
+import ../session { MapNumber }
+
+pub view NewFlock() {
+  var seed: MapNumber? = MapNumber.of(1 + Random.below(9999))
+
+  fn start() {
+    session.start_over(@seed else return)
+    notebook.turn_to(:journal)
+    notebook.close()
+  }
+
+  <dialog.Dialog aria-label="Raise a new flock" on.close={notebook.close()}>
+    <form on.submit={start()}>
+      <h2>"Raise a new flock"</h2>
+      <p>"Your flock on map {session.current.seed} will be lost, and so will its atlas."</p>
+      <label>"Map number" <input inputmode="numeric" value={edit @seed}/></label>
+      <p class="muted">
+        "Any number from 1 to 9999. A friend who types the same one gets the same country."
+      </p>
+      <footer>
+        <button type="button" on.click={notebook.close()}>"Cancel"</button>
+        <button class="primary" disabled={@seed is none}>"Hatch the eggs"</button>
+      </footer>
+    </form>
+  </dialog.Dialog>
+}
