@@ -35,6 +35,12 @@ body, .desk { background: var(--paper) }
   .desk > :first-child { position: relative; top: 0 }
 }
 
+/* On a tall phone the map stays in view, so that a flight can be watched from anywhere in the journal. */
+@media (max-width: 56rem) and (max-aspect-ratio: 3 / 5) {
+  .desk > :first-child { position: sticky; z-index: 5 }
+  html { scroll-padding-top: 100vw }
+}
+
 .notebook, .page { display: flex; flex-direction: column; flex: 1; align-self: stretch; gap: .7rem }
 .notebook > header { display: flex; align-items: center; gap: .2rem }
 .notebook :is(h1, h2, h3, p, ul, ol, dl) { margin: 0 }
@@ -55,6 +61,8 @@ body, .desk { background: var(--paper) }
   text-transform: uppercase;
   color: var(--muted-foreground);
 }
+
+.toasts { --toasts-inset: 1rem 1rem auto auto }
 
 .choices { display: grid; gap: .35rem }
 

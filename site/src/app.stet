@@ -1,9 +1,11 @@
 import icons { Icon }
 import widgets/tabs
+import widgets/toasts
 import widgets/tooltips
 import ./map/chart { Chart }
 import ./notebook
 import ./panel/atlas { Atlas }
+import ./panel/guide { Guide }
 import ./panel/journal { Journal }
 import ./panel/new_flock { NewFlock }
 import ./panel/roster { Roster }
@@ -16,6 +18,14 @@ view Page() {
     <div class="notebook">
       <header>
         <h1>"Teaching Cranes the Way"</h1>
+        <button
+          class="ghost icon"
+          aria-label="Guide"
+          data-tip="How cranes learn"
+          on.click={notebook.open(:guide)}
+        >
+          <Icon name={icons.book_open}/>
+        </button>
         <button
           class="ghost icon"
           aria-label="New flock"
@@ -46,6 +56,8 @@ view Page() {
       </tabs.Panel>
     </div>
     if notebook.dialog == some(:new_flock) { <NewFlock/> }
+    if notebook.dialog == some(:guide) { <Guide/> }
+    <toasts.ToastList/>
     <tooltips.Tooltips/>
   </main>
 }

@@ -1,4 +1,5 @@
 import test_tabs { css, open_tab }
+import ./helpers { open_after, open_game }
 import ./rules/game { Game }
 
 with test_tabs
@@ -9,4 +10,37 @@ test "the map names every place, and draws each marsh as wet as it is" {
   expect tab.texts(css(".place text")) == land.places.map(place => place.name)
   expect tab.count(css(".place .food-rich")) == land.marshes().count(id => land.food(id) == :rich)
   expect tab.count(css(".place .food-dry")) == land.marshes().count(id => land.food(id) == :dry)
+}
+
+test "a click on a place that's out of reach says why, and the guide opens and closes" {
+  tab = open_tab("/")
+  tab.click(css("#place-17"))
+  expect tab.is_visible("The ultralight can't climb over the mountains.")
+  tab.click("Guide")
+  expect tab.texts(css("dialog li small")) == ["0 km", "110 km", "220 km", "380 km"]
+  tab.click("Back to the cranes")
+  expect tab.count(css("dialog")) == 0
+}
+
+test "every section fits a phone" {
+  set_time_limit(120s)
+  tab = open_after(9, tend: true)
+  tab.resize(360, 760)
+  for section in ["Atlas", "Flock", "Journal"] {
+    tab.click(section)
+    expect not tab.overflows_horizontally(css("html"))
+  }
+}
+
+test "a damaged save starts a new game, and moves that make no sense are passed over" {
+  tab = open_game([:migrate, :fly_to(999), :restore(-4), :fly_to(2)])
+  expect tab.is_visible("Practice flight 2 of 5")
+  tab.store(:local, "cranes", "nonsense")
+  tab.reload()
+  expect tab.is_visible("Practice flight 1 of 5")
+}
+
+test "clicking at random breaks nothing" {
+  set_time_limit(120s)
+  open_after(each(0, 5)).run_random_steps(30)
 }

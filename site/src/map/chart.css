@@ -23,9 +23,9 @@ svg { display: block; width: 100% }
 .place.home text { font: bold 20px var(--font-heading); letter-spacing: .04em }
 
 .halo { fill: transparent; stroke-width: 2.5; transition: fill .2s }
-.open { cursor: pointer }
-.open .halo { fill: #fff6; stroke: var(--yours); animation: beckon 1.4s ease-in-out infinite alternate }
-.place.pointed .halo { fill: #fffd; stroke: var(--yours); animation: none }
+.open .halo { fill: #fff7; stroke: #fff }
+.piloted .open .halo { stroke: var(--yours); animation: beckon 1.4s ease-in-out infinite alternate }
+.chart .place.pointed .halo { fill: #fffd; stroke: var(--yours); animation: none }
 
 @keyframes beckon { to { stroke-opacity: .25 } }
 

@@ -1,38 +1,32 @@
-// The big map.
+// The big map. What's drawn on it depends on which section of the notebook is open.
 import extra/zoomable { Zoomable }
+import widgets/toasts
 import ../notebook
+import ../refusals { refusal }
+import ../rules/crane { Crane }
 import ../rules/flock { is_remembered }
 import ../rules/game { Game }
 import ../rules/land { Place, PlaceId, coast, nest }
 import ../session
 import ../words { describe }
 import ./paths { moved_to }
-import ./routes { History, Outlook, Route }
+import ./routes { History, Legend, Outlook, Route }
 import ./scenery { Scenery }
 import ./sky { Sky }
 import ./symbols { Symbol }
 
+live takes_clicks = notebook.section == :journal and session.airborne is none
+
 pub view Chart(game: Game) {
-  <div class="chart">
+  <div class="chart" class.piloted={game.journeys.is_empty()}>
     <Zoomable label="The flyway" most={3.0}>
       <div class="layers">
         <svg viewBox="0 0 1000 1000" role="img" aria-label="A map of the flyway">
           <Scenery land={session.opening.land} seed={game.seed} season={game.date.season}/>
-          match notebook.section {
-            :journal => <Outlook game={game}/>
-            :atlas => <History game={game} upto={notebook.plate}/>
-            :flock => if notebook.bird is some(bird) and game.stage is not :practice(_) {
-              <Route path={bird.route} land={game.land} ink={:flown}/>
-            }
-          }
-          for id, place in game.land.places key id {
-            if notebook.section == :flock and notebook.bird is some(bird) {
-              if bird.memory.get(id) is some(food) {
-                <Marker id={id} place={Place { ..place, food }} is_known={true}/>
-              }
-            } else {
-              <Marker id={id} place={place} is_known={is_lit(id, game)}/>
-            }
+          if notebook.section == :flock and notebook.bird is some(bird) {
+            <Recollection bird={bird} game={game}/>
+          } else {
+            <Country game={game}/>
           }
         </svg>
         <Sky game={game}/>
@@ -42,38 +36,62 @@ pub view Chart(game: Game) {
 }
 
 // Once the cranes are on their own, the places that none of them remembers are faint.
-fn is_lit(id: PlaceId, game: Game) -> Bool {
-  game.journeys.is_empty() or is_remembered(game.flock, id)
+view Country(game: Game) {
+  live is_wild = not game.journeys.is_empty()
+
+  if notebook.section == :atlas {
+    <History game={game} upto={notebook.plate}/>
+  } else {
+    <Outlook game={game}/>
+  }
+  if @is_wild { <Legend/> }
+  for id, place in game.land.places key id {
+    <Marker id={id} place={place} is_unknown={@is_wild and not is_remembered(game.flock, id)}/>
+  }
+}
+
+// The map in one bird's head.
+view Recollection(bird: Crane, game: Game) {
+  if game.stage is not :practice(_) {
+    <Route path={bird.route} land={game.land} ink={:flown}/>
+  }
+  for id, place in game.land.places key id {
+    if bird.memory.get(id) is some(food) { <Marker id={id} place={Place { ..place, food }}/> }
+  }
 }
 
 // The journal has a button for each choice too, so a marker doesn't need to take the focus.
-view Marker(id: PlaceId, place: Place, is_known: Bool) {
-  live is_choice =
-    session.choices.has(id) and session.airborne is none and notebook.section == :journal
+view Marker(id: PlaceId, place: Place, is_unknown: Bool = false) {
+  live is_choice = @takes_clicks and session.choices.has(id)
   live is_out_of_the_way =
     session.offers.any(offer => offer.place == id and not offer.prospect.is_on_course)
+
+  fn pick() {
+    if not @takes_clicks { return }
+    if @is_choice { session.choose(id) } else { toasts.show(refusal(id, session.current)) }
+  }
 
   <g
     id="place-{id}"
     class="place"
     role="presentation"
     class.home={place.kind == :home}
-    class.unknown={not is_known}
+    class.unknown={is_unknown}
     class.choosable={@is_choice}
     class.open={@is_choice and not @is_out_of_the_way}
-    class.pointed={session.pointed == id}
+    class.pointed={@is_choice and session.pointed == id}
     transform={moved_to(place.at)}
-    data-tip="{place.name}: {describe(place)}"
-    on.click={if @is_choice { session.choose(id) }}
+    data-tip="{place.name}: {describe(place)}{if is_unknown { ", unknown to the flock" } else { "" }}"
+    on.click={pick()}
     on.pointerenter={if @is_choice { session.point_at(id) }}
     on.pointerleave={session.point_at(none)}
   >
-    <circle class="halo" cy="-3" r="34"/>
+    <circle class="halo" cy="-6" r="29"/>
     <Symbol kind={place.kind} food={place.food}/>
     <text y={label_offset(id)}>{place.name}</text>
   </g>
 }
 
 fn label_offset(id: PlaceId) -> Int {
-  if id == nest { -31 } else if id == coast { 48 } else { 31 }
+  if id == nest { -31 } else if id == coast { 48 } else { 34 }
 }

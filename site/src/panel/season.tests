@@ -1,4 +1,4 @@
-import test_tabs { css, open_tab, wait }
+import test_tabs { css, open_tab, role, wait }
 import ../helpers { open_after, read_all }
 
 with test_tabs
@@ -15,7 +15,7 @@ test "only one marsh can be restored, until that's undone or the season turns" {
   expect tab.count(css("#place-17 .food-dry")) == 1 and tab.is_visible("You restored Fox Bog.")
 
   tab.click("Watch them fly north")
-  expect not tab.is_visible("Undo") and tab.is_disabled("Watch them fly north")
+  expect not tab.is_visible(role(:button, "Undo")) and tab.is_disabled("Watch them fly north")
   tab.click("Skip")
   tab.click("Restore Sorrel Flats")
   expect read_all(tab, ".journal h2") == ["Autumn, year 2"]

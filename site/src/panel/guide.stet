@@ -1,0 +1,41 @@
+// Explains the rules.
+import widgets/dialog
+import ../map/symbols { InlineSymbol }
+import ../notebook
+import ../rules/crane { chick_endurance }
+import ../rules/land { Food }
+
+pub view Guide() {
+  <dialog.Dialog aria-label="How cranes learn" class="guide" on.close={notebook.close()}>
+    <h2 tabindex="-1" autofocus>"How cranes learn"</h2>
+    <p>
+      <b>"A crane knows only the places where it has landed. "</b>
+      "A chick that rides in the van, or strays for a night, misses that stop."
+    </p>
+    <p>
+      <b>"The most experienced bird leads. "</b>
+      "That's the one that has made the most stops. It retraces its last journey, with one change at most, "
+      "and only through places that someone in the flock remembers. If birds disagree about a marsh, the most experienced is believed, right or wrong."
+    </p>
+    <p>
+      <b>"You can tempt them. "</b>
+      "If a marsh in the pale band along their route is rich, and that's news to them, they'll drop in. "
+      "They do so once a journey at most, and it's how to show them a straighter way."
+    </p>
+    <p>
+      <b>"Marshes keep drying out. "</b>
+      "A wild chick flies {chick_endurance} km on a full stomach. Hungry birds give up or die, bobcats hunt dry ground, "
+      "and a well fed spring brings more chicks. A meal is worth:"
+    </p>
+    <ul>
+      for food in Food.all {
+        <li>
+          <InlineSymbol kind={:marsh} food={food}/> <b>{food.name}</b> <small>"{food.km} km"</small>
+        </li>
+      }
+    </ul>
+    <footer>
+      <button class="primary" on.click={notebook.close()}>"Back to the cranes"</button>
+    </footer>
+  </dialog.Dialog>
+}
