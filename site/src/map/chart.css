@@ -27,7 +27,7 @@ svg { display: block; width: 100% }
 .piloted .open .halo { stroke: var(--yours); animation: beckon 1.4s ease-in-out infinite alternate }
 .chart .place.pointed .halo { fill: #fffd; stroke: var(--yours); animation: none }
 
-@keyframes beckon { to { stroke-opacity: .25 } }
+@keyframes beckon { to { stroke-opacity: .45 } }
 
 .place { transition: opacity .6s }
 .place.choosable { cursor: pointer }

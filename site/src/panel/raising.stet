@@ -10,7 +10,7 @@ pub view Practice(school: School, land: Land) {
   <h2>"Practice flight {school.outings.size + 1} of {practice_flights}"</h2>
   <p>
     "Eight orphaned chicks think that your ultralight is their mother. They have never migrated, "
-    "and nobody else can show them how. Take them out before the cold comes."
+    "and nobody else can show them how. Train them now, then lead them south just once."
   </p>
   <div class="gauges">
     <Gauge

@@ -21,10 +21,10 @@ fn row_of(crane: Crane, year: Int) -> Row {
 
 pub view Roster(game: Game) {
   live columns = [
-    data_table.column("name", "Name", width: 125),
-    data_table.column("age", "Age", width: 60, numeric: true),
-    data_table.column("experience", "Stops", width: 85, numeric: true),
-    data_table.column("places", "Places", width: 80, numeric: true),
+    data_table.column("name", "Name", width: 115),
+    data_table.column("age", "Age", width: 72, numeric: true),
+    data_table.column("experience", "Stops", width: 80, numeric: true),
+    data_table.column("places", "Places", width: 76, numeric: true),
   ]
   live rows = game.birds().map(crane => row_of(crane, game.date.year))
   live table =

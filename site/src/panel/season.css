@@ -7,3 +7,8 @@ summary { font-weight: normal; color: var(--muted-foreground) }
 .launch { position: sticky; bottom: 0; margin-top: auto; display: flex; gap: .5rem; padding-block: .5rem; background: var(--paper) }
 .launch button { min-height: 2.75rem }
 .launch .primary { flex: 1; font-size: 1rem }
+
+/* On a phone it would cover the forecast and the marshes, which should be seen first. */
+@media (max-width: 56rem) {
+  .launch { position: static }
+}

@@ -7,8 +7,8 @@ pub table Hope | title: Str {
   taught       | "A wild chick reaches Winter Bay"
   thriving     | "Thirty cranes arrive together"
   outlived     | "A flock that never knew you finds the way"
-  their_own    | "Most of the stops are ones that you didn't lead them by"
-  straight     | "The route is within a tenth of a straight line"
+  their_own    | "Most of their stops are their own, and not yours"
+  straight     | "The route is at most 10% longer than a straight line"
 }
 
 // The date of the first journey that met this hope.
