@@ -72,7 +72,7 @@ pub view Leading(escort: Escort, land: Land) {
   </div>
   if not @passengers.is_empty() {
     <p class="alert warning" role="status">
-      "{names(@passengers)} went by van, and will have no memory of this stop."
+      "{names(@passengers)} went by van, and missed this stop."
     </p>
   }
 }

@@ -36,7 +36,8 @@ pub fn Escort.too_hungry_for(self, place: PlaceId, land: Land) -> Int {
   @trips.count(trip => trip.reserve < land.km(@here(), place))
 }
 
-// A chick that's too hungry or too wary goes by van, and doesn't see this stop.
+// A chick that's too hungry or too wary goes by van, and doesn't see this stop. With the sea in
+// sight, they all fly the last leg.
 pub fn Escort.fly_to(edit self, place: PlaceId, land: Land, edit rng: Rng) {
   proved require @here() != coast
   claim @course == old @course + [place]
