@@ -65,3 +65,32 @@ test "tending the marshes makes a flock at least twice as large" {
   neglected = seeds.sum(seed => Game(seed).after(moves_for(seed, tend: false)).flock.size)
   expect tended > 2 * neglected
 }
+
+fn played_at_random(seed: Int, edit rng: Rng) -> Game {
+  var game = Game(seed)
+  loop {
+    moves = match game.stage {
+      :practice(school) => school.choices(game.land).map(place => Move.fly_to(place))
+      :leading(escort) => escort.choices(game.land).map(place => Move.fly_to(place))
+      :wild(_) if game.restorations.has(game.date) => [Move.migrate]
+      :wild(_) => game.land.marshes().map(place => Move.restore(place))
+      :over => return game
+    }
+
+    expect game.play(rng.choice(moves) else panic("there's no move to make"))
+  }
+}
+
+test "a careless game ends only with its tenth year or its last bird, and no route loops" {
+  seed = each(100..130)
+  var rng = random.new(seed)
+  game = played_at_random(seed, edit rng)
+  expect game.journeys.size == 19 or game.flock.is_empty()
+  expect not game.flock.any(crane => crane.is_founder())
+  for journey in game.journeys {
+    expect Set.of(journey.course).size == journey.course.size
+    if journey.plan is some(flown) {
+      expect leader(journey.trips.map(trip => trip.departed))?.band.id == flown.leader
+    }
+  }
+}
