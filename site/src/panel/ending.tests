@@ -14,7 +14,9 @@ test "a tended flock outlives its founders, and the ending counts what they forg
 
   // Three of its four stops are yours, and 1,030 km is 22% more than the straight line's 844.
   expect read_all(tab, ".hopes li:not(.met) span") == [Hope.their_own.title, Hope.straight.title]
-  expect read_all(tab, ".hopes small")[0] == "Autumn, year 3"
+
+  // Twenty-seven arrived in the spring of year 6, and thirty-six that autumn.
+  expect read_all(tab, ".hopes small") == ["Autumn, year 3", "Autumn, year 6", "Spring, year 9"]
 }
 
 test "a neglected flock dies out, and every page still draws" {

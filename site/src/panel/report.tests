@@ -1,4 +1,4 @@
-import test_tabs { wait }
+import test_tabs { becomes_true, css, wait }
 import ../helpers { open_after, read_all }
 
 with test_tabs
@@ -26,4 +26,21 @@ test "a journey's outcome isn't given away while the birds are in the air" {
     "Quill, Rue and Sol hatched this summer.",
     "Hollow Fen is now dry, Moon Mere is now dry and Copper Pools is now dry.",
   ]
+}
+
+test "the first report names the chicks that rode in the van" {
+  expect read_all(open_after(1), ".report li") == [
+    "Bram, Cleo, Dash, Effie, Greta and Hugo rode part of the way in the van.",
+    "Moon Mere is now thin, Gallows Slough is now rich and Sedge Pools is now thin.",
+  ]
+}
+
+test "each bird that the report counts as lost leaves the sky, and a feather behind" {
+  tab = open_after(8)
+  tab.click("Watch them fly south")
+  expect tab.count(css(".sky .bird")) == 15
+  expect becomes_true(15s, () => tab.count(css(".feather")) == 4)
+  expect tab.count(css(".sky .bird")) == 11
+  wait(15s)
+  expect read_all(tab, ".roll span") == ["15 set out", "11 arrived", "4 died"]
 }

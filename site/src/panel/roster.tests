@@ -27,3 +27,13 @@ test "a new chick knows only the nest, and two elders can remember one marsh dif
   tab.click("Quill")
   expect read_all(tab, ".place text") == ["Cradle Marsh"]
 }
+
+test "a profile counts the places that have changed since the bird saw them" {
+  tab = open_after(1)
+  tab.click("Restore Sorrel Flats")
+  tab.click("Flock")
+
+  // Ada knows twelve stops, two homes and Cinder Mill. The winter changed three, and you a fourth.
+  expect tab.has_text(css(".profile"), "the 15 places that Ada has seen")
+  expect tab.has_text(css(".profile"), "Of those, 4 have changed since.")
+}

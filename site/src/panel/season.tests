@@ -46,6 +46,9 @@ test "hunger is forecast, and the offered restoration ends it" {
   expect tab.has_text(css(".alert"), "fly 102 km hungry, on the way to Copper Pools.")
   expect tab.count(css(".hunger")) == 1
     and tab.has_text("Restore Sorrel Flats", "102 km less hunger")
+
+  // That's the last three quarters of the leg from Sorrel Flats.
+  expect tab.attribute(css(".hunger"), "points") == "515.2,482.2 588.9,553.0"
   tab.click("Restore Sorrel Flats")
   expect tab.count(css(".hunger, .alert.danger")) == 0
 }
