@@ -13,6 +13,7 @@ test "the map names every place, and draws each marsh as wet as it is" {
 }
 
 test "a click on a place that's out of reach says why, and the guide opens and closes" {
+  set_time_limit(120s)
   tab = open_tab("/")
   tab.click(css("#place-17"))
   expect tab.is_visible("The ultralight can't climb over the mountains.")

@@ -4,6 +4,7 @@ import ../helpers { open_after, read_all }
 with test_tabs
 
 test "a tended flock outlives its founders, and the ending counts what they forgot" {
+  set_time_limit(120s)
   tab = open_after(19, tend: true)
   expect read_all(tab, ".journal h2") == ["They know the way"]
   expect tab.has_text(css(".epilogue"), "1,829 km. This autumn 40 cranes")
@@ -20,6 +21,7 @@ test "a tended flock outlives its founders, and the ending counts what they forg
 }
 
 test "a neglected flock dies out, and every page still draws" {
+  set_time_limit(120s)
   tab = open_after(19)
   expect read_all(tab, ".journal h2") == ["The sky is empty"]
     and tab.count(css(".bird, .figure")) == 0

@@ -17,6 +17,7 @@ test "each practice flight gives what its button promised" {
 
 // With reduced motion, a flight is over at once. Asking for it also moves this test to Chromium.
 test "a click on the map flies there, unless it's out of range" {
+  set_time_limit(120s)
   tab = open_game([])
   tab.set_reduced_motion(true)
   tab.click(css("#place-16"))

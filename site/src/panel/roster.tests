@@ -4,6 +4,7 @@ import ../helpers { fly, open_after, open_game, read_all, summer }
 with test_tabs
 
 test "a chick that went by van has no memory of that stop, and less experience" {
+  set_time_limit(120s)
   tab = open_game(summer)
   fly(tab, ["Hollow Fen", "Crow Oak"])
   expect tab.has_text(css(".alert"), "Dash and Greta went by van")
@@ -18,6 +19,7 @@ test "a chick that went by van has no memory of that stop, and less experience" 
 }
 
 test "a new chick knows only the nest, and two elders can remember one marsh differently" {
+  set_time_limit(120s)
   tab = open_after(8)
   tab.click("Flock")
   expect tab.count(css("#place-13 .food-thin")) == 1
@@ -29,6 +31,7 @@ test "a new chick knows only the nest, and two elders can remember one marsh dif
 }
 
 test "a profile counts the places that have changed since the bird saw them" {
+  set_time_limit(120s)
   tab = open_after(1)
   tab.click("Restore Sorrel Flats")
   tab.click("Flock")

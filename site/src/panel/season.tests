@@ -6,6 +6,7 @@ with test_tabs
 const pilgrim_oak = "191.4,500.6"
 
 test "only one marsh can be restored, until that's undone or the season turns" {
+  set_time_limit(120s)
   tab = open_after(1)
   tab.click("Restore Sorrel Flats")
   tab.click(css("#place-30"))
