@@ -1,6 +1,6 @@
 // One bird and what it knows. Other files can't write its memory, so `visit` is the only way to
 // learn.
-import ./land { Food, PlaceId, nest }
+import ./land { Food, Land, PlaceId, nest }
 
 pub const chick_endurance = 360
 
@@ -54,6 +54,23 @@ pub fn Crane.visit(edit self, place: PlaceId, food: Food) {
   @memory[place] = food
   @route.push(place)
   @experience += 1
+}
+
+// Whether this is the `earlier` bird after one more stop, with the food that's really there as its
+// only new memory.
+pub spec fn Crane.has_stopped_at(self, place: PlaceId, earlier: Crane, land: Land) -> Bool {
+  @band == earlier.band
+    and @route == earlier.route + [place]
+    and @experience == earlier.experience + 1
+    and @memory.get(place) == land.food(place)
+    and (every other: PlaceId {
+      other == place or @memory.get(other) == earlier.memory.get(other)
+    })
+}
+
+// Whether it remembers each stop on its route as that really is.
+pub spec fn Crane.recalls_truly(self, land: Land) -> Bool {
+  every place in @route { @memory.get(place) == land.food(place) }
 }
 
 pub fn Crane.start_new_route(edit self) {

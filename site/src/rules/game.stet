@@ -36,6 +36,13 @@ pub type Game {
   claim if @stage is :leading(escort) {
     escort.here() != coast and accounts_for(escort.trips, @flock)
   }
+  // Nothing dries out until the first journey is over, so the chicks' memories are all still true.
+  claim if @stage is :practice(_) {
+    every crane in @flock { crane.recalls_truly(@land) }
+  }
+  claim if @stage is :leading(escort) {
+    every trip in escort.trips { trip.crane.recalls_truly(@land) }
+  }
   // The plan that will be flown rests on the birds that are alive now.
   claim if @stage is :wild(next) {
     next.path.size >= 2
@@ -74,6 +81,11 @@ pub fn Game.play(edit self, move: Move) -> Bool {
   claim identical(@journeys, old @journeys)
     or (@journeys.size == old @journeys.size + 1
       and accounts_for(@journeys[@journeys.size - 1].trips, old @flock))
+
+  // Each bird ends it remembering the food that was really at its stops.
+  claim if @journeys.get(old @journeys.size) is some(flown) {
+    every trip in flown.trips { trip.crane.recalls_truly(old @land) }
+  }
 
   // One marsh can be restored each season, and no more.
   claim if move is :restore(place) {

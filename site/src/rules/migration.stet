@@ -20,6 +20,7 @@ pub fn migrate(flock: [Crane], plan: Plan, land: Land, date: Date, edit rng: Rng
   claim accounts_for(result.trips, flock)
   claim every trip in result.trips { plan.path.last() == trip.goal }
   claim result.plan == plan and result.date == date
+  claim every trip in result.trips { trip.crane.recalls_truly(land) }
 
   path = course(plan, flock, land)
   var trips = List<Trip>()
@@ -71,6 +72,7 @@ fn follow(path: [PlaceId], crane: Crane, may_stray: Bool, land: Land, edit rng: 
   proved require path.size >= 2
   claim identical(result.departed, crane) and path.last() == result.goal
   claim result.fate != :flying
+  claim result.crane.recalls_truly(land)
 
   var trip = set_out(crane, land, path[0], path[path.size - 1])
   for stop in path[1..path.size - 1] {

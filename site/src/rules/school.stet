@@ -43,6 +43,8 @@ pub fn School.practice(edit self, place: PlaceId, edit chicks: List<Crane>, land
     }
   }
 
+  claim every i in 0..chicks.size { chicks[i].has_stopped_at(place, (old chicks)[i], land) }
+
   lesson = lesson_at(land, place)
   @training.range += lesson.range
   @training.trust += lesson.trust

@@ -23,12 +23,14 @@ pub type Trip {
   claim every place: PlaceId {
     @crane.route.has(place) or @crane.memory.get(place) == @departed.memory.get(place)
   }
+  claim @crane.experience == @departed.experience + @crane.route.size
   claim not @crane.route.is_empty()
   claim if @fate == :arrived { @crane.route.last() == @goal }
 
 pub fn set_out(departed: Crane, land: Land, from: PlaceId, goal: PlaceId) -> Trip {
   claim identical(result.departed, departed) and result.goal == goal
   claim result.crane.route == [from] and result.fate == :flying
+  claim result.crane.recalls_truly(land)
 
   var crane = departed
   crane.start_new_route()
@@ -42,7 +44,7 @@ pub fn Trip.last_stop(self) -> PlaceId { @crane.route[@crane.route.size - 1] }
 pub fn Trip.land_at(edit self, place: PlaceId, km: Int, land: Land) {
   proved require @fate == :flying
   claim identical(@departed, old @departed) and @goal == old @goal
-  claim @crane.route == old @crane.route + [place]
+  claim @crane.has_stopped_at(place, old @crane, land)
   claim @fate == if place == @goal { Fate.arrived } else { Fate.flying }
 
   @crane.visit(place, land.food(place))
