@@ -82,9 +82,11 @@ pub fn Game.play(edit self, move: Move) -> Bool {
     or (@journeys.size == old @journeys.size + 1
       and accounts_for(@journeys[@journeys.size - 1].trips, old @flock))
 
-  // Each bird ends it remembering the food that was really at its stops.
+  // Each bird's memories of it, and its fate, fit the land as that really was.
   claim if @journeys.get(old @journeys.size) is some(flown) {
-    every trip in flown.trips { trip.crane.recalls_truly(old @land) }
+    every trip in flown.trips {
+      trip.crane.recalls_truly(old @land) and trip.ends_plausibly(old @land)
+    }
   }
 
   // One marsh can be restored each season, and no more.

@@ -20,7 +20,7 @@ pub fn migrate(flock: [Crane], plan: Plan, land: Land, date: Date, edit rng: Rng
   claim accounts_for(result.trips, flock)
   claim every trip in result.trips { plan.path.last() == trip.goal }
   claim result.plan == plan and result.date == date
-  claim every trip in result.trips { trip.crane.recalls_truly(land) }
+  claim every trip in result.trips { trip.crane.recalls_truly(land) and trip.ends_plausibly(land) }
 
   path = course(plan, flock, land)
   var trips = List<Trip>()
@@ -72,7 +72,7 @@ fn follow(path: [PlaceId], crane: Crane, may_stray: Bool, land: Land, edit rng: 
   proved require path.size >= 2
   claim identical(result.departed, crane) and path.last() == result.goal
   claim result.fate != :flying
-  claim result.crane.recalls_truly(land)
+  claim result.crane.recalls_truly(land) and result.ends_plausibly(land)
 
   var trip = set_out(crane, land, path[0], path[path.size - 1])
   for stop in path[1..path.size - 1] {
@@ -97,6 +97,12 @@ fn refuge(missed: PlaceId, path: [PlaceId], trip: Trip, land: Land, edit rng: Rn
 
 fn fly_leg(edit trip: Trip, to: PlaceId, land: Land, edit rng: Rng) {
   proved require trip.fate == :flying
+  claim trip.ends_plausibly(land)
+
+  // Hunger never stops a bird that has eaten enough for the leg.
+  claim if trip.fate is :settled | :exhausted {
+    old trip.reserve < land.km((old trip).last_stop(), to)
+  }
 
   km = land.km(trip.last_stop(), to)
   if rng.chance(hunger_risk(km - trip.reserve)) {

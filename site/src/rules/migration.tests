@@ -1,6 +1,6 @@
 import ./journey { Tally }
 import ./land { coast, nest }
-import ./samples { fen, pan, pond, small_land, veteran }
+import ./samples { fen, mill, pan, pond, small_land, veteran }
 
 const by_the_marshes = Plan { path: [nest, pond, fen, coast], leader: 0, change: :repeat }
 const straight = Plan { path: [nest, coast], leader: 0, change: :repeat }
@@ -46,6 +46,14 @@ test "hunger ends some trips, and those birds learn nothing further on" {
     expect trip.last_stop() == if trip.fate == :arrived { coast } else { fen }
     expect trip.crane.remembers(coast) == (trip.fate == :arrived or trip.crane.band.id == 0)
   }
+}
+
+test "a hungry bird can't stay behind at the home that it left, or on dry ground" {
+  var land = small_land()
+  land.places[fen].food = :dry
+  path: List<PlaceId> = each([nest, coast], [coast, nest], [nest, fen, coast], [nest, mill, coast])
+  tally = flown(Plan { ..straight, path }, land, 5).tally()
+  expect tally.died > 10 and tally.settled == 0
 }
 
 test "a flock drops in on a marsh that it didn't know, if that's rich and in sight" {

@@ -40,6 +40,16 @@ pub fn set_out(departed: Crane, land: Land, from: PlaceId, goal: PlaceId) -> Tri
 
 pub fn Trip.last_stop(self) -> PlaceId { @crane.route[@crane.route.size - 1] }
 
+// A bird stays behind only at a marsh that has food, so never at a home, and a bobcat only catches
+// it on dry ground.
+pub spec fn Trip.ends_plausibly(self, land: Land) -> Bool {
+  match @fate {
+    :settled => land.is_marsh(@last_stop()) and land.food(@last_stop()) != :dry
+    :caught => land.food(@last_stop()) == :dry
+    :flying | :arrived | :exhausted => true
+  }
+}
+
 // The bird lands after flying this far, and eats what it finds.
 pub fn Trip.land_at(edit self, place: PlaceId, km: Int, land: Land) {
   proved require @fate == :flying
