@@ -2,12 +2,21 @@
 import ./crane { Crane }
 import ./land { Food, PlaceId }
 
-// The most experienced bird. Of equals, it's the one listed first, which is the eldest.
+// Whether the bird at one position has to give way to the bird at another. Of equals, the one
+// that's listed first wins, which is the eldest.
+pub spec fn defers_to(flock: [Crane], junior: Int, senior: Int) -> Bool {
+  require 0 <= junior < flock.size and 0 <= senior < flock.size
+
+  flock[junior].experience < flock[senior].experience
+    or (flock[junior].experience == flock[senior].experience and senior <= junior)
+}
+
 pub fn leader(flock: [Crane]) -> Crane? {
   claim (result is none) == flock.is_empty()
   claim if result is some(chosen) {
-    (any crane in flock { identical(crane, chosen) })
-      and (every crane in flock { crane.experience <= chosen.experience })
+    any i, elder in flock {
+      identical(elder, chosen) and (every j in 0..flock.size { defers_to(flock, j, i) })
+    }
   }
 
   flock[try most_experienced(flock, _ => true)]
@@ -26,11 +35,11 @@ pub data Account { witness: Size, food: Food }
 pub fn belief(flock: [Crane], place: PlaceId) -> Account? {
   claim (result is none) == (every crane in flock { not crane.remembers(place) })
   claim if result is some(account) {
-    any elder in flock {
+    any i, elder in flock {
       elder.band.id == account.witness
         and elder.memory.get(place) == account.food
-        and (every crane in flock {
-          if crane.remembers(place) { crane.experience <= elder.experience }
+        and (every j, crane in flock {
+          if crane.remembers(place) { defers_to(flock, j, i) }
         })
     }
   }

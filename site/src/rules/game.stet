@@ -7,7 +7,7 @@ import ./family
 import ./journey { Date, Journey, accounts_for, first_autumn }
 import ./land { Food, Land, PlaceId, coast, nest }
 import ./migration
-import ./plan { Plan, plan }
+import ./plan { Plan, has_no_home_midway, plan }
 import ./school { School }
 import ./survey
 import ./weather { Shift }
@@ -50,6 +50,11 @@ pub type Game {
         any crane in @flock { crane.memory.has(place) }
       })
   }
+  // It runs from this season's home to the other, behind the most experienced of all those birds.
+  claim if @stage is :wild(next) {
+    next.follows_leader_of(@flock, @date.season.from, @date.season.to)
+      and has_no_home_midway(next.path)
+  }
 
 pub fn Game.new(seed: Int) -> Game {
   var rng = random.stream(seed, 0)
@@ -87,6 +92,14 @@ pub fn Game.play(edit self, move: Move) -> Bool {
     every trip in flown.trips {
       trip.crane.recalls_truly(old @land) and trip.ends_plausibly(old @land)
     }
+  }
+
+  // The flock flies whenever it has a plan, and it flies that very plan.
+  claim if move is :migrate { result == (old @stage is :wild(_)) }
+  claim if move is :migrate and old @stage is :wild(next) {
+    @journeys.get(old @journeys.size) is some(flown)
+      and flown.plan == next
+      and migration.carries_out(flown.course, next, old @land)
   }
 
   // One marsh can be restored each season, and no more.

@@ -20,6 +20,7 @@ pub fn migrate(flock: [Crane], plan: Plan, land: Land, date: Date, edit rng: Rng
   claim accounts_for(result.trips, flock)
   claim every trip in result.trips { plan.path.last() == trip.goal }
   claim result.plan == plan and result.date == date
+  claim carries_out(result.course, plan, land)
   claim every trip in result.trips { trip.crane.recalls_truly(land) and trip.ends_plausibly(land) }
 
   path = course(plan, flock, land)
@@ -32,10 +33,23 @@ pub fn migrate(flock: [Crane], plan: Plan, land: Land, date: Date, edit rng: Rng
   Journey(date, plan, path, trips)
 }
 
+// Whether a course has the plan's stops in order, and at most one more, which is a rich marsh.
+pub spec fn carries_out(flown: [PlaceId], plan: Plan, land: Land) -> Bool {
+  flown == plan.path
+    or (flown.size == plan.path.size + 1
+      and (any i in 1..plan.path.size {
+        flown == plan.path[..i] + [flown[i]] + plan.path[i..]
+          and land.is_marsh(flown[i])
+          and land.food(flown[i]) == :rich
+          and not plan.path.has(flown[i])
+      }))
+}
+
 // The plan, with an unplanned landing at the handiest rich marsh that takes the flock by surprise.
 pub fn course(plan: Plan, flock: [Crane], land: Land) -> List<PlaceId> {
   claim plan.path.size <= result.size <= plan.path.size + 1
   claim result.first() == plan.path.first() and result.last() == plan.path.last()
+  claim carries_out(result, plan, land)
 
   surprises = land.marshes().filter(marsh => {
     land.food(marsh) == :rich and belief(flock, marsh)?.food != :rich and not plan.path.has(marsh)

@@ -1,8 +1,8 @@
 // How a flock chooses its way. It starts from the route that its leader last flew, and dares one
 // change to it at most, so a tradition wears smooth slowly.
 import ./crane { Crane, chick_endurance }
-import ./flock { belief, is_remembered, leader }
-import ./land { Food, Land, PlaceId, legs, stopovers }
+import ./flock { belief, defers_to, is_remembered, leader }
+import ./land { Food, Land, PlaceId, coast, legs, nest, stopovers }
 
 // Young birds tend to fall behind on a leg that's longer than this.
 pub const easy_leg_km = 300
@@ -33,13 +33,8 @@ pub fn plan(flock: [Crane], land: Land, from: PlaceId, to: PlaceId, may_change: 
     }
   }
 
-  // It retraces the route of its most experienced bird, apart from the one change.
   claim if result is some(made) {
-    any elder in flock {
-      elder.band.id == made.leader
-        and (every crane in flock { crane.experience <= elder.experience })
-        and made.path == [from] + changed(way_back(elder), made.change) + [to]
-    }
+    made.follows_leader_of(flock, from, to) and has_no_home_midway(made.path)
   }
 
   claim if result is some(made) { may_change or made.change == :repeat }
@@ -51,7 +46,24 @@ pub fn plan(flock: [Crane], land: Land, from: PlaceId, to: PlaceId, may_change: 
   Plan { path: [from] + changed(tradition, change) + [to], leader: elder.band.id, change }
 }
 
-fn way_back(crane: Crane) -> List<PlaceId> { stopovers(crane.route).reversed() }
+// Whether it retraces the route of the most experienced of these birds, apart from its one change.
+pub spec fn Plan.follows_leader_of(self, flock: [Crane], from: PlaceId, to: PlaceId) -> Bool {
+  any i, elder in flock {
+    elder.band.id == @leader
+      and (every j in 0..flock.size { defers_to(flock, j, i) })
+      and @path == [from] + changed(way_back(elder), @change) + [to]
+  }
+}
+
+pub spec fn has_no_home_midway(path: [PlaceId]) -> Bool {
+  every i in 1..path.size - 1 { path[i] != nest and path[i] != coast }
+}
+
+fn way_back(crane: Crane) -> List<PlaceId> {
+  claim result == crane.route.filter(stop => stop != nest and stop != coast).reversed()
+
+  stopovers(crane.route).reversed()
+}
 
 pub fn Change.dropped(self) -> PlaceId? {
   match self {
@@ -67,11 +79,17 @@ pub fn Change.added(self) -> PlaceId? {
   }
 }
 
+spec fn Change.touches(self, stop: PlaceId) -> Bool { @dropped() == stop or @added() == stop }
+
 fn changed(stops: [PlaceId], change: Change) -> List<PlaceId> {
   // No more than one stop is lost, and no more than one is new.
   claim every stop in stops { result.has(stop) or change.dropped() == stop }
   claim every stop in result { stops.has(stop) or change.added() == stop }
   claim if change == :repeat { result == stops }
+
+  // The stops that it leaves alone keep their order.
+  claim result.filter(stop => not change.touches(stop))
+    == stops.filter(stop => not change.touches(stop))
 
   match change {
     :repeat => stops
@@ -85,7 +103,9 @@ fn changed(stops: [PlaceId], change: Change) -> List<PlaceId> {
 }
 
 fn best_change(stops: [PlaceId], flock: [Crane], land: Land, from: PlaceId, to: PlaceId) -> Change {
-  claim if result.added() is some(place) { is_remembered(flock, place) }
+  claim if result.added() is some(place) {
+    is_remembered(flock, place) and place != nest and place != coast
+  }
 
   believed = land.ids().map(place => belief(flock, place)?.food else :dry)
   options = changes(stops, stopovers(land.ids()), to).filter(change => is_thinkable(change, flock))
@@ -105,6 +125,10 @@ fn is_thinkable(change: Change, flock: [Crane]) -> Bool {
 
 // Every change that could be made. Repeating comes first, so that it wins a tie.
 fn changes(stops: [PlaceId], places: [PlaceId], to: PlaceId) -> List<Change> {
+  claim every change in result {
+    if change.added() is some(place) { places.has(place) }
+  }
+
   var found: List<Change> = [:repeat]
   for stop in stops { found.push(:cut(stop)) }
   for other in places.filter(place => not stops.has(place)) {
