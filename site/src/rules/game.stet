@@ -100,6 +100,7 @@ pub fn Game.play(edit self, move: Move) -> Bool {
     @journeys.get(old @journeys.size) is some(flown)
       and flown.plan == next
       and migration.carries_out(flown.course, next, old @land)
+      and migration.keeps_together(flown, next, old @land)
   }
 
   // One marsh can be restored each season, and no more.

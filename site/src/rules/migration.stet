@@ -16,12 +16,13 @@ const stray_km = 170
 const dry_roost_risk = 0.012
 
 pub fn migrate(flock: [Crane], plan: Plan, land: Land, date: Date, edit rng: Rng) -> Journey {
-  proved require plan.path.size >= 2
+  proved require reaches_goal_last(plan.path)
   claim accounts_for(result.trips, flock)
   claim every trip in result.trips { plan.path.last() == trip.goal }
   claim result.plan == plan and result.date == date
   claim carries_out(result.course, plan, land)
   claim every trip in result.trips { trip.crane.recalls_truly(land) and trip.ends_plausibly(land) }
+  claim keeps_together(result, plan, land)
 
   path = course(plan, flock, land)
   var trips = List<Trip>()
@@ -43,6 +44,22 @@ pub spec fn carries_out(flown: [PlaceId], plan: Plan, land: Land) -> Bool {
           and land.food(flown[i]) == :rich
           and not plan.path.has(flown[i])
       }))
+}
+
+// Whether every bird kept to the course. A chick or a yearling may stray, unless it's the leader.
+pub spec fn keeps_together(flown: Journey, plan: Plan, land: Land) -> Bool {
+  every trip in flown.trips {
+    band = trip.departed.band
+    trip.keeps_to(
+      flown.course,
+      land,
+      flown.date.year - band.hatch_year <= 1 and band.id != plan.leader,
+    )
+  }
+}
+
+spec fn reaches_goal_last(path: [PlaceId]) -> Bool {
+  path.size >= 2 and (every i in 1..path.size - 1 { path[i] != path[path.size - 1] })
 }
 
 // The plan, with an unplanned landing at the handiest rich marsh that takes the flock by surprise.
@@ -83,10 +100,11 @@ pub fn hunger(path: [PlaceId], flock: [Crane], land: Land) -> List<Int> {
 }
 
 fn follow(path: [PlaceId], crane: Crane, may_stray: Bool, land: Land, edit rng: Rng) -> Trip {
-  proved require path.size >= 2
+  proved require reaches_goal_last(path)
   claim identical(result.departed, crane) and path.last() == result.goal
   claim result.fate != :flying
   claim result.crane.recalls_truly(land) and result.ends_plausibly(land)
+  claim result.keeps_to(path, land, may_stray)
 
   var trip = set_out(crane, land, path[0], path[path.size - 1])
   for stop in path[1..path.size - 1] {
@@ -104,6 +122,8 @@ fn stray_risk(km: Int) -> F64 { 0.03 + F64(max(km - easy_leg_km, 0)) / 500.0 }
 
 // A bird that has lost the flock spends the night at another marsh nearby, and catches up next day.
 fn refuge(missed: PlaceId, path: [PlaceId], trip: Trip, land: Land, edit rng: Rng) -> PlaceId {
+  claim result == missed or (land.is_marsh(result) and not path.has(result))
+
   var nearby = land.marshes().filter(marsh => land.km(missed, marsh) <= stray_km)
   nearby.retain(marsh => not path.has(marsh) and not trip.crane.route.has(marsh))
   rng.choice(nearby) else missed
@@ -112,6 +132,13 @@ fn refuge(missed: PlaceId, path: [PlaceId], trip: Trip, land: Land, edit rng: Rn
 fn fly_leg(edit trip: Trip, to: PlaceId, land: Land, edit rng: Rng) {
   proved require trip.fate == :flying
   claim trip.ends_plausibly(land)
+
+  // A bird that gives up or starves on this leg learns nothing of where it was going.
+  claim if trip.fate is :settled | :exhausted {
+    identical(trip.crane, old trip.crane)
+  } else {
+    trip.crane.has_stopped_at(to, old trip.crane, land)
+  }
 
   // Hunger never stops a bird that has eaten enough for the leg.
   claim if trip.fate is :settled | :exhausted {

@@ -40,6 +40,18 @@ pub fn set_out(departed: Crane, land: Land, from: PlaceId, goal: PlaceId) -> Tri
 
 pub fn Trip.last_stop(self) -> PlaceId { @crane.route[@crane.route.size - 1] }
 
+// Whether the bird made one stop each night, for as long as it lasted. That's the course's stop, or
+// for a stray, a marsh off the course in its place.
+pub spec fn Trip.keeps_to(self, course: [PlaceId], land: Land, may_stray: Bool) -> Bool {
+  route = @crane.route
+  route.size <= course.size
+    and (every night, stop in route {
+      stop == course[night] or (may_stray and land.is_marsh(stop) and not course.has(stop))
+    })
+    and (@fate != :arrived or route.size == course.size)
+    and (@fate is not :settled | :exhausted or route.size < course.size)
+}
+
 // A bird stays behind only at a marsh that has food, so never at a home, and a bobcat only catches
 // it on dry ground.
 pub spec fn Trip.ends_plausibly(self, land: Land) -> Bool {
@@ -71,6 +83,7 @@ pub fn Trip.ride_in_van(edit self) {
 
 pub fn Trip.end_early(edit self, fate: Fate) {
   proved require fate is :settled | :exhausted | :caught
+  claim identical(self, Trip { ..old self, fate })
 
   @fate = fate
 }
