@@ -55,6 +55,8 @@ pub fn Land.can_hop(self, from: PlaceId, to: PlaceId, range: Int) -> Bool {
 
 // The places from which the ultralight can get to the coast without landing at an avoided one.
 pub fn Land.linked_to_coast(self, range: Int, avoided: [PlaceId]) -> Set<PlaceId> {
+  claim every place in avoided { place == coast or not result.has(place) }
+
   var linked = Set.of([coast])
   var frontier: List<PlaceId> = [coast]
   while frontier.pop() is some(from) {
