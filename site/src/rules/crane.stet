@@ -56,6 +56,10 @@ pub fn Crane.visit(edit self, place: PlaceId, food: Food) {
   @experience += 1
 }
 
+pub spec fn Crane.is_untaught(self) -> Bool {
+  @experience == 0 and (every place: PlaceId { @remembers(place) == (place == nest) })
+}
+
 // Whether this is the `earlier` bird after one more stop, with the food that's really there as its
 // only new memory.
 pub spec fn Crane.has_stopped_at(self, place: PlaceId, earlier: Crane, land: Land) -> Bool {

@@ -1,4 +1,4 @@
-import ./land { coast }
+import ./land { coast, nest }
 import ./samples { long_way, small_land, veteran }
 
 expect chick_percent(veteran(0, long_way, small_land())) == 10 + 14 + 14

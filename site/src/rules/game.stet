@@ -36,6 +36,12 @@ pub type Game {
   claim if @stage is :leading(escort) {
     escort.here() != coast and accounts_for(escort.trips, @flock)
   }
+  claim family.is_eldest_first(@flock)
+  claim every crane in @flock {
+    crane.band.id < @ever_hatched and crane.band.hatch_year <= @date.year
+  }
+  claim if @journeys.last() is some(latest) { carries_on_from(latest, @flock, @news) }
+  claim if @stage is :practice(_) | :leading(_) { @journeys.is_empty() and @date == first_autumn }
   // Nothing dries out until the first journey is over, so the chicks' memories are all still true.
   claim if @stage is :practice(_) {
     every crane in @flock { crane.recalls_truly(@land) }
@@ -56,7 +62,25 @@ pub type Game {
       and has_no_home_midway(next.path)
   }
 
+// Whether a flock is the very birds that arrived, just as they arrived, less those that the news
+// says died of old age, and then the chicks that it says hatched.
+spec fn carries_on_from(latest: Journey, flock: [Crane], news: News) -> Bool {
+  arrived = latest.trips.filter(trip => trip.fate == :arrived).map(trip => trip.crane)
+  year = latest.date.year
+  if latest.date.season == :autumn and latest.date != last_autumn {
+    identical(flock, arrived.filter(crane => not family.is_too_old(crane, year)))
+      and identical(news.died_old, arrived.filter(crane => family.is_too_old(crane, year)))
+      and news.hatched.is_empty()
+  } else {
+    identical(flock, arrived + news.hatched)
+      and news.died_old.is_empty()
+      and (every chick in news.hatched { chick.is_untaught() })
+  }
+}
+
 pub fn Game.new(seed: Int) -> Game {
+  claim result.flock.size == 8 and (every chick in result.flock { chick.is_untaught() })
+
   var rng = random.stream(seed, 0)
   Game { seed, land: survey.generate(seed), flock: family.founders(edit rng) }
 }
@@ -87,7 +111,22 @@ pub fn Game.play(edit self, move: Move) -> Bool {
     or (@journeys.size == old @journeys.size + 1
       and accounts_for(@journeys[@journeys.size - 1].trips, old @flock))
 
-  // Each bird's memories of it, and its fate, fit the land as that really was.
+  // Otherwise only a practice flight changes the flock, and it adds one stop to each chick.
+  claim if result and old @stage is :practice(_) {
+    move is :fly_to(place)
+      and @flock.size == old @flock.size
+      and (every i, chick in @flock { chick.has_stopped_at(place, (old @flock)[i], @land) })
+  } else {
+    @journeys.size > old @journeys.size or identical(@flock, old @flock)
+  }
+
+  // A bird that has left the flock never comes back, and no chick is given its id.
+  claim @ever_hatched >= old @ever_hatched
+  claim every crane in @flock {
+    crane.band.id >= old @ever_hatched or (any earlier in old @flock { earlier.band == crane.band })
+  }
+
+  // Each bird's memories of a journey, and its fate, fit the land as that really was.
   claim if @journeys.get(old @journeys.size) is some(flown) {
     every trip in flown.trips {
       trip.crane.recalls_truly(old @land) and trip.ends_plausibly(old @land)
@@ -123,7 +162,9 @@ pub fn Game.play(edit self, move: Move) -> Bool {
 }
 
 // Each step has its own dice, so taking back a restoration doesn't roll them again.
-fn Game.dice(self, step: Int) -> Rng { random.stream(@seed, 1 + 100 * @journeys.size + step) }
+fn dice(seed: Int, journeys_flown: Size, step: Int) -> Rng {
+  random.stream(seed, 1 + 100 * journeys_flown + step)
+}
 
 fn Game.practice(edit self, place: PlaceId) -> Bool {
   :practice(so_far) = @stage else return false
@@ -144,7 +185,7 @@ fn Game.lead(edit self, place: PlaceId) -> Bool {
   :leading(so_far) = @stage else return false
   if not so_far.choices(@land).has(place) { return false }
 
-  var escort = so_far, rng = @dice(so_far.course.size)
+  var escort = so_far, rng = dice(@seed, @journeys.size, so_far.course.size)
   escort.fly_to(place, @land, edit rng)
   if place == coast { @finish(escort.journey()) } else { @stage = :leading(escort) }
   true
@@ -167,27 +208,44 @@ fn Game.restore(edit self, place: PlaceId) -> Bool {
 
 fn Game.migrate(edit self) -> Bool {
   :wild(next) = @stage else return false
-  var rng = @dice(1)
+  var rng = dice(@seed, @journeys.size, 1)
   @finish(migration.migrate(@flock, next, @land, @date, edit rng))
   true
 }
 
 // Records a journey, and lets the months pass until it's time for the next.
 fn Game.finish(edit self, take journey: Journey) {
+  proved require accounts_for(journey.trips, @flock) and journey.date == @date
   claim identical(@journeys, old @journeys + [journey])
-  claim identical(@restorations, old @restorations)
+  claim identical(@restorations, old @restorations) and @ever_hatched >= old @ever_hatched
 
   // Between journeys, the count changes only by the hatchings and deaths that are in the news.
   claim @flock.size == journey.tally().arrived + @news.hatched.size - @news.died_old.size
+  claim every crane in @flock {
+    crane.band.id >= old @ever_hatched
+      or (any i, trip in journey.trips {
+        trip.fate == :arrived and (old @flock)[i].band == crane.band
+      })
+  }
 
+  prove family.is_eldest_first(journey.trips.map(trip => trip.crane))
   @stage = :over
   @flock = journey.arrivals()
+  prove family.is_eldest_first(@flock)
   @news = News {}
   @journeys.push(journey)
   if @date == last_autumn or @flock.is_empty() { return }
 
-  var rng = @dice(0)
-  if @date.season == :spring { @pass_summer(edit rng) } else { @pass_winter() }
+  var rng = dice(@seed, @journeys.size, 0)
+  if @date.season == :spring {
+    @news.hatched = family.brood(@flock, @date.year, @ever_hatched, edit rng)
+    @ever_hatched += @news.hatched.size
+    @flock.extend(@news.hatched)
+  } else {
+    @news.died_old = family.pass_winter(edit @flock, @date.year)
+  }
+
+  prove family.is_eldest_first(@flock)
   @news.shifts = weather.pass_season(edit @land, edit rng)
   @date = @date.next()
 
@@ -196,21 +254,4 @@ fn Game.finish(edit self, take journey: Journey) {
   if plan(@flock, @land, @date.season.from, @date.season.to, may_change) is some(next) {
     @stage = :wild(next)
   }
-}
-
-fn Game.pass_summer(edit self, edit rng: Rng) {
-  proved require @stage is :over
-  claim @flock.size == old @flock.size + @news.hatched.size
-
-  @news.hatched = family.brood(@flock, @date.year, @ever_hatched, edit rng)
-  @ever_hatched += @news.hatched.size
-  @flock.extend(@news.hatched)
-}
-
-fn Game.pass_winter(edit self) {
-  proved require @stage is :over
-  claim @flock.size == old @flock.size - @news.died_old.size
-
-  @news.died_old = @flock.filter(crane => not family.outlives_winter(crane, @date.year))
-  @flock = @flock.filter(crane => family.outlives_winter(crane, @date.year))
 }
