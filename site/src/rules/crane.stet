@@ -22,6 +22,7 @@ pub type Crane {
   // The number of stops that it has made in its life.
   pub readonly experience: Int = 0,
 }
+  claim @memory.has(nest)
   claim every place in @route { @memory.has(place) }
 
 pub fn hatch(band: Band) -> Crane {

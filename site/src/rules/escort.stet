@@ -18,6 +18,7 @@ pub type Escort {
       and trip.fate == if @course.last() == coast { Fate.arrived } else { Fate.flying }
   }
   claim if @course.has(coast) { @course.last() == coast }
+  claim every trip in @trips { trip.crane.route[0] == nest }
   // A chick stops only where the ultralight does.
   claim every trip in @trips {
     every stop in trip.crane.route { @course.has(stop) }

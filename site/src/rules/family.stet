@@ -19,6 +19,11 @@ pub spec fn is_eldest_first(flock: [Crane]) -> Bool {
   }
 }
 
+// Whether all of these birds come before a chick that's given this id in this year.
+pub spec fn is_banded_by(flock: [Crane], next_id: Int, year: Int) -> Bool {
+  every crane in flock { crane.band.id < next_id and crane.band.hatch_year <= year }
+}
+
 pub fn founders(edit rng: Rng) -> List<Crane> {
   claim result.size == founder_count
   claim every id, chick in result {

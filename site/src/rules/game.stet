@@ -36,12 +36,15 @@ pub type Game {
   claim if @stage is :leading(escort) {
     escort.here() != coast and accounts_for(escort.trips, @flock)
   }
-  claim family.is_eldest_first(@flock)
-  claim every crane in @flock {
-    crane.band.id < @ever_hatched and crane.band.hatch_year <= @date.year
-  }
+  claim family.is_eldest_first(@flock) and family.is_banded_by(@flock, @ever_hatched, @date.year)
   claim if @journeys.last() is some(latest) { carries_on_from(latest, @flock, @news) }
   claim if @stage is :practice(_) | :leading(_) { @journeys.is_empty() and @date == first_autumn }
+  // Each spring and autumn has exactly one journey.
+  claim every i, flown in @journeys { flown.date.ordinal() == i }
+  claim @stage is :over or @date.ordinal() == @journeys.size
+  // It ends with the tenth autumn's journey or the last bird, and no sooner.
+  claim @journeys.size <= 19 and (@stage is :over) == (@journeys.size == 19 or @flock.is_empty())
+  claim every date, _ in @restorations { date.ordinal() <= @date.ordinal() }
   // Nothing dries out until the first journey is over, so the chicks' memories are all still true.
   claim if @stage is :practice(_) {
     every crane in @flock { crane.recalls_truly(@land) }
@@ -153,6 +156,19 @@ pub fn Game.play(edit self, move: Move) -> Bool {
   }
 
   claim every date, place in old @restorations { @restorations.get(date) == place }
+  claim if @journeys.size > old @journeys.size and @stage is :wild(_) {
+    not @restorations.has(@date)
+  }
+
+  // Until a journey ends, time stands still, and only a restoration changes the land.
+  claim if @journeys.size == old @journeys.size {
+    @date == old @date
+      and @land.places.size == old @land.places.size
+      and (every id in 0..@land.places.size {
+        @land.food(id)
+          == if result and move == :restore(id) { Food.rich } else { (old @land).food(id) }
+      })
+  }
 
   match move {
     :fly_to(place) => @practice(place) or @lead(place)
@@ -216,36 +232,27 @@ fn Game.migrate(edit self) -> Bool {
 // Records a journey, and lets the months pass until it's time for the next.
 fn Game.finish(edit self, take journey: Journey) {
   proved require accounts_for(journey.trips, @flock) and journey.date == @date
+  proved require @stage is not :over
+  proved require every trip in journey.trips {
+    trip.crane.route[0] == @date.season.from and trip.goal == @date.season.to
+  }
+
   claim identical(@journeys, old @journeys + [journey])
   claim identical(@restorations, old @restorations) and @ever_hatched >= old @ever_hatched
 
   // Between journeys, the count changes only by the hatchings and deaths that are in the news.
   claim @flock.size == journey.tally().arrived + @news.hatched.size - @news.died_old.size
   claim every crane in @flock {
-    crane.band.id >= old @ever_hatched
-      or (any i, trip in journey.trips {
-        trip.fate == :arrived and (old @flock)[i].band == crane.band
-      })
+    crane.band.id >= old @ever_hatched or (any earlier in old @flock { earlier.band == crane.band })
   }
 
-  prove family.is_eldest_first(journey.trips.map(trip => trip.crane))
+  var rng = dice(@seed, @journeys.size + 1, 0)
   @stage = :over
-  @flock = journey.arrivals()
-  prove family.is_eldest_first(@flock)
-  @news = News {}
+  @news = carry_on(edit @flock, journey, @ever_hatched, edit rng)
+  @ever_hatched += @news.hatched.size
   @journeys.push(journey)
-  if @date == last_autumn or @flock.is_empty() { return }
+  if @date == last_autumn or journey.tally().arrived == 0 { return }
 
-  var rng = dice(@seed, @journeys.size, 0)
-  if @date.season == :spring {
-    @news.hatched = family.brood(@flock, @date.year, @ever_hatched, edit rng)
-    @ever_hatched += @news.hatched.size
-    @flock.extend(@news.hatched)
-  } else {
-    @news.died_old = family.pass_winter(edit @flock, @date.year)
-  }
-
-  prove family.is_eldest_first(@flock)
   @news.shifts = weather.pass_season(edit @land, edit rng)
   @date = @date.next()
 
@@ -254,4 +261,32 @@ fn Game.finish(edit self, take journey: Journey) {
   if plan(@flock, @land, @date.season.from, @date.season.to, may_change) is some(next) {
     @stage = :wild(next)
   }
+}
+
+// Turns the flock that set out on a journey into the one that will make the next.
+fn carry_on(edit flock: List<Crane>, journey: Journey, next_id: Size, edit rng: Rng) -> News {
+  proved require accounts_for(journey.trips, flock) and family.is_eldest_first(flock)
+  proved require family.is_banded_by(flock, next_id, journey.date.year)
+  claim carries_on_from(journey, flock, result) and family.is_eldest_first(flock)
+  claim family.is_banded_by(flock, next_id + result.hatched.size, journey.date.year)
+  claim flock.size == journey.tally().arrived + result.hatched.size - result.died_old.size
+  claim every crane in flock {
+    crane.band.id >= next_id or (any earlier in old flock { earlier.band == crane.band })
+  }
+
+  // Chicks are never left without an elder to show them the way.
+  claim flock.is_empty()
+    or (any trip in journey.trips { trip.fate == :arrived and identical(trip.crane, flock[0]) })
+
+  prove family.is_eldest_first(journey.trips.map(trip => trip.crane))
+  flock = journey.arrivals()
+  prove family.is_eldest_first(flock)
+  if journey.date == last_autumn { return News {} }
+  if journey.date.season == :autumn {
+    return News { died_old: family.pass_winter(edit flock, journey.date.year) }
+  }
+
+  hatched = family.brood(flock, journey.date.year, next_id, edit rng)
+  flock.extend(hatched)
+  News { hatched }
 }

@@ -13,7 +13,17 @@ pub data Date { year: Int, season: Season }
 
 pub const first_autumn = Date { year: 1, season: :autumn }
 
+// How many migrations come before this one.
+pub spec fn Date.ordinal(self) -> Int {
+  2 * (@year - 1) - (if @season == :spring { 1 } else { 0 })
+}
+
 pub fn Date.next(self) -> Date {
+  claim result.ordinal() == @ordinal() + 1
+
+  // A journey starts from the home where the last one ended.
+  claim result.season.from == @season.to
+
   match @season {
     :spring => Date { year: @year, season: :autumn }
     :autumn => Date { year: @year + 1, season: :spring }
@@ -60,6 +70,9 @@ pub fn Journey.tally(self) -> Tally {
 
 pub fn Journey.arrivals(self) -> List<Crane> {
   claim result.size == @tally().arrived
+  claim every crane in result {
+    any trip in @trips { trip.fate == :arrived and identical(trip.crane, crane) }
+  }
 
   @trips.filter(trip => trip.fate == :arrived).map(trip => trip.crane)
 }

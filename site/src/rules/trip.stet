@@ -46,7 +46,8 @@ pub spec fn Trip.keeps_to(self, course: [PlaceId], land: Land, may_stray: Bool) 
   route = @crane.route
   route.size <= course.size
     and (every night, stop in route {
-      stop == course[night] or (may_stray and land.is_marsh(stop) and not course.has(stop))
+      stop == course[night]
+        or (may_stray and night > 0 and land.is_marsh(stop) and not course.has(stop))
     })
     and (@fate != :arrived or route.size == course.size)
     and (@fate is not :settled | :exhausted or route.size < course.size)
