@@ -3,7 +3,7 @@ import json { Json }
 import storage
 import ./map/flight { Flight, flight_of }
 import ./rules/forecast { Offer }
-import ./rules/game { Game, Move }
+import ./rules/game { Game, Move, take_back_restoration }
 import ./rules/land { PlaceId }
 
 pub type MapNumber = Int where 1 <= it <= 9999, "Choose a map from 1 to 9999."
@@ -53,9 +53,7 @@ pub fn choose(place: PlaceId) {
 
 pub fn migrate() { play(:migrate) }
 
-pub fn undo_restoration() {
-  @save.change(it => if it.moves.last() is some(:restore(_)) { _ = it.moves.pop() })
-}
+pub fn undo_restoration() { @save.change(it => take_back_restoration(edit it.moves)) }
 
 pub fn start_over(map: MapNumber) {
   skip_flight()

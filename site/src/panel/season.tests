@@ -1,5 +1,6 @@
 import test_tabs { css, open_tab, role, wait }
-import ../helpers { open_after, read_all }
+import ../helpers { open_after, open_game, read_all }
+import ../rules/players { moves_for }
 
 with test_tabs
 
@@ -20,6 +21,16 @@ test "only one marsh can be restored, until that's undone or the season turns" {
   tab.click("Skip")
   tab.click("Restore Sorrel Flats")
   expect read_all(tab, ".journal h2") == ["Autumn, year 2"]
+}
+
+// Each tab saves its move before it has heard of the other's.
+test "if two tabs restore a marsh at once, only the first counts, and one Undo takes it back" {
+  tab = open_game(moves_for(17, journeys: 1) + [:restore(17), :restore(30)])
+  expect read_all(tab, ".restored span") == ["You restored Sorrel Flats."]
+  expect tab.count(css("#place-17 .food-rich, #place-30 .food-dry")) == 2
+  tab.click("Undo")
+  expect read_all(tab, ".restored span") == []
+  expect tab.count(css("#place-17 .food-dry, #place-30 .food-dry")) == 2
 }
 
 test "a marsh that the flock is said to spot is known once it has flown" {

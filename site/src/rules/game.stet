@@ -17,6 +17,17 @@ pub const last_autumn = Date { year: 10, season: :autumn }
 pub type Move = fly_to(PlaceId) | restore(PlaceId) | migrate
 pub Move is Json
 
+// Two tabs can each save a restoration at once. Only the first is played, so both have to go.
+pub fn take_back_restoration(edit moves: List<Move>) {
+  claim moves.last() is not some(:restore(_))
+
+  // A flight is never taken back, and nor is anything that came before one.
+  claim moves.size <= old moves.size and moves == (old moves)[..moves.size]
+  claim every move in (old moves)[moves.size..] { move is :restore(_) }
+
+  while moves.last() is some(:restore(_)) { _ = moves.pop() }
+}
+
 pub type Stage = practice(School) | leading(Escort) | wild(Plan) | over
 
 // What has happened since the last journey ended.
