@@ -3,13 +3,12 @@ import json
 import test_tabs { BrowserTab, css, open_tab, wait }
 import ./rules/game { Move }
 import ./rules/players { moves_for }
-import ./session { Save }
+import ./session { MapNumber, Save }
 
-// Opens a saved game on map 17.
-pub fn open_game(moves: [Move]) -> BrowserTab {
+pub fn open_game(moves: [Move], seed: MapNumber = 17) -> BrowserTab {
   tab = open_tab("/")
   tab.set_frame_rate(5)
-  tab.store(:local, "cranes", json.encode(Save { moves }))
+  tab.store(:local, "cranes", json.encode(Save { seed, moves }))
   tab.reload()
   tab
 }

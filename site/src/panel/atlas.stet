@@ -4,7 +4,7 @@ import ../notebook
 import ../rules/game { Game }
 import ../rules/journey { Journey }
 import ../rules/land { Land, stopovers }
-import ../rules/tradition { inherited, threads }
+import ../rules/tradition { inherited, taught, threads }
 import ../words { km }
 import ./ending { Hopes }
 import ./report { Report }
@@ -35,9 +35,11 @@ pub view Atlas(game: Game) {
 
 fn comparison(journey: Journey, led: Journey, land: Land) -> Text {
   (length, led_length) = (land.length(journey.course), land.length(led.course))
-  taught = stopovers(led.course).size
+  yours = stopovers(led.course).size
   if journey.plan is none {
-    return "You led them {km(length)}, and taught them {taught} stops."
+    learned = taught(led).size
+    out_of = if learned < yours { " of your {yours}" } else { "" }
+    return "You led them {km(length)}, and taught them {learned}{out_of} stops."
   }
 
   difference = if length == led_length {
@@ -46,7 +48,7 @@ fn comparison(journey: Journey, led: Journey, land: Land) -> Text {
     "{km((length - led_length).abs())} {if length < led_length { "less" } else { "more" }} than you"
   }
 
-  "They flew {km(length)}, {difference}, and kept {inherited(journey, led).size} of your {taught} stops."
+  "They flew {km(length)}, {difference}, and kept {inherited(journey, led).size} of your {yours} stops."
 }
 
 view Plate(index: Size, journey: Journey, led: Journey, land: Land) {

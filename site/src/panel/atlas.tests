@@ -1,5 +1,6 @@
 import test_tabs { css }
 import ../helpers { open_after, open_game, read_all }
+import ../rules/players { careless_moves }
 
 with test_tabs
 
@@ -35,4 +36,17 @@ test "a dropped stop's thread ends, and a stop that the cranes found isn't count
   expect read_all(tab, ".weave li:not(.yours) span") == ["Elk Flats"]
   expect read_all(tab, ".weave li:nth-child(8) span") == ["Pilgrim Oak"]
   expect tab.count(css(".weave li:nth-child(8) .visited")) == 2
+}
+
+test "the two stops that every chick missed are counted neither as taught nor as forgotten" {
+  set_time_limit(120s)
+  tab = open_game(careless_moves(7), seed: 7)
+
+  // The flock knows none of these four. It rode past the first two, and has forgotten the others.
+  expect [16, 18, 28, 33].all(id => tab.count(css("#place-{id}.unknown")) == 1)
+  expect tab.has_text(css(".epilogue"), "Of your 24 stops, 2 have passed out of living memory.")
+  tab.click("Atlas")
+  tab.click("Autumn, year 1")
+  expect read_all(tab, ".comparison")
+    == ["You led them 3,706 km, and taught them 22 of your 24 stops."]
 }

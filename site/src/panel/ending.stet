@@ -5,6 +5,7 @@ import ../rules/flock { is_remembered }
 import ../rules/game { Game }
 import ../rules/hopes { Hope }
 import ../rules/land { stopovers }
+import ../rules/tradition { taught }
 import ../words { km }
 
 pub view Ending(game: Game) {
@@ -26,11 +27,10 @@ pub view Ending(game: Game) {
 
 fn epilogue(game: Game) -> Text {
   [led, .., latest] = game.journeys else return ""
-  taught = stopovers(led.course)
-  forgotten = taught.count(stop => not is_remembered(game.flock, stop))
+  forgotten = taught(led).count(stop => not is_remembered(game.flock, stop))
   "You led eight orphans {km(game.land.length(led.course))}. This autumn "
     + "{game.flock.size.with_noun("crane", "cranes")} that never heard your engine made the crossing in {km(game.land.length(latest.course))}. "
-    + "Of your {taught.size} stops, {forgotten.with_noun("has", "have")} passed out of living memory."
+    + "Of your {stopovers(led.course).size} stops, {forgotten.with_noun("has", "have")} passed out of living memory."
 }
 
 pub view Hopes(game: Game) {

@@ -1,6 +1,6 @@
 import ./flock { leader }
 import ./land { stopovers }
-import ./players { moves_for }
+import ./players { careless_moves, moves_for }
 
 fn after_journeys(seed: Int, count: Int) -> Game {
   Game(seed).after(moves_for(seed, journeys: count))
@@ -66,25 +66,9 @@ test "tending the marshes makes a flock at least twice as large" {
   expect tended > 2 * neglected
 }
 
-fn played_at_random(seed: Int, edit rng: Rng) -> Game {
-  var game = Game(seed)
-  loop {
-    moves = match game.stage {
-      :practice(school) => school.choices(game.land).map(place => Move.fly_to(place))
-      :leading(escort) => escort.choices(game.land).map(place => Move.fly_to(place))
-      :wild(_) if game.restorations.has(game.date) => [Move.migrate]
-      :wild(_) => game.land.marshes().map(place => Move.restore(place))
-      :over => return game
-    }
-
-    expect game.play(rng.choice(moves) else panic("there's no move to make"))
-  }
-}
-
 test "a careless game ends only with its tenth year or its last bird, and no route loops" {
   seed = each(100..130)
-  var rng = random.new(seed)
-  game = played_at_random(seed, edit rng)
+  game = Game(seed).after(careless_moves(seed))
   expect game.journeys.size == 19 or game.flock.is_empty()
   expect not game.flock.any(crane => crane.is_founder())
   for journey in game.journeys {

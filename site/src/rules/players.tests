@@ -1,4 +1,5 @@
 // Simple ways to play a whole game.
+import random
 import ./game { Game, Move }
 import ./land { Land, PlaceId, coast, nest, stopovers }
 
@@ -51,4 +52,22 @@ pub fn moves_for(seed: Int, journeys: Int = 99, tend: Bool = true) -> List<Move>
   }
 
   moves
+}
+
+// The moves of a whole game, each picked at random from those that are open.
+pub fn careless_moves(seed: Int) -> List<Move> {
+  var game = Game(seed), rng = random.new(seed), moves = List<Move>()
+  loop {
+    options = match game.stage {
+      :practice(school) => school.choices(game.land).map(place => Move.fly_to(place))
+      :leading(escort) => escort.choices(game.land).map(place => Move.fly_to(place))
+      :wild(_) if game.restorations.has(game.date) => [Move.migrate]
+      :wild(_) => game.land.marshes().map(place => Move.restore(place))
+      :over => return moves
+    }
+
+    move = rng.choice(options) else panic("there's no move to make")
+    if not game.play(move) { panic("a move was refused") }
+    moves.push(move)
+  }
 }

@@ -2,6 +2,11 @@
 import ./journey { Journey }
 import ./land { Land, PlaceId, stopovers }
 
+// The player's stops, less any that every chick missed by riding in the van.
+pub fn taught(led: Journey) -> List<PlaceId> {
+  stopovers(led.course).filter(stop => led.trips.any(trip => trip.crane.remembers(stop)))
+}
+
 // The player's stops that are still on this journey.
 pub fn inherited(journey: Journey, led: Journey) -> List<PlaceId> {
   stopovers(journey.course).filter(stop => led.course.has(stop))
