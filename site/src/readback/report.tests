@@ -1,0 +1,122 @@
+import test_tabs { css, open_tab }
+import ../helpers { read_all }
+import ../rules/game { Game }
+import ../rules/journey { Journey }
+import ../rules/land { Land }
+import ../rules/trip { Fate }
+import ./plain {
+  after_each_journey, between_homes, by_name, in_km, in_words, is_known, length_of, show,
+}
+
+with test_tabs
+
+fn roll_call(journey: Journey) -> List<Text> {
+  arrived = journey.trips.count(trip => trip.fate == :arrived)
+  stayed = journey.trips.count(trip => trip.fate == :settled)
+  died = journey.trips.size - arrived - stayed
+  var parts: List<Text> = ["{journey.trips.size} set out", "{arrived} arrived"]
+  if stayed > 0 { parts.push("{stayed} stayed behind") }
+  if died > 0 { parts.push("{died} died") }
+  parts
+}
+
+const endings: List<(Fate, Text)> = [
+  (:settled, "gave up the journey, and stayed at"),
+  (:exhausted, "died of hunger after leaving"),
+  (:caught, "fell to a bobcat on dry ground at"),
+]
+
+fn losses(journey: Journey, land: Land) -> List<Text> {
+  var lines = List<Text>()
+  for (fate, words) in endings {
+    for place in land.ids() {
+      lost = journey.trips.filter(trip => trip.fate == fate and trip.crane.route.last() == place)
+      if lost.is_empty() { continue }
+      lines.push("{by_name(lost.map(trip => trip.departed))} {words} {land.name(place)}.")
+    }
+  }
+
+  lines
+}
+
+// This goes by who joined the flock and who left it, and not by the game's news.
+fn family_news(journey: Journey, game: Game) -> List<Text> {
+  hatched = game.flock.filter(crane => journey.trips.all(trip => trip.crane.band != crane.band))
+  died = journey.arrivals().filter(crane => game.flock.all(other => other.band != crane.band))
+  had_founders = journey.trips.any(trip => trip.crane.band.id < 8)
+  var lines = List<Text>()
+  if not hatched.is_empty() { lines.push("{by_name(hatched)} hatched this summer.") }
+  if not died.is_empty() {
+    lines.push("{by_name(died)} died of old age over the winter.")
+  }
+
+  if had_founders and game.flock.first() is some(eldest) and eldest.band.id >= 8 {
+    lines.push("No bird in the flock remembers you now.")
+  }
+
+  lines
+}
+
+test "every report accounts for each bird that set out, and for each that has come or gone since" {
+  set_time_limit(120s)
+  tab = open_tab("/")
+  topics = ["hatched", "old age", "remembers you"]
+  var all_said = ""
+  for (save, game) in after_each_journey(each(35, 36)) {
+    show(tab, save)
+    journey = game.journeys[game.journeys.size - 1]
+    expect read_all(tab, ".roll span") == roll_call(journey)
+    expect read_all(tab, ".report li.danger").sorted() == losses(journey, game.land).sorted()
+    lines = read_all(tab, ".report li")
+    expect lines.filter(line => topics.any(topic => line.contains(topic)))
+      == family_news(journey, game)
+    all_said.add(lines.join(" "))
+  }
+
+  expect topics.all(topic => all_said.contains(topic))
+  expect endings.all(((_, words)) => all_said.contains(words))
+}
+
+test "the year, the flock's picture and the map keep up with each journey" {
+  set_time_limit(120s)
+  tab = open_tab("/")
+  for (save, game) in after_each_journey(36) {
+    show(tab, save)
+    year = min((game.journeys.size + 3) / 2, 10)
+    cranes = game.flock.size.with_noun("crane", "cranes")
+    expect read_all(tab, ".standing") == ["Year {year} of 10 · {cranes}"]
+    expect tab.attribute(css(".roost"), "aria-label") == "{cranes} standing in a marsh"
+    expect tab.count(css(".roost .figure")) == game.flock.size
+    expect tab.count(css(".roost .chick"))
+      == game.flock.count(crane => crane.band.hatch_year == year)
+
+    // After an odd number of journeys they're at Winter Bay, which is place 1.
+    home = game.journeys.size % 2
+    expect tab.count(css(".roost.bay")) == home
+    expect tab.attribute(css(".sky > g"), "transform")
+      == tab.attribute(css("#place-{home}"), "transform")
+
+    for id in game.land.marshes() {
+      food = game.land.food(id).name
+      caveat = if is_known(id, game) { "" } else { ", unknown to the flock" }
+      expect tab.attribute(css("#place-{id}:has(.food-{food})"), "data-tip")
+        == "{game.land.name(id)}: {food} marsh{caveat}"
+    }
+  }
+}
+
+test "the ending counts the five that arrived, and not the fifteen that set out" {
+  set_time_limit(120s)
+  tab = open_tab("/")
+  (save, game) = after_each_journey(36)[18]
+  show(tab, save)
+  expect read_all(tab, ".roll span")[..2] == ["15 set out", "5 arrived"]
+
+  (yours, theirs) = (game.journeys[0].course, game.journeys[18].course)
+  forgotten = yours.count(stop => not is_known(stop, game)).with_noun("has", "have")
+  expect read_all(tab, ".epilogue")[0]
+    == "You led eight orphans {in_km(length_of(yours, game.land))}. "
+      + "This autumn 5 cranes that never heard your engine "
+      + "made the crossing in {in_km(length_of(theirs, game.land))}. "
+      + "Of your {between_homes(yours).size} stops, {forgotten} passed out of living memory."
+}
