@@ -1,0 +1,136 @@
+import test_tabs { css, open_tab }
+import ../helpers { read_all }
+import ../rules/crane { Crane }
+import ../rules/game { Game }
+import ../rules/land { PlaceId }
+import ./plain { after_each_journey, expect_line, in_km, in_words, is_known, show }
+
+with test_tabs
+
+// The page's forecast is checked against the journey that's then flown.
+fn course_flown(game: Game) -> List<PlaceId> {
+  game.after([:migrate]).journeys[game.journeys.size].course
+}
+
+// Each stop that the greenest bird reaches hungry, and how far it has flown like that.
+fn hungry_legs(course: [PlaceId], game: Game) -> List<(PlaceId, Int)> {
+  full = min(360 + 8 * game.flock.map(crane => crane.experience).sorted()[0], 520)
+  var left = full, found = List<(PlaceId, Int)>()
+  for i in 1..course.size {
+    left -= game.land.km(course[i - 1], course[i])
+    if left < 0 { found.push((course[i], -left)) }
+    left = min(max(left, 0) + game.land.food(course[i]).km, full)
+  }
+
+  found
+}
+
+fn hungry_km(course: [PlaceId], game: Game) -> Int { hungry_legs(course, game).sum(leg => leg.1) }
+
+fn senior(birds: [Crane]) -> Crane {
+  birds.sorted_by(crane => (-crane.experience, crane.band.id))[0]
+}
+
+// This compares the plan's path with the leader's route, and doesn't look at the plan's change.
+fn intent(path: [PlaceId], course: [PlaceId], game: Game) -> Text {
+  (elder, land) = (senior(game.flock), game.land)
+  dropped = elder.route.first_where(stop => not path.has(stop))
+  aim = match (dropped, path.first_where(stop => not elder.route.has(stop))) {
+    (none, none) => "retrace the last journey"
+    (some(stop), none) => "cut the corner at {land.name(stop)}"
+    (none, some(other)) => "add a stop at {land.name(other)}"
+    (some(stop), some(other)) => "try {land.name(other)} in place of {land.name(stop)}"
+  }
+
+  spotted = course.filter(stop => not path.has(stop))
+  "{elder.name()} leads, and means to {aim}."
+    + spotted.map(stop => " They'll spot {land.name(stop)} from the air, and drop in.").join("")
+}
+
+test "each season's page names the leader, its change of route, and the hunger ahead" {
+  set_time_limit(120s)
+  tab = open_tab("/")
+  var all_said = "", most_hungry_legs = 0
+  for (save, game) in after_each_journey(each(35, 36)) {
+    :wild(plan) = game.stage else break
+    show(tab, save)
+    (land, course) = (game.land, course_flown(game))
+    expect read_all(tab, ".intent") == [intent(plan.path, course, game)]
+    expect_line(tab, ".route-expected", course, land)
+    expect_line(tab, ".sight", plan.path, land)
+    expect tab.attribute(css(".sight"), "stroke-width") == "240"
+
+    legs = hungry_legs(course, game)
+    warning = "The weakest will fly {in_km(hungry_km(course, game))} hungry, on the way to "
+      + "{in_words(legs.map(leg => "{land.name(leg.0)}"))}. Some may not make it."
+    expect read_all(tab, ".alert.danger").join("") == if legs.is_empty() { "" } else { warning }
+    expect tab.count(css(".hunger")) == legs.size
+
+    all_said.add(read_all(tab, ".intent")[0])
+    most_hungry_legs = max(most_hungry_legs, legs.size)
+  }
+
+  expect ["retrace", "cut the", "add a", "in place of", "spot"].all(word => all_said.contains(word))
+  expect most_hungry_legs > 1
+}
+
+test "each offer to restore a marsh says what restoring it really does" {
+  set_time_limit(120s)
+  tab = open_tab("/")
+  var all_said = ""
+  for (save, game) in after_each_journey(36) {
+    :wild(plan) = game.stage else break
+    show(tab, save)
+    if tab.count(css("details[open]")) == 0 { tab.click("Other marshes") }
+    hunger = hungry_km(course_flown(game), game)
+    poor = game.land.marshes().filter(id => game.land.food(id) != :rich)
+    var reliefs = Map<Text, Int>()
+    for marsh in poor {
+      restored = game.after([:restore(marsh)])
+      course = course_flown(restored)
+      relief = hunger - hungry_km(course, restored)
+      effect = match relief {
+        _ if relief > 0 => "{in_km(relief)} less hunger"
+        _ if relief < 0 => "{in_km(-relief)} more hunger"
+        _ if plan.path.has(marsh) => "on their route"
+        _ if course.has(marsh) => "they'd spot it"
+        _ if is_known(marsh, game) => "remembered"
+        else => "unknown to them"
+      }
+
+      expect read_all(tab, "#effect-{marsh}") == [effect]
+      reliefs[game.land.name(marsh)] = relief
+      all_said.add(effect)
+    }
+
+    // They're all offered, with the most relief first.
+    expect read_all(tab, ".choice b").map(name => reliefs[name])
+      == reliefs.values().sorted().reversed()
+  }
+
+  expect ["less", "more", "route", "spot", "remembered", "unknown"].all(
+    word => all_said.contains(word)
+  )
+}
+
+test "a quarrel is reported whenever memories conflict, and it's one of the sharpest" {
+  set_time_limit(120s)
+  tab = open_tab("/")
+  for (save, game) in after_each_journey(36)[..18] {
+    show(tab, save)
+    var gaps = Map<Text, Int>()
+    for junior in game.flock {
+      for place, food in junior.memory {
+        elder = senior(game.flock.filter(crane => crane.memory.has(place)))
+        believed = elder.memory[place]
+        if believed == food { continue }
+        quarrel = "{junior.name()} remembers {game.land.name(place)} as {food.name}, "
+          + "but the flock believes {elder.name()}, who found it {believed.name}."
+        gaps[quarrel] = (believed.km - food.km).abs()
+      }
+    }
+
+    expect read_all(tab, ".dispute").map(quarrel => gaps.get(quarrel) else 0).first()
+      == gaps.values().max()
+  }
+}
