@@ -19,6 +19,7 @@ test "a click on a place that's out of reach says why, and the guide opens and c
   expect tab.is_visible("The ultralight can't climb over the mountains.")
   tab.click("Guide")
   expect tab.texts(css("dialog li small")) == ["0 km", "110 km", "220 km", "380 km"]
+  expect tab.has_text(css("dialog"), "A wild chick flies 360 km on a full stomach.")
   tab.click("Back to the cranes")
   expect tab.count(css("dialog")) == 0
 }

@@ -1,3 +1,4 @@
+import ../rules/players { moves_for }
 import ../rules/samples { pan, small_land }
 
 test "a flight passes through its stops, with the flock in a V behind" {
@@ -7,4 +8,17 @@ test "a flight passes through its stops, with the flock in a V behind" {
   front = pose(stops, 0.5, land)
   expect [0, 1, 2].map(slot => front.in_formation(slot).at)
     == [Point { y: 150.0 }, Point { x: 14.0, y: 131.0 }, Point { x: -14.0, y: 131.0 }]
+}
+
+test "the leader flies in front, and a stray is drawn by way of its refuge" {
+  earlier = Game(17).after(moves_for(17, journeys: 7, tend: false))
+  flight = flight_of(:migrate, earlier, earlier.after([:migrate])) else panic("nobody flew")
+  :wild(plan) = earlier.stage else panic("there's no plan")
+  expect flight.flyers[0].id == plan.leader
+
+  // As in report.tests, Milo and Otis both stray to Cattail Mere.
+  (milo, otis, cattail_mere) = (12, 14, 22)
+  strays = flight.flyers.filter(flyer => flyer.stops != flight.course)
+  expect strays.map(flyer => flyer.id) == [milo, otis]
+  expect strays.all(flyer => flyer.stops.has(cattail_mere))
 }

@@ -48,6 +48,7 @@ test "starting over needs a real map number, can be canceled, and stops a flight
   tab.click("Watch them fly north")
   tab.click("New flock")
   tab.type("Map number", "4")
+  expect tab.has_text(css("dialog"), "Your flock on map 17 will be lost")
   tab.click("Hatch the eggs")
   expect read_all(tab, ".place text") == Game(4).land.places.map(place => place.name)
   wait(15s)

@@ -22,7 +22,9 @@ pub fn after_each_move(seed: MapNumber) -> List<(Save, Game)> {
 }
 
 pub fn after_each_journey(seed: MapNumber) -> List<(Save, Game)> {
-  after_each_move(seed).filter(((save, game)) => not game.journeys.is_empty() and save.moves.last() is not some(:restore(_)))
+  after_each_move(seed).filter(
+    ((save, game)) => not game.journeys.is_empty() and save.moves.last() is not some(:restore(_))
+  )
 }
 
 // The page takes this for another tab's move.
@@ -41,7 +43,10 @@ pub fn between_homes(path: [PlaceId]) -> List<PlaceId> { path[1..path.size - 1] 
 pub fn in_words(items: [Text]) -> Text {
   var text = ""
   for i, item in items {
-    if i > 0 { text.add(if i == items.size - 1 { " and " } else { ", " }) }
+    if i > 0 {
+      text.add(if i == items.size - 1 { " and " } else { ", " })
+    }
+
     text.add(item)
   }
 
