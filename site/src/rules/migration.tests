@@ -66,3 +66,13 @@ test "a flock drops in on a marsh that it didn't know, if that's rich and in sig
   land.places[pan].at.x = 121.0
   expect course(straight, birds, land) == [nest, coast]
 }
+
+test "a rich marsh is a surprise unless its most experienced witness remembers it as rich" {
+  var land = small_land()
+  land.places[pan].food = :rich
+  land.places[pond].food = :thin
+  (saw_it_dry, saw_it_rich) = (veteran(0, [pan], small_land()), veteran(0, [pan], land))
+  expect course(straight, [saw_it_rich, veteran(1, [nest, pan], small_land())], land)
+    == [nest, pan, coast]
+  expect course(straight, [saw_it_dry, veteran(1, [nest, pan], land)], land) == [nest, coast]
+}

@@ -107,6 +107,11 @@ fn best_change(stops: [PlaceId], flock: [Crane], land: Land, from: PlaceId, to: 
     is_remembered(flock, place) and place != nest and place != coast
   }
 
+  // Every route is weighed by what the flock believes, and not by the real food.
+  claim before effort(_, _, foods) {
+    every place, food in foods { food == (belief(flock, place)?.food else Food.dry) }
+  }
+
   believed = land.ids().map(place => belief(flock, place)?.food else :dry)
   options = changes(stops, stopovers(land.ids()), to).filter(change => is_thinkable(change, flock))
 

@@ -32,6 +32,21 @@ test "it shuns a marsh that its elder remembers as dry, though a youngster knows
   expect plan([elder, veteran(1, [pan], land)], land, coast, nest, true)?.change == :repeat
 }
 
+test "the most experienced witness outweighs two others, wherever it's listed, though another leads" {
+  var land = small_land()
+  (seen_by_witness, seen_by_others) = each((Food.rich, Food.dry), (Food.dry, Food.rich))
+  land.places[pan].food = seen_by_others
+  var birds: List<Crane> = [
+    veteran(0, [nest, fen, coast], land),
+    veteran(1, [pan], land),
+    veteran(2, [pan], land),
+  ]
+  land.places[pan].food = seen_by_witness
+  birds.insert(each(0..=3), veteran(3, [nest, pan], land))
+  stop = if seen_by_witness == :rich { pan } else { fen }
+  expect plan(birds, land, coast, nest, true)?.path == [coast, stop, nest]
+}
+
 test "it plans by memory, whatever has happened to the marshes since" {
   var land = small_land()
   birds = [veteran(0, long_way, land), veteran(1, [pan], land)]

@@ -1,0 +1,45 @@
+import ./crane { Band, hatch }
+import ./journey { first_autumn }
+import ./land { PlaceId }
+import ./samples { fen, mill, oak, pan, pond, small_land }
+import ./trip { Trip, set_out }
+
+fn trip_of(is_founder: Bool, arrives: Bool) -> Trip {
+  band = Band { id: 0, hatch_year: 1, lifespan: 9, parent: if is_founder { none } else { some(1) } }
+  var made = set_out(hatch(band), small_land(), nest, coast)
+  if arrives { made.land_at(coast, 600, small_land()) } else { made.end_early(:exhausted) }
+  made
+}
+
+fn founder(arrives: Bool = true) -> Trip { trip_of(true, arrives) }
+fn wild(arrives: Bool = true) -> Trip { trip_of(false, arrives) }
+
+fn is_met(hope: Hope, trips: [Trip], stops: [PlaceId] = [], pan_x: F64 = 0.0) -> Bool {
+  var land = small_land()
+  land.places[pan].at.x = pan_x
+  led = Journey(first_autumn, none, [nest, pond, mill, coast], [founder()])
+  hope.is_met_by(Journey(first_autumn.next(), none, [nest] + stops + [coast], trips), led, land)
+}
+
+test "only birds that arrive count toward a hope" {
+  expect is_met(:taught, [founder(), wild()])
+  expect not is_met(:taught, [founder(), wild(arrives: false)])
+  expect is_met(:thriving, List.filled(30, wild()))
+  expect not is_met(:thriving, List.filled(29, wild()) + [wild(arrives: false)])
+  expect not Hope.all.any(hope => is_met(hope, [wild(arrives: false)], stops: [pan]))
+}
+
+test "a flock knew you if a founder set out with it" {
+  expect is_met(:outlived, [wild()])
+  expect not is_met(:outlived, [founder(arrives: false), wild()])
+}
+
+test "half of their stops isn't most of them" {
+  expect not is_met(:their_own, [wild()], stops: [pond, fen])
+  expect is_met(:their_own, [wild()], stops: [pond, fen, oak])
+}
+
+test "660 km is within a tenth of 600, and 662 isn't" {
+  expect is_met(:straight, [wild()], stops: [pan], pan_x: 138.0)
+  expect not is_met(:straight, [wild()], stops: [pan], pan_x: 140.0)
+}
