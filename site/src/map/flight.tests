@@ -22,3 +22,10 @@ test "the leader flies in front, and a stray is drawn by way of its refuge" {
   expect strays.map(flyer => flyer.id) == [milo, otis]
   expect strays.all(flyer => flyer.stops.has(cattail_mere))
 }
+
+test "only this summer's three chicks are drawn as chicks" {
+  earlier = Game(17).after(moves_for(17, journeys: 8, tend: false))
+  flight = flight_of(:migrate, earlier, earlier.after([:migrate])) else panic("nobody flew")
+  (quill, rue, sol) = (16, 17, 18)
+  expect flight.flyers.filter(flyer => flyer.is_chick).map(flyer => flyer.id) == [quill, rue, sol]
+}

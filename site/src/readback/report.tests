@@ -1,6 +1,8 @@
 import test_tabs { css, open_tab }
 import ../helpers { read_all }
+import ../rules/crane { Crane }
 import ../rules/game { Game }
+import ../rules/hopes { Hope }
 import ../rules/journey { Journey }
 import ../rules/land { Land }
 import ../rules/trip { Fate }
@@ -57,22 +59,62 @@ fn family_news(journey: Journey, game: Game) -> List<Text> {
   lines
 }
 
-test "every report accounts for each bird that set out, and for each that has come or gone since" {
+fn detours(journey: Journey, land: Land) -> List<Text> {
+  var riders = List<Crane>(), strays = List<Text>()
+  for bird in journey.trips.map(trip => trip.crane) {
+    var refuges = List<Text>()
+    for night, stop in bird.route {
+      if stop != journey.course[night] { refuges.push(land.name(stop)) }
+    }
+
+    if refuges.is_empty() { continue }
+    if journey.plan is none {
+      riders.push(bird)
+    } else {
+      strays.push("{bird.name()} to {refuges.join(" then ")}")
+    }
+  }
+
+  if not riders.is_empty() {
+    return ["{by_name(riders)} rode part of the way in the van."]
+  }
+
+  if strays.is_empty() { [] } else { ["Strayed on the way: {in_words(strays)}."] }
+}
+
+fn other_news(journey: Journey, earlier: Game, game: Game) -> List<Text> {
+  var lines = List<Text>()
+  for hope in Hope.all {
+    if hope.met_on(game.journeys, game.land) != hope.met_on(earlier.journeys, game.land) {
+      lines.push("★ {hope.title}.")
+    }
+  }
+
+  changes = game.land.ids()
+    .filter(id => journey.course.has(id) and game.land.food(id) != earlier.land.food(id))
+    .map(id => "{game.land.name(id)} is now {game.land.food(id).name}")
+  if not changes.is_empty() { lines.push("{in_words(changes)}.") }
+  lines
+}
+
+test "every report accounts for each bird that set out, and for all that has changed since" {
   set_time_limit(120s)
   tab = open_tab("/")
-  topics = ["hatched", "old age", "remembers you"]
   var all_said = ""
   for (save, game) in after_each_journey(each(35, 36)) {
     show(tab, save)
-    journey = game.journeys[game.journeys.size - 1]
+    earlier = Game(save.seed).after(save.moves[..save.moves.size - 1])
+    journey = game.journeys[earlier.journeys.size]
     expect read_all(tab, ".roll span") == roll_call(journey)
     expect read_all(tab, ".report li.danger").sorted() == losses(journey, game.land).sorted()
-    lines = read_all(tab, ".report li")
-    expect lines.filter(line => topics.any(topic => line.contains(topic)))
-      == family_news(journey, game)
-    all_said.add(lines.join(" "))
+    expect read_all(tab, ".report li:not(.danger)")
+      == detours(journey, game.land)
+        + family_news(journey, game)
+        + other_news(journey, earlier, game)
+    all_said.add(read_all(tab, ".report li").join(" "))
   }
 
+  topics = ["the van", "Strayed", "hatched", "old age", "remembers you", "★", "is now"]
   expect topics.all(topic => all_said.contains(topic))
   expect endings.all(((_, words)) => all_said.contains(words))
 }
@@ -87,6 +129,7 @@ test "the year, the flock's picture and the map keep up with each journey" {
     expect read_all(tab, ".standing") == ["Year {year} of 10 · {cranes}"]
     expect tab.attribute(css(".roost"), "aria-label") == "{cranes} standing in a marsh"
     expect tab.count(css(".roost .figure")) == game.flock.size
+    expect game.flock.all(crane => tab.count(css(".figure[data-tip='{crane.name()}']")) == 1)
     expect tab.count(css(".roost .chick"))
       == game.flock.count(crane => crane.band.hatch_year == year)
 

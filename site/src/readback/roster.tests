@@ -41,6 +41,11 @@ test "each bird's row, profile and map are its own" with test_tabs {
       == ["{6 - bird.band.hatch_year}", "{stops}", "{known.size}"]
     expect read_all(tab, ".profile p")[0]
       == "{origin(bird, game)} Can fly {min(360 + 8 * stops, 520)} km on a full stomach."
+    expect read_all(tab, ".profile h2") == [bird.name()]
+    expect tab.has_text(
+      css(".profile"),
+      "the {known.size.with_noun("place", "places")} that {bird.name()} has seen",
+    )
     expect read_all(tab, ".place text") == known.map(id => "{game.land.name(id)}")
     expect_line(tab, ".route-flown", bird.route, game.land)
   }

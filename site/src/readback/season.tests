@@ -99,6 +99,8 @@ test "each offer to restore a marsh says what restoring it really does" {
       }
 
       expect read_all(tab, "#effect-{marsh}") == [effect]
+      expect read_all(tab, ".choice:has(#effect-{marsh}) small")
+        == ["{game.land.food(marsh).name} marsh"]
       reliefs[game.land.name(marsh)] = relief
       all_said.add(effect)
     }
