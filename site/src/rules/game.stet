@@ -47,6 +47,7 @@ pub type Game {
   claim if @stage is :leading(escort) {
     escort.here() != coast and accounts_for(escort.trips, @flock)
   }
+  // An id names just one bird, and a tie in experience goes to the eldest.
   claim family.is_eldest_first(@flock) and family.is_banded_by(@flock, @ever_hatched, @date.year)
   claim if @journeys.last() is some(latest) { carries_on_from(latest, @flock, @news) }
   claim if @stage is :practice(_) | :leading(_) { @journeys.is_empty() and @date == first_autumn }
@@ -55,6 +56,7 @@ pub type Game {
   claim @stage is :over or @date.ordinal() == @journeys.size
   // It ends with the tenth autumn's journey or the last bird, and no sooner.
   claim @journeys.size <= 19 and (@stage is :over) == (@journeys.size == 19 or @flock.is_empty())
+  // No season's restoration is spent ahead of time.
   claim every date, _ in @restorations { date.ordinal() <= @date.ordinal() }
   // Nothing dries out until the first journey is over, so the chicks' memories are all still true.
   claim if @stage is :practice(_) {

@@ -156,4 +156,8 @@ fn fly_leg(edit trip: Trip, to: PlaceId, land: Land, edit rng: Rng) {
   if land.food(to) == :dry and rng.chance(dry_roost_risk) { trip.end_early(:caught) }
 }
 
-fn hunger_risk(shortfall: Int) -> F64 { (F64(shortfall) / 800.0).clamp(0.0, 0.25) }
+fn hunger_risk(shortfall: Int) -> F64 {
+  claim shortfall > 0 or result == 0.0
+
+  (F64(shortfall) / 800.0).clamp(0.0, 0.25)
+}
