@@ -24,17 +24,69 @@ pick a bird to see the map as it remembers it. The game is saved in the browser 
 
 ## The rules that it keeps
 
-| Rule | Proved | Only tested |
-|-|-|-|
-| A flock plans only through places that a member remembers | Every place on the game's next plan is remembered by a living bird. The planner gives a plan whenever both homes are remembered. | That the plan is a good one, and goes by remembered food and not by the real marshes. |
-| It follows its most experienced bird when memories conflict | A plan is the last route of a bird that no other outranks, reversed, with at most one stop lost and one gained. What the flock believes about a place is the word of the most experienced bird that has been there. | That the planner weighs those beliefs, that the game hands it the whole flock, and that the eldest wins a tie. |
-| Chicks learn only the stops that they visit | A chick hatches knowing only the nest. A practice flight teaches only its own place. After a journey, a bird knows what it knew before and the stops on its own route, and no more. | That a bird's route leaves out the stops that it missed by riding, straying or dying. |
-| Every departing crane is accounted for | A finished journey has one trip for each bird that set out, and the numbers that arrived, stayed behind and died add up to them. The next flock's size is the arrivals, plus the chicks, less the deaths from old age. | That the next flock has those very birds, and that the report names each one that was lost. |
-| One marsh can be restored each season | Restoring a marsh succeeds just when the cranes are waiting to fly alone and none has been restored on that date. It makes that marsh rich, and changes the food nowhere else. | That the date moves on once for each migration, and Undo. |
-
-Everything that's drawn is only tested, as are the forecast, saving, and that a map can be crossed.
 The rules are in site/src/rules, which has no vars or views. The state is in session.stet and
-notebook.stet, and the views are in map/ and panel/.
+notebook.stet, and the views are in map/ and panel/. Most of what follows is claimed on `Game` or
+`Game.play`, so it holds after any moves on any map.
+
+### A flock plans only through places that a member remembers
+
+**Proved.** Every place on the game's next plan is remembered by a living bird. A flock on its own
+always has a plan, until the game ends. The course that it flies is that plan, with at most one
+unplanned stop, which is a rich marsh. A bird leaves that course only if it's a chick or a yearling,
+and isn't the leader.
+
+**Only tested.** That the plan is a good one, and that the unplanned marsh is in sight and is news
+to the flock.
+
+### It follows its most experienced bird when memories conflict
+
+**Proved.** The leader is the most experienced bird of the whole living flock, and the eldest of
+equals. The plan is that bird's last route, reversed, with at most one stop lost and one gained, and
+the rest in order. What the flock believes about a place is the word of the most experienced bird
+that has been there, and those beliefs are what the planner hands to the function that weighs a
+route.
+
+**Only tested.** The weighing itself: that it prefers good food, and never looks at the real marshes.
+
+### Chicks learn only the stops that they visit
+
+**Proved.** A chick hatches knowing only the nest. A practice flight teaches just its own place, and
+a journey just the stops on that bird's own route. It remembers the food that was really at each,
+and its other memories don't change. A chick that's too hungry or balks learns nothing of that stop,
+unless it's the last, which they all fly to. A stray learns another marsh in place of that night's
+stop. A bird that gives up or starves learns nothing of where it was going.
+
+**Only tested.** How often a chick balks or strays, and how much energy a bird has left.
+
+### Every departing crane is accounted for
+
+**Proved.** A finished journey has one trip for each bird that set out, and the numbers that arrived,
+stayed behind and died add up to them. A bird stays behind only at a marsh that has food, is caught
+only on dry ground, and never gives up or starves on a leg that it has the energy for. The next flock
+is the very birds that arrived, with their memories unchanged, less those whose lifespans ran out
+that winter, and plus that summer's chicks. No two birds share an id, and none that has left comes
+back.
+
+**Only tested.** That the report names each bird that was lost, and which birds breed.
+
+### One marsh can be restored each season
+
+**Proved.** Restoring a marsh succeeds just when the cranes are waiting to fly alone and none has
+been restored on that date. It makes that marsh rich, and no other food changes until a journey ends.
+Each spring and autumn has exactly one journey, and each new season starts with its restoration
+unspent. The game ends just when the nineteenth journey is over or the last bird has gone. Undo drops
+the restorations at the end of the saved moves, and never a flight.
+
+**Only tested.** The weather between journeys, and that the page's buttons make these moves.
+
+### Where the proofs stop
+
+They don't say that a call ends, or that it can't panic. Indexes and sums are checked as the page
+runs, and whole games are played at random to try them.
+
+Everything that's drawn is only tested, as are the forecast, the hopes, saving, and that a map can be
+crossed. The tests in site/src/readback follow whole games, and compare the page's figures, names and
+routes with answers that they work out for themselves. They don't check the scenery or the styles.
 
 ## Choices where the brief is silent
 
@@ -43,6 +95,8 @@ notebook.stet, and the views are in map/ and panel/.
   sees from the air, and a young bird may stray to another marsh for a night. That's how new places
   come to be remembered.
 - Nobody dies on the journey that you lead, and every chick flies its last leg.
+- A stop that every chick missed is still one of yours in the atlas, but it isn't counted as taught,
+  or as forgotten.
 - If the leader is lost on the way, the others finish its plan.
 - Cranes here breed at two and live for four to seven years, so that generations pass quickly. Real
   ones live far longer. The nesting marsh holds forty.
