@@ -81,8 +81,11 @@ the restorations at the end of the saved moves, and never a flight.
 
 ### Where the proofs stop
 
-They don't say that a call ends, or that it can't panic. Indexes and sums are checked as the page
-runs, and whole games are played at random to try them.
+What's said above about balking and hunger is proved of the functions that fly one leg, `fly_or_ride`
+and `fly_leg`. That no other code puts a bird in the van or ends its trip is only tested.
+
+The proofs don't say that a call ends, or that it can't panic. Indexes and sums are checked as the
+page runs, and whole games are played at random to try them.
 
 Everything that's drawn is only tested, as are the forecast, the hopes, saving, and that a map can be
 crossed. The tests in site/src/readback follow whole games, and compare the page's figures, names and
