@@ -50,3 +50,15 @@ test "the two stops that every chick missed are counted neither as taught nor as
   expect read_all(tab, ".comparison")
     == ["You led them 3,706 km, and taught them 22 of your 24 stops."]
 }
+
+// Milo, the last bird, flew by Bishop's Pools to Teal Fen, and starved on the next leg.
+test "a journey that no bird finished ends where the last one was lost" {
+  set_time_limit(120s)
+  tab = open_after(19)
+  tab.click("Open the atlas")
+  expect read_all(tab, ".report li") == ["Milo died of hunger after leaving Teal Fen."]
+  expect read_all(tab, ".comparison")
+    == ["None of them arrived. The furthest that any got was Teal Fen, after 541 km."]
+  expect read_all(tab, ".plate:last-child .length") == ["541 km"]
+  expect read_all(tab, ".weave li:has(.current.visited) span") == ["Bishop's Pools", "Teal Fen"]
+}
