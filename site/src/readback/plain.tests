@@ -59,7 +59,10 @@ pub fn is_known(place: PlaceId, game: Game) -> Bool {
   game.flock.any(crane => crane.memory.has(place))
 }
 
+pub fn points_of(path: [PlaceId], land: Land) -> Text {
+  path.map(id => "{land.at(id).x.to_fixed(1)},{land.at(id).y.to_fixed(1)}").join(" ")
+}
+
 pub fn expect_line(tab: BrowserTab, selector: Str, path: [PlaceId], land: Land) {
-  points = path.map(id => "{land.at(id).x.to_fixed(1)},{land.at(id).y.to_fixed(1)}")
-  expect tab.attribute(css(selector), "points") == points.join(" ")
+  expect tab.attribute(css(selector), "points") == points_of(path, land)
 }

@@ -1,0 +1,73 @@
+// When birds are lost, the course that they set and the way that they went can differ. These tests
+// go by the birds' own routes.
+import test_tabs { BrowserTab, css, open_tab }
+import ../helpers { read_all }
+import ../map/flight { flight_of }
+import ../rules/game { Game }
+import ../rules/land { PlaceId, coast, nest }
+import ../rules/players { moves_for }
+import ../session { MapNumber, Save }
+import ./plain { after_each_journey, expect_line, in_km, length_of, points_of, show }
+
+with test_tabs
+
+// Checks all that's shown of the latest journey, and returns the route that's drawn for it.
+fn expect_true_record(tab: BrowserTab, save: Save, game: Game) -> List<PlaceId> {
+  show(tab, save)
+  (land, journey) = (game.land, game.journeys[game.journeys.size - 1])
+  routes = journey.trips.map(trip => trip.crane.route)
+  drawn = tab.attribute(css(".route-flown"), "points")
+  expect routes.any(route => drawn == points_of(route, land))
+  route = routes.first_where(it => drawn == points_of(it, land)) else panic("nobody flew it")
+  expect routes.all(other => other.size <= route.size)
+  expect route == journey.course or not routes.has(journey.course)
+
+  (stops, km) = (route.filter(id => id != nest and id != coast), in_km(length_of(route, land)))
+  expect_line(tab, ".plate:last-child .flown", route, land)
+  expect read_all(tab, ".plate:last-child .length") == [km]
+  expect tab.count(css(".plate:last-child circle")) == stops.size
+  expect read_all(tab, ".weave li:has(.current.visited) span").sorted()
+    == stops.map(stop => "{land.name(stop)}").sorted()
+
+  said = read_all(tab, ".comparison")[0]
+  if journey.trips.any(trip => trip.fate == :arrived) {
+    kept = stops.count(stop => game.journeys[0].course.has(stop))
+    expect said.starts_with("They flew {km},") and said.contains("kept {kept} of")
+  } else if stops.is_empty() {
+    expect said == "None of them finished the first leg."
+  } else {
+    furthest = land.name(stops[stops.size - 1])
+    expect said == "None of them arrived. The furthest that any got was {furthest}, after {km}."
+  }
+
+  // The trail that's drawn in flight goes the same way.
+  earlier = Game(save.seed).after(save.moves[..save.moves.size - 1])
+  expect (flight_of(:migrate, earlier, game)?.course else route[..1].list()) == route
+  route
+}
+
+test "whenever a leader is lost, the atlas shows a way that a bird really went" {
+  set_time_limit(120s)
+  tab = open_tab("/")
+  tab.click("Atlas")
+  var cut_short = 0, strayed = 0
+  for seed in [1, 6, 8, 18, 27, 82] {
+    for (save, game) in after_each_journey(MapNumber(seed)) {
+      journey = game.journeys[game.journeys.size - 1]
+      leader = journey.plan?.leader else continue
+      if journey.arrivals().any(crane => crane.band.id == leader) { continue }
+      route = expect_true_record(tab, save, game)
+      if route.size < journey.course.size { cut_short += 1 }
+      if route.any(stop => not journey.course.has(stop)) { strayed += 1 }
+    }
+  }
+
+  expect cut_short > 0 and strayed > 0
+}
+
+test "a flock that's lost on its first leg has flown nowhere" {
+  save = Save { seed: 118, moves: moves_for(118, tend: false) }
+  tab = open_tab("/")
+  tab.click("Atlas")
+  expect expect_true_record(tab, save, Game(118).after(save.moves)) == [coast]
+}
