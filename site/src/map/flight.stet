@@ -25,6 +25,10 @@ pub fn flight_of(move: Move, earlier: Game, later: Game) -> Flight? {
     }
     (:wild(_), :migrate) => {
       journey = try later.journeys.last()
+      track = journey.track()
+
+      // If every bird is lost on the first leg, there's no landing to fly to.
+      if track.size < 2 { return none }
       flyers = journey.trips.sorted_by(trip => -trip.departed.experience).map(trip => Flyer {
         id: trip.crane.band.id,
         stops: trip.crane.route,
@@ -32,7 +36,7 @@ pub fn flight_of(move: Move, earlier: Game, later: Game) -> Flight? {
         fate: trip.fate,
       })
 
-      Flight { course: journey.course, flyers, has_pilot: false }
+      Flight { course: track, flyers, has_pilot: false }
     }
     else => none
   }

@@ -37,10 +37,10 @@ pub view History(game: Game, upto: Int) {
     <Route path={shown.course} land={game.land} ink={:yours}/>
   } else {
     for i in 1..upto {
-      <Route path={game.journeys[i].course} land={game.land} ink={:worn}/>
+      <Route path={game.journeys[i].track()} land={game.land} ink={:worn}/>
     }
     <Route path={game.journeys[0].course} land={game.land} ink={:faded}/>
-    <Route path={shown.course} land={game.land} ink={:flown}/>
+    <Route path={shown.track()} land={game.land} ink={:flown}/>
   }
 }
 

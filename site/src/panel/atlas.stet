@@ -34,12 +34,18 @@ pub view Atlas(game: Game) {
 }
 
 fn comparison(journey: Journey, led: Journey, land: Land) -> Text {
-  (length, led_length) = (land.length(journey.course), land.length(led.course))
+  track = journey.track()
+  (length, led_length) = (land.length(track), land.length(led.course))
   yours = stopovers(led.course).size
   if journey.plan is none {
     learned = taught(led).size
     out_of = if learned < yours { " of your {yours}" } else { "" }
     return "You led them {km(length)}, and taught them {learned}{out_of} stops."
+  }
+
+  if journey.tally().arrived == 0 {
+    [_, .., furthest] = track else return "None of them finished the first leg."
+    return "None of them arrived. The furthest that any got was {land.name(furthest)}, after {km(length)}."
   }
 
   difference = if length == led_length {
@@ -52,6 +58,8 @@ fn comparison(journey: Journey, led: Journey, land: Land) -> Text {
 }
 
 view Plate(index: Size, journey: Journey, led: Journey, land: Land) {
+  live track = journey.track()
+
   <button
     class="plain plate"
     aria-label={journey.date.title()}
@@ -66,12 +74,8 @@ view Plate(index: Size, journey: Journey, led: Journey, land: Land) {
       <polyline class="ridge" points="{xy(land.ridge.from)} {xy(land.ridge.to)}"/>
       <polyline class="lake" points="{xy(land.lake.from)} {xy(land.lake.to)}"/>
       <polyline class="taught" points={through(led.course, land)}/>
-      <polyline
-        class="flown"
-        class.yours={journey.plan is none}
-        points={through(journey.course, land)}
-      />
-      for stop in stopovers(journey.course) {
+      <polyline class="flown" class.yours={journey.plan is none} points={through(@track, land)}/>
+      for stop in stopovers(@track) {
         <circle
           class.yours={led.course.has(stop)}
           cx={land.at(stop).x}
@@ -81,7 +85,7 @@ view Plate(index: Size, journey: Journey, led: Journey, land: Land) {
       }
     </svg>
     <small>"{journey.date.season.title} {journey.date.year}"</small>
-    <small class="length">{km(land.length(journey.course))}</small>
+    <small class="length">{km(land.length(@track))}</small>
   </button>
 }
 

@@ -29,7 +29,7 @@ fn epilogue(game: Game) -> Text {
   [led, .., latest] = game.journeys else return ""
   forgotten = taught(led).count(stop => not is_remembered(game.flock, stop))
   "You led eight orphans {km(game.land.length(led.course))}. This autumn "
-    + "{game.flock.size.with_noun("crane", "cranes")} that never heard your engine made the crossing in {km(game.land.length(latest.course))}. "
+    + "{game.flock.size.with_noun("crane", "cranes")} that never heard your engine made the crossing in {km(game.land.length(latest.track()))}. "
     + "Of your {stopovers(led.course).size} stops, {forgotten.with_noun("has", "have")} passed out of living memory."
 }
 

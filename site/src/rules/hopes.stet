@@ -23,7 +23,7 @@ fn Hope.is_met_by(self, journey: Journey, led: Journey, land: Land) -> Bool {
     :taught => journey.trips.any(trip => trip.fate == :arrived and not trip.crane.is_founder())
     :thriving => arrived >= 30
     :outlived => journey.trips.all(trip => not trip.crane.is_founder())
-    :their_own => 2 * inherited(journey, led).size < stopovers(journey.course).size
-    :straight => 10 * land.length(journey.course) <= 11 * land.km(nest, coast)
+    :their_own => 2 * inherited(journey, led).size < stopovers(journey.track()).size
+    :straight => 10 * land.length(journey.track()) <= 11 * land.km(nest, coast)
   }
 }

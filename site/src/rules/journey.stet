@@ -36,7 +36,8 @@ pub type Journey {
   pub readonly date: Date,
   // This is none for the journey that the ultralight led.
   pub readonly plan: Plan?,
-  // Where the main body of the flock set down, which may include a stop that it hadn't planned.
+  // The way that was set from home to home, which may include a stop that wasn't planned. It can
+  // be that no bird flew all of it, so what's shown of a past journey is its `track`.
   pub readonly course: List<PlaceId>,
   pub readonly trips: List<Trip>,
 }
@@ -52,6 +53,20 @@ pub fn Journey.new(
   proved require every trip in trips { trip.fate != :flying }
 
   Journey { date, plan, course, trips }
+}
+
+// The way that the journey really went. That's the ultralight's course, or else the route of the
+// bird that got furthest, and of those the one that strayed least.
+pub fn Journey.track(self) -> List<PlaceId> {
+  claim if @plan is none or @trips.is_empty() {
+    result == @course
+  } else {
+    any trip in @trips { trip.crane.route == result }
+  }
+
+  if @plan is none { return @course }
+  routes = @trips.map(trip => trip.crane.route)
+  routes.max_by(route => (route.size, route.count(stop => @course.has(stop)))) else @course
 }
 
 pub data Tally { departed: Int, arrived: Int, settled: Int, died: Int }

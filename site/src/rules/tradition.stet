@@ -9,7 +9,7 @@ pub fn taught(led: Journey) -> List<PlaceId> {
 
 // The player's stops that are still on this journey.
 pub fn inherited(journey: Journey, led: Journey) -> List<PlaceId> {
-  stopovers(journey.course).filter(stop => led.course.has(stop))
+  stopovers(journey.track()).filter(stop => led.course.has(stop))
 }
 
 // One place's part in the tradition: whether each journey stopped there.
@@ -17,11 +17,11 @@ pub data Thread { key place: PlaceId, is_yours: Bool, visits: List<Bool> }
 
 // A thread for every place where the flock has stopped, from north to south.
 pub fn threads(journeys: [Journey], land: Land) -> List<Thread> {
-  var used =
-    stopovers(land.ids()).filter(place => journeys.any(journey => journey.course.has(place)))
+  tracks = journeys.map(journey => journey.track())
+  var used = stopovers(land.ids()).filter(place => tracks.any(track => track.has(place)))
   used.sort_with((a, b) => land.at(a).y < land.at(b).y)
   used.map(place => {
-    visits = journeys.map(journey => journey.course.has(place))
+    visits = tracks.map(track => track.has(place))
     Thread { place, is_yours: visits[0], visits }
   })
 }
