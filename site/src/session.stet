@@ -61,13 +61,24 @@ pub fn start_over(map: MapNumber) {
 }
 
 fn play(move: Move) {
-  if @playback is not none { return }
+  if @playback is not none or settle.running { return }
   earlier = copy @latest
   @pointed = none
   @save.change(it => it.moves.push(move))
 
-  if Window.matches_media("(prefers-reduced-motion: reduce)") { return }
-  if flight_of(move, earlier, @latest) is some(flight) { show(Playback { earlier, flight }) }
+  flight = flight_of(move, earlier, @latest) else return
+  if Window.matches_media("(prefers-reduced-motion: reduce)") {
+    settle()
+  } else {
+    show(Playback { earlier, flight })
+  }
+}
+
+// With no flight to watch, the second half of a double click would make the next move too.
+action settle() {
+  restart if running
+
+  await sleep(500ms)
 }
 
 action show(shown: Playback) {

@@ -41,6 +41,9 @@ pub view SeasonAhead(game: Game, plan: Plan) {
     </button>
     if session.airborne is not none {
       <button autofocus on.click={session.skip_flight()}>"Skip"</button>
+    } else {
+      // This keeps Skip's place, so that a late click on it doesn't start the next journey.
+      <button disabled>"Skip"</button>
     }
   </footer>
 }
