@@ -72,6 +72,12 @@ test "the corner that the journal says they'll cut is gone from their line, but 
   expect tab.attribute(css(".route-expected"), "points") == yours.replace(" {pilgrim_oak}", "")
 }
 
+test "a leader that went by van isn't said to retrace the stop that it missed" {
+  tab = open_game(moves_for(2, journeys: 1), seed: 2)
+  expect read_all(tab, ".intent")
+    == ["Bram leads, and means to retrace its last journey. Last time, it missed Crow Slough."]
+}
+
 // A chick leaves Lark Mere with 195 km in it, and its next meal is 161 + 136 km further on.
 test "hunger is forecast, and the offered restoration ends it" {
   tab = open_after(6)
