@@ -3,6 +3,7 @@ import ../helpers { read_all }
 import ../rules/crane { Crane }
 import ../rules/game { Game }
 import ../rules/land { PlaceId }
+import ../session { MapNumber }
 import ./plain { after_each_journey, expect_line, in_km, in_words, is_known, show }
 
 with test_tabs
@@ -72,6 +73,29 @@ test "each season's page names the leader, its change of route, and the hunger a
 
   expect ["retrace", "cut the", "add a", "in place of", "spot"].all(word => all_said.contains(word))
   expect most_hungry_legs > 1
+}
+
+test "the journal names every stop that the next journey will lose or gain" {
+  set_time_limit(120s)
+  tab = open_tab("/")
+  var were_some_missed = false, were_some_refuges = false
+  for seed in [4, 25] {
+    for (save, game) in after_each_journey(MapNumber(seed)) {
+      if game.stage is :over { break }
+      show(tab, save)
+      (last, next) = (game.journeys[game.journeys.size - 1].course, course_flown(game))
+      said = read_all(tab, ".intent")[0]
+      for stop in game.land.ids().filter(id => last.has(id) != next.has(id)) {
+        expect said.contains(game.land.name(stop))
+      }
+
+      route = senior(game.flock).route
+      if last.any(stop => not route.has(stop)) { were_some_missed = true }
+      if route.any(stop => not last.has(stop)) { were_some_refuges = true }
+    }
+  }
+
+  expect were_some_missed and were_some_refuges
 }
 
 test "each offer to restore a marsh says what restoring it really does" {
