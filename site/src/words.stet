@@ -1,6 +1,6 @@
 // Phrases that several parts of the page share.
 import ./rules/crane { Crane }
-import ./rules/land { Place }
+import ./rules/land { Land, Place, PlaceId }
 
 pub fn describe(place: Place) -> Text {
   match place.kind {
@@ -18,6 +18,8 @@ pub fn listed(items: [Text]) -> Text {
 }
 
 pub fn names(cranes: [Crane]) -> Text { listed(cranes.map(crane => crane.name())) }
+
+pub fn place_names(places: [PlaceId], land: Land) -> Text { listed(places.map(id => land.name(id))) }
 
 expect listed(["Ada"]) == "Ada"
 expect listed(["Ada", "Bram", "Cleo"]) == "Ada, Bram and Cleo"

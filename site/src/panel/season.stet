@@ -1,13 +1,13 @@
 // The journal's page for a season in which the cranes will travel alone.
 import icons { Icon }
 import ../rules/crane { name_of }
-import ../rules/flock { sharpest_dispute }
+import ../rules/flock { leader, sharpest_dispute }
 import ../rules/forecast { Offer, forecast }
 import ../rules/game { Game }
 import ../rules/land { Land }
 import ../rules/plan { Plan }
 import ../session
-import ../words { km, listed }
+import ../words { km, place_names }
 import ./choice { Choice }
 
 pub view SeasonAhead(game: Game, plan: Plan) {
@@ -16,6 +16,7 @@ pub view SeasonAhead(game: Game, plan: Plan) {
   <h2>{game.date.title()}</h2>
   <p class="intent">
     {intent(plan, game.land)}
+    if leaders_detour(game) is some(detour) { " Last time, it {detour}." }
     if @outlook.course.first_where(stop => not plan.path.has(stop)) is some(marsh) {
       " They'll spot {game.land.name(marsh)} from the air, and drop in."
     }
@@ -30,7 +31,7 @@ pub view SeasonAhead(game: Game, plan: Plan) {
   if @outlook.hungry_km() > 0 {
     <p class="alert danger">
       "The weakest will fly {km(@outlook.hungry_km())} hungry, on the way to "
-      "{listed(@outlook.shortfalls.map(shortfall => game.land.name(shortfall.to)))}. Some may not make it."
+      "{place_names(@outlook.shortfalls.map(shortfall => shortfall.to), game.land)}. Some may not make it."
     </p>
   }
   <Restoration game={game}/>
@@ -50,13 +51,30 @@ pub view SeasonAhead(game: Game, plan: Plan) {
 
 fn intent(plan: Plan, land: Land) -> Text {
   aim = match plan.change {
-    :repeat => "retrace the last journey"
+    :repeat => "retrace its last journey"
     :cut(stop) => "cut the corner at {land.name(stop)}"
     :swap(stop, other) => "try {land.name(other)} in place of {land.name(stop)}"
     :add(other, _) => "add a stop at {land.name(other)}"
   }
 
   "{name_of(plan.leader)} leads, and means to {aim}."
+}
+
+// A plan starts from the leader's own route, which the van or a stray night may have made different
+// from the flock's.
+fn leaders_detour(game: Game) -> Text? {
+  (elder, latest) = (try leader(game.flock), try game.journeys.last())
+  missed = latest.course.filter(stop => not elder.route.has(stop))
+  refuges = elder.route.filter(stop => not latest.course.has(stop))
+  if missed.is_empty() { return none }
+
+  strayed = if refuges.is_empty() {
+    ""
+  } else {
+    ", and strayed to {place_names(refuges, game.land)}"
+  }
+
+  "missed {place_names(missed, game.land)}{strayed}"
 }
 
 view Restoration(game: Game) {

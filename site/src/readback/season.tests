@@ -37,14 +37,30 @@ fn intent(path: [PlaceId], course: [PlaceId], game: Game) -> Text {
   (elder, land) = (senior(game.flock), game.land)
   dropped = elder.route.first_where(stop => not path.has(stop))
   aim = match (dropped, path.first_where(stop => not elder.route.has(stop))) {
-    (none, none) => "retrace the last journey"
+    (none, none) => "retrace its last journey"
     (some(stop), none) => "cut the corner at {land.name(stop)}"
     (none, some(other)) => "add a stop at {land.name(other)}"
     (some(stop), some(other)) => "try {land.name(other)} in place of {land.name(stop)}"
   }
 
+  var missed = List<Text>(), refuges = List<Text>()
+  last = game.journeys[game.journeys.size - 1].course
+  for id in last {
+    if not elder.route.has(id) { missed.push(land.name(id)) }
+  }
+
+  for id in elder.route {
+    if not last.has(id) { refuges.push(land.name(id)) }
+  }
+
+  detour = match (missed.size, refuges.size) {
+    (0, 0) => ""
+    (_, 0) => " Last time, it missed {in_words(missed)}."
+    else => " Last time, it missed {in_words(missed)}, and strayed to {in_words(refuges)}."
+  }
+
   spotted = course.filter(stop => not path.has(stop))
-  "{elder.name()} leads, and means to {aim}."
+  "{elder.name()} leads, and means to {aim}.{detour}"
     + spotted.map(stop => " They'll spot {land.name(stop)} from the air, and drop in.").join("")
 }
 
