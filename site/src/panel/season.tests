@@ -53,6 +53,18 @@ test "if two tabs restore a marsh at once, only the first counts, and one Undo t
   expect tab.count(css("#place-17 .food-dry, #place-30 .food-dry")) == 2
 }
 
+test "a marsh that Tab reaches isn't hidden behind the button that starts the journey" {
+  set_time_limit(120s)
+  tab = open_after(1)
+  tab.press_in("Other marshes", "enter")
+  wait(1s)
+  for _ in 0..5 {
+    tab.press("tab")
+    wait(500ms)
+    expect not tab.bounding_box(css(":focus")).overlaps(tab.bounding_box(css(".launch")))
+  }
+}
+
 test "a marsh that the flock is said to spot is known once it has flown" {
   tab = open_after(1)
   expect tab.has_text("Restore Fox Bog", "they'd spot it")
