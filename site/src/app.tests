@@ -1,4 +1,4 @@
-import test_tabs { css, open_tab }
+import test_tabs { css, open_tab, wait }
 import ./helpers { open_after, open_game }
 import ./rules/game { Game }
 
@@ -31,6 +31,24 @@ test "every section fits a phone" {
   for section in ["Atlas", "Flock", "Journal"] {
     tab.click(section)
     expect not tab.overflows_horizontally(css("html"))
+  }
+}
+
+// The map and the journey's bar are the two things that stay put while the journal scrolls.
+test "in a window of any size, Tab never goes to a choice that's covered" {
+  set_time_limit(120s)
+  tab = open_after(7)
+  (width, height) = each((1280, 800), (1000, 500), (390, 800))
+  tab.resize(width, height)
+  tab.click("Other marshes")
+  wait(1s)
+  for (start, key) in [(css(".journal"), "tab"), (css(".launch .primary"), "shift+tab")] {
+    tab.focus(start)
+    for _ in 0..=tab.count(css(".choice")) {
+      tab.press(key)
+      focused = tab.bounding_box(css(".choice:focus, summary:focus"))
+      expect not tab.bounding_boxes(css(".chart, .launch")).any(cover => cover.overlaps(focused))
+    }
   }
 }
 
