@@ -30,6 +30,9 @@ body, .desk { background: var(--paper) }
 
 .desk > :first-child { position: sticky; top: 1rem }
 
+/* The bar that starts a journey sticks to the foot of the window, so the focus has to stop above it. */
+html { scroll-padding-bottom: 4.5rem }
+
 @media (max-width: 56rem) {
   .desk { grid-template-columns: minmax(0, 40rem); gap: 1rem; padding: .6rem }
   .desk > :first-child { position: relative; top: 0 }

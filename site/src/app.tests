@@ -40,7 +40,7 @@ test "in a window of any size, Tab never goes to a choice that's covered" {
   tab = open_after(7)
   (width, height) = each((1280, 800), (1000, 500), (390, 800))
   tab.resize(width, height)
-  tab.click("Other marshes")
+  tab.press_in("Other marshes", "enter")
   wait(1s)
   for (start, key) in [(css(".journal"), "tab"), (css(".launch .primary"), "shift+tab")] {
     tab.focus(start)
