@@ -30,3 +30,14 @@ test "a youngster is believed about a place that its elders never saw" {
   expect dispute(birds, pan) is none
   expect belief(birds[..1], pan) is none
 }
+
+fn saw_fen_as(id: Size, food: Food) -> Crane {
+  var land = small_land()
+  land.places[fen].food = food
+  veteran(id, [fen], land)
+}
+
+test "the sharpest quarrel over a marsh needn't be with the first bird that disagrees" {
+  birds = [saw_fen_as(0, :rich), saw_fen_as(1, :fair), saw_fen_as(2, :dry)]
+  expect sharpest_dispute(birds, [fen])?.overruled == Account { witness: 2, food: :dry }
+}
