@@ -41,3 +41,20 @@ test "the sharpest quarrel over a marsh needn't be with the first bird that disa
   birds = [saw_fen_as(0, :rich), saw_fen_as(1, :fair), saw_fen_as(2, :dry)]
   expect sharpest_dispute(birds, [fen])?.overruled == Account { witness: 2, food: :dry }
 }
+
+// Each bird has been to both marshes once, so the first is believed about both.
+test "no two memories are further apart than the reported quarrel" (seen: List<(Food, Food)>) {
+  var birds = List<Crane>(), widest = 0
+  for id, (at_fen, at_pan) in seen {
+    birds.push(saw_fen_as(id, at_fen))
+    birds[id].visit(pan, at_pan)
+    widest = max(widest, max((at_fen.km - seen[0].0.km).abs(), (at_pan.km - seen[0].1.km).abs()))
+  }
+
+  quarrel = sharpest_dispute(birds, [fen, pan])
+  expect (quarrel is none) == (widest == 0)
+  if quarrel is some(found) {
+    expect (found.believed.food.km - found.overruled.food.km).abs() == widest
+    expect birds[found.overruled.witness].memory.get(found.place) == found.overruled.food
+  }
+}
