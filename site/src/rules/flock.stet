@@ -50,21 +50,21 @@ pub fn belief(flock: [Crane], place: PlaceId) -> Account? {
 
 pub data Dispute { place: PlaceId, believed: Account, overruled: Account }
 
+fn Dispute.gap(self) -> Int { (@believed.food.km - @overruled.food.km).abs() }
+
 pub fn sharpest_dispute(flock: [Crane], places: [PlaceId]) -> Dispute? {
-  disputes = places.filter_map(place => dispute(flock, place))
-  disputes.max_by(quarrel => (quarrel.believed.food.km - quarrel.overruled.food.km).abs())
+  places.filter_map(place => dispute(flock, place)).max_by(quarrel => quarrel.gap())
 }
 
-// Finds a bird that remembers a place differently from the one that the flock believes.
+// Finds the bird whose memory of a place is furthest from what the flock believes.
 fn dispute(flock: [Crane], place: PlaceId) -> Dispute? {
   believed = try belief(flock, place)
-  for crane in flock {
-    if crane.memory.get(place) is some(food) and food != believed.food {
-      return Dispute { place, believed, overruled: Account { witness: crane.band.id, food } }
-    }
-  }
+  quarrels = flock.filter_map(crane => {
+    overruled = Account { witness: crane.band.id, food: try crane.memory.get(place) }
+    Dispute { place, believed, overruled }
+  })
 
-  none
+  quarrels.filter(quarrel => quarrel.gap() > 0).max_by(quarrel => quarrel.gap())
 }
 
 fn most_experienced(flock: [Crane], counts: fn(Crane) -> Bool) -> Size? {
