@@ -11,6 +11,16 @@ fly alone, cutting your corners and teaching their chicks, until no bird in the 
 It's written in Stet, as HTML and SVG. Stet's pages are experimental, and this one has only been
 tried in Chromium.
 
+## Open questions for the owner
+
+- **Should a flock that loses its leader on the way plan again?** Today the others finish its plan,
+  even if they're all chicks that have never seen the places ahead. Planning again would keep closer
+  to the brief, but would strand such chicks, and change games that are already saved.
+- **Should a saved game outlast a change to the rules?** A save is a map number and a list of moves,
+  which are replayed. So a change to the rules or their numbers rewrites games that are already
+  saved, and one that can't be read gives way to a new game, both without a word. A version in the
+  save would let the page say so.
+
 ## How to play
 
 1. **Practice** five times. A marsh with food builds trust, and dry ground builds range.
@@ -31,22 +41,22 @@ notebook.stet, and the views are in map/ and panel/. Most of what follows is cla
 ### A flock plans only through places that a member remembers
 
 **Proved.** Every place on the game's next plan is remembered by a living bird. A flock on its own
-always has a plan, until the game ends. The course that it flies is that plan, with at most one
-unplanned stop, which is a rich marsh. A bird leaves that course only if it's a chick or a yearling,
-and isn't the leader.
+always has a plan, until the game ends. The course that it sets is that plan, with at most one
+unplanned stop, which is a rich marsh. A bird strays from that course only if it's a chick or a
+yearling, and isn't the leader.
 
-**Only tested.** That the plan is a good one, and that the unplanned marsh is in sight and is news
-to the flock.
+**Only tested.** That the plan is a good one, or ever cuts a corner, and that the unplanned marsh is
+in sight and is news to the flock.
 
 ### It follows its most experienced bird when memories conflict
 
 **Proved.** The leader is the most experienced bird of the whole living flock, and the eldest of
 equals. The plan is that bird's last route, reversed, with at most one stop lost and one gained, and
 the rest in order. What the flock believes about a place is the word of the most experienced bird
-that has been there, and those beliefs are what the planner hands to the function that weighs a
-route.
+that has been there.
 
-**Only tested.** The weighing itself: that it prefers good food, and never looks at the real marshes.
+**Only tested.** That the flock picks its route by those beliefs, and never by the real marshes, and
+that the journal reports the sharpest disagreement.
 
 ### Chicks learn only the stops that they visit
 
@@ -56,7 +66,8 @@ and its other memories don't change. A chick that's too hungry or balks learns n
 unless it's the last, which they all fly to. A stray learns another marsh in place of that night's
 stop. A bird that gives up or starves learns nothing of where it was going.
 
-**Only tested.** How often a chick balks or strays, and how much energy a bird has left.
+**Only tested.** Where the ultralight can fly, how often a chick balks or strays, and how much energy
+a bird has left.
 
 ### Every departing crane is accounted for
 
@@ -65,19 +76,21 @@ stayed behind and died add up to them. A bird stays behind only at a marsh that 
 only on dry ground, and never gives up or starves on a leg that it has the energy for. The next flock
 is the very birds that arrived, with their memories unchanged, less those whose lifespans ran out
 that winter, and plus that summer's chicks. No two birds share an id, and none that has left comes
-back.
+back. The track that's worked out for a journey without you is the route of one of its birds.
 
-**Only tested.** That the report names each bird that was lost, and which birds breed.
+**Only tested.** That the report names each bird that was lost, that the atlas draws the track of the
+bird that got furthest, and which birds breed, if any.
 
 ### One marsh can be restored each season
 
 **Proved.** Restoring a marsh succeeds just when the cranes are waiting to fly alone and none has
 been restored on that date. It makes that marsh rich, and no other food changes until a journey ends.
 Each spring and autumn has exactly one journey, and each new season starts with its restoration
-unspent. The game ends just when the nineteenth journey is over or the last bird has gone. Undo drops
-the restorations at the end of the saved moves, and never a flight.
+unspent. The game ends just when the nineteenth journey is over or the last bird has gone. Undo never
+takes back a flight.
 
-**Only tested.** The weather between journeys, and that the page's buttons make these moves.
+**Only tested.** The weather between journeys, that Undo frees the season's restoration, and that the
+page's buttons make these moves, one for each click or double click.
 
 ### Where the proofs stop
 
@@ -93,18 +106,16 @@ routes with answers that they work out for themselves. They don't check the scen
 
 ## Choices where the brief is silent
 
-- Experience is the number of stops that a bird has made.
+- Experience is the number of stops that a bird has made, counting both ends of each journey.
 - A flock may land where it didn't plan to. Once a journey it can drop in on a rich marsh that it
   sees from the air, and a young bird may stray to another marsh for a night. That's how new places
   come to be remembered.
 - Nobody dies on the journey that you lead, and every chick flies its last leg.
 - A stop that every chick missed is still one of yours in the atlas, but it isn't counted as taught,
-  or as forgotten.
-- If the leader is lost on the way, the others finish its plan.
+  or as forgotten, unless they know it from a practice flight.
+- The atlas records a journey by the bird that got furthest, and of those the one that strayed least.
 - Cranes here breed at two and live for four to seven years, so that generations pass quickly. Real
   ones live far longer. The nesting marsh holds forty.
-- A save is a map number and a list of moves, which are replayed. So a change to the rules or their
-  numbers changes games that are already saved.
 
 ## Stet's parts
 
