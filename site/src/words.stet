@@ -19,7 +19,9 @@ pub fn listed(items: [Text]) -> Text {
 
 pub fn names(cranes: [Crane]) -> Text { listed(cranes.map(crane => crane.name())) }
 
-pub fn place_names(places: [PlaceId], land: Land) -> Text { listed(places.map(id => land.name(id))) }
+pub fn place_names(places: [PlaceId], land: Land) -> Text {
+  listed(places.map(id => land.name(id)))
+}
 
 expect listed(["Ada"]) == "Ada"
 expect listed(["Ada", "Bram", "Cleo"]) == "Ada, Bram and Cleo"
