@@ -11,16 +11,6 @@ fly alone, cutting your corners and teaching their chicks, until no bird in the 
 It's written in Stet, as HTML and SVG. Stet's pages are experimental, and this one has only been
 tried in Chromium.
 
-## Open questions for the owner
-
-- **Should a flock that loses its leader on the way plan again?** Today the others finish its plan,
-  even if they're all chicks that have never seen the places ahead. Planning again would keep closer
-  to the brief, but would strand such chicks, and change games that are already saved.
-- **Should a saved game outlast a change to the rules?** A save is a map number and a list of moves,
-  which are replayed. So a change to the rules or their numbers rewrites games that are already
-  saved, and one that can't be read gives way to a new game, both without a word. A version in the
-  save would let the page say so.
-
 ## How to play
 
 1. **Practice** five times. A marsh with food builds trust, and dry ground builds range.
@@ -31,6 +21,32 @@ tried in Chromium.
 
 The **Atlas** gains a plate for each journey, and shows your stops dropping out of it. In **Flock**,
 pick a bird to see the map as it remembers it. The game is saved in the browser after each move.
+
+### When birds are lost on the way
+
+Before each leg of a journey without you, only the birds that are still traveling count. A stray is
+one of them, and a bird that has died or stayed behind isn't.
+
+- They head for the next place on the plan that one of them remembers, and leave out any stops before
+  it. Hunger and straying follow that leg's real length. A leg that has begun is finished.
+- They drop in on the rich marsh that they were to spot only if they still fly the leg that passes it,
+  and they look for no other.
+- If none of them remembers the home that they're bound for, they go no further. Each stays behind if
+  it's at a marsh with food, and otherwise dies there, lost.
+- The report names each stop that was left out, with the lost birds that knew it, or says that no bird
+  that was left knew the way. The flight, the atlas and the hopes follow the way that was really flown.
+  Leaving out a stop with the rest isn't straying, or missing it.
+
+### Saved games
+
+A save is a map number and a list of moves, and says which edition of the rules made it. Saves from
+before there were editions count as the first.
+
+- A save from another edition isn't replayed. The page says that it was saved under different rules,
+  and offers a new flock on the same map.
+- If a save can't be read, the page says that, and offers a new flock.
+- Either stays in the browser, untouched, until you accept, even if another tab wrote it while you were
+  playing. With no save at all, the game opens on map 17.
 
 ## The rules that it keeps
 
