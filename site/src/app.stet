@@ -9,10 +9,15 @@ import ./panel/guide { Guide }
 import ./panel/journal { Journal }
 import ./panel/new_flock { NewFlock }
 import ./panel/roster { Roster }
+import ./panel/save_notice { SaveNotice }
 import ./rules/game { Game, last_autumn }
 import ./session
 
 view Page() {
+  if session.trouble is some(trouble) { <SaveNotice trouble={trouble}/> } else { <Desk/> }
+}
+
+view Desk() {
   <main class="desk light">
     <Chart game={session.current}/>
     <div class="notebook">

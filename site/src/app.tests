@@ -52,12 +52,9 @@ test "in a window of any size, Tab never goes to a choice that's covered" {
   }
 }
 
-test "a damaged save starts a new game, and moves that make no sense are passed over" {
+test "moves that make no sense are passed over" {
   tab = open_game([:migrate, :fly_to(999), :restore(-4), :fly_to(2)])
   expect tab.is_visible("Practice flight 2 of 5")
-  tab.store(:local, "cranes", "nonsense")
-  tab.reload()
-  expect tab.is_visible("Practice flight 1 of 5")
 }
 
 test "clicking at random breaks nothing" {

@@ -11,7 +11,20 @@ pub type MapNumber = Int where 1 <= it <= 9999, "Choose a map from 1 to 9999."
 pub data Save { seed: MapNumber = 17, moves: List<Move> = [] }
 pub Save is Json
 
-live save = storage.slot("cranes", Save {}, on.outside_change: skip_flight())
+const save_key = "cranes"
+
+live save = storage.slot(save_key, Save {}, on.outside_change: skip_flight())
+
+// Why what's stored can't be played. While there's a reason, only `accept_new_flock` writes to it.
+pub type Trouble = unreadable
+
+pub live trouble: Trouble? = if @save.is_unreadable { :unreadable } else { none }
+
+// A tab that was frozen may not have heard what another has stored, so this looks again.
+fn may_save() -> Bool {
+  @save.read_again()
+  @trouble is none
+}
 
 // The opening is kept apart, so that the map isn't generated again for each move.
 live seed = @save.value.seed
@@ -53,15 +66,27 @@ pub fn choose(place: PlaceId) {
 
 pub fn migrate() { play(:migrate) }
 
-pub fn undo_restoration() { @save.change(it => take_back_restoration(edit it.moves)) }
+pub fn undo_restoration() {
+  if may_save() { @save.change(it => take_back_restoration(edit it.moves)) }
+}
 
 pub fn start_over(map: MapNumber) {
   skip_flight()
-  @save.set(Save { seed: map })
+  if may_save() { @save.set(Save { seed: map }) }
+}
+
+// The offer lapses if another tab has since stored something else, such as a game that can be
+// played.
+pub fn accept_new_flock(offered_for: Trouble) {
+  @save.read_again()
+  if @trouble != offered_for { return }
+
+  // A slot won't write its default over text that it can't read, so the text is removed instead.
+  _ = Storage.set(:local, save_key, none)
 }
 
 fn play(move: Move) {
-  if @playback is not none or settle.running { return }
+  if @playback is not none or settle.running or not may_save() { return }
   earlier = copy @latest
   @pointed = none
   @save.change(it => it.moves.push(move))

@@ -1,0 +1,23 @@
+// Stands in for the game while what's saved can't be played.
+import ../notebook
+import ../session { Trouble }
+
+pub view SaveNotice(trouble: Trouble) {
+  fn accept() {
+    session.accept_new_flock(trouble)
+    notebook.turn_to(:journal)
+    notebook.close()
+  }
+
+  <main class="save-notice light">
+    <h1>"Teaching Cranes the Way"</h1>
+    <div role="alert">
+      <h2>"Your saved game can't be read"</h2>
+      <p>"It may have been damaged."</p>
+    </div>
+    <p class="muted">
+      "It stays in this browser as it is, until you raise a new flock in its place."
+    </p>
+    <button class="primary" on.click={accept()}>"Raise a new flock"</button>
+  </main>
+}

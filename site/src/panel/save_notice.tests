@@ -1,0 +1,111 @@
+import json
+import test_tabs { BrowserTab, css, open_blank_tab, open_tab, wait }
+import ../helpers { fly, open_after, open_game, read_all }
+import ../rules/game { Game, Move }
+import ../rules/players { moves_for }
+import ../session { Save }
+
+with test_tabs
+
+const cannot_be_read = "Your saved game can't be read"
+
+// Saves that can't be played, each with what the page says of it.
+const unplayable: List<(Text, Text)> = [("[broken", cannot_be_read)]
+
+fn open_with(text: Str) -> BrowserTab {
+  tab = open_blank_tab()
+  tab.store(:local, "cranes", text)
+  tab.visit("/")
+  tab
+}
+
+fn expect_notice(tab: BrowserTab, heading: Str, stored: Str) {
+  expect read_all(tab, "h2") == [heading] and tab.count(css("button")) == 1
+  expect tab.count(css(".chart, .roost, .standing, dialog")) == 0
+  expect tab.stored(:local, "cranes") == stored
+}
+
+fn expect_practice(tab: BrowserTab, flight: Int, map: Int) {
+  expect read_all(tab, "h2") == ["Practice flight {flight} of 5"]
+  expect read_all(tab, ".place text") == Game(map).land.places.map(place => place.name)
+  expect tab.count(css(".save-notice")) == 0
+}
+
+test "with nothing stored, the game opens on map 17 with no notice" {
+  tab = open_tab("/")
+  expect_practice(tab, 1, 17)
+  expect tab.stored(:local, "cranes") is none
+}
+
+test "a save that can't be read stays until a new flock is accepted" {
+  text = each("[broken", "nonsense", "")
+  tab = open_with(text)
+  expect_notice(tab, cannot_be_read, text)
+  tab.reload()
+  expect_notice(tab, cannot_be_read, text)
+  tab.click("Raise a new flock")
+  expect_practice(tab, 1, 17)
+  tab.reload()
+  expect_practice(tab, 1, 17)
+}
+
+test "another tab's unplayable save ends a flight, and takes away the dialog that would replace it" {
+  (text, heading) = unplayable[each(0..unplayable.size)]
+  tab = open_after(1)
+  tab.click("Watch them fly north")
+  tab.click("New flock")
+  tab.store(:local, "cranes", text)
+  expect_notice(tab, heading, text)
+  wait(15s)
+  expect_notice(tab, heading, text)
+  tab.click(css(".save-notice button"))
+  expect read_all(tab, "h2") == ["Practice flight 1 of 5"]
+}
+
+test "no control writes over an unplayable save that this tab hasn't heard of" {
+  set_time_limit(120s)
+  led = moves_for(17, journeys: 1)
+  presses: List<(List<Move>, List<Text>)> = [
+    ([], ["Fly to Hollow Fen"]),
+    ([], [css("#place-2")]),
+    ([], ["New flock", "Hatch the eggs"]),
+    (led, ["Restore Fox Bog"]),
+    (led, ["Watch them fly north"]),
+    (led + [:restore(17)], ["Undo"]),
+  ]
+
+  (text, heading) = unplayable[each(0..unplayable.size)]
+  tab = open_game([])
+  for (moves, controls) in presses {
+    tab.store(:local, "cranes", json.encode(Save { moves }))
+    tab.store(:local, "cranes", text, is_heard: false)
+    for control in controls { tab.click(control) }
+    wait(1s)
+    expect_notice(tab, heading, text)
+  }
+}
+
+test "an offer that's out of date doesn't replace the game that another tab has begun" {
+  tab = open_with("[broken")
+  begun = json.encode(Save { seed: 4, moves: [:fly_to(2)] })
+  tab.store(:local, "cranes", begun, is_heard: false)
+  tab.click("Raise a new flock")
+  expect_practice(tab, 2, 4)
+  expect tab.stored(:local, "cranes") == begun
+}
+
+test "accepting in one tab opens the new flock in both" {
+  first = open_with("[broken")
+  second = open_tab("/")
+  second.click("Raise a new flock")
+  for tab in [first, second] { expect_practice(tab, 1, 17) }
+}
+
+test "a new flock can be played when it can't be saved" {
+  tab = open_with("[broken")
+  tab.set_storage_full(true)
+  tab.click("Raise a new flock")
+  wait(1s)
+  fly(tab, ["Hollow Fen", "Hollow Fen"])
+  expect_practice(tab, 3, 17)
+}
