@@ -3,22 +3,43 @@ import json { Json }
 import storage
 import ./map/flight { Flight, flight_of }
 import ./rules/forecast { Offer }
-import ./rules/game { Game, Move, take_back_restoration }
+import ./rules/game { Game, Move, edition, take_back_restoration }
 import ./rules/land { PlaceId }
 
 pub type MapNumber = Int where 1 <= it <= 9999, "Choose a map from 1 to 9999."
 
-pub data Save { seed: MapNumber = 17, moves: List<Move> = [] }
+// Make one with `Save(…)`, which marks it with this edition. The default is for the saves that were
+// made before there were editions.
+pub data Save { edition: Int = 1, seed: MapNumber = 17, moves: List<Move> = [] }
 pub Save is Json
+
+pub fn Save.new(seed: MapNumber = 17, moves: [Move] = []) -> Save { Save { edition, seed, moves } }
+
+// What every edition's saves have. Another edition may have moves that this one has never heard of.
+data Outline is Json { edition: Int = 1, seed: MapNumber, moves: json.RawJson }
+
+fn read_save(text: Str) -> Save? {
+  outline = try json.try_decode<Outline>(text)
+  if outline.edition == edition { return json.try_decode<Save>(text) }
+
+  // Its moves are left unread, so that nothing replays them.
+  Save { edition: outline.edition, seed: outline.seed }
+}
 
 const save_key = "cranes"
 
-live save = storage.slot(save_key, Save {}, on.outside_change: skip_flight())
+live save = storage.slot(save_key, Save(), from_text: read_save, on.outside_change: skip_flight())
 
 // Why what's stored can't be played. While there's a reason, only `accept_new_flock` writes to it.
-pub type Trouble = unreadable
+pub type Trouble = unreadable | other_rules(map: MapNumber)
 
-pub live trouble: Trouble? = if @save.is_unreadable { :unreadable } else { none }
+pub live trouble: Trouble? = if @save.is_unreadable {
+  :unreadable
+} else if @save.value.edition != edition {
+  :other_rules(@save.value.seed)
+} else {
+  none
+}
 
 // A tab that was frozen may not have heard what another has stored, so this looks again.
 fn may_save() -> Bool {
@@ -72,7 +93,7 @@ pub fn undo_restoration() {
 
 pub fn start_over(map: MapNumber) {
   skip_flight()
-  if may_save() { @save.set(Save { seed: map }) }
+  if may_save() { @save.set(Save(map)) }
 }
 
 // The offer lapses if another tab has since stored something else, such as a game that can be
@@ -80,9 +101,12 @@ pub fn start_over(map: MapNumber) {
 pub fn accept_new_flock(offered_for: Trouble) {
   @save.read_again()
   if @trouble != offered_for { return }
+  match offered_for {
+    :other_rules(map) => @save.set(Save(map))
 
-  // A slot won't write its default over text that it can't read, so the text is removed instead.
-  _ = Storage.set(:local, save_key, none)
+    // A slot won't write its default over text that it can't read, so the text is removed instead.
+    :unreadable => _ = Storage.set(:local, save_key, none)
+  }
 }
 
 fn play(move: Move) {

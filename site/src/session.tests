@@ -26,7 +26,7 @@ test "a double click on any control makes one move, and a click after it makes a
   ]
 
   for (moves, control) in controls {
-    tab.store(:local, "cranes", json.encode(Save { moves }))
+    tab.store(:local, "cranes", json.encode(Save(moves: moves)))
     tab.double_click(control)
     wait(15s)
     expect saved_moves(tab) == moves.size + 1
@@ -49,4 +49,22 @@ test "in a window of any size, no flight starts from where Skip has just been" {
     // The journal grows and shrinks, so the two have to keep to their own columns.
     expect launch.x + launch.width <= skip.x
   }
+}
+
+test "a save reads back as it was written" (seed: MapNumber, moves: List<Move>) {
+  expect read_save(json.encode(Save(seed, moves))) == Save { edition, seed, moves }
+}
+
+test "a save with a part that's missing or wrong isn't taken for a new game" {
+  text = each(
+    `{}`,
+    `null`,
+    `{"edition":NOW,"moves":[]}`,
+    `{"edition":NOW,"seed":44}`,
+    `{"edition":NOW,"seed":0,"moves":[]}`,
+    `{"edition":NOW,"seed":44,"moves":["hibernate"]}`,
+    `{"edition":"next","seed":44,"moves":[]}`,
+  )
+
+  expect read_save(text.replace("NOW", "{edition}")) is none
 }

@@ -8,9 +8,15 @@ import ../session { Save }
 with test_tabs
 
 const cannot_be_read = "Your saved game can't be read"
+const other_rules = "Your game was saved under different rules"
+
+const from_a_later_edition = `{"edition":1000,"seed":44,"moves":[{"fly_to":[2]},"hibernate"]}`
 
 // Saves that can't be played, each with what the page says of it.
-const unplayable: List<(Text, Text)> = [("[broken", cannot_be_read)]
+const unplayable: List<(Text, Text)> = [
+  ("[broken", cannot_be_read),
+  (from_a_later_edition, other_rules),
+]
 
 fn open_with(text: Str) -> BrowserTab {
   tab = open_blank_tab()
@@ -49,6 +55,33 @@ test "a save that can't be read stays until a new flock is accepted" {
   expect_practice(tab, 1, 17)
 }
 
+test "a save from another edition stays until a new flock on the same map is accepted" {
+  text = from_a_later_edition
+  tab = open_with(text)
+  expect_notice(tab, other_rules, text)
+  tab.reload()
+  expect_notice(tab, other_rules, text)
+  tab.click("Raise a new flock on map 44")
+  expect_practice(tab, 1, 44)
+  wait(1s)
+  tab.click(css("#place-2"))
+  tab.reload()
+  expect_practice(tab, 2, 44)
+}
+
+test "a double click on the offer doesn't go on to make the new flock's first move" {
+  set_time_limit(120s)
+  tab = open_with(from_a_later_edition)
+  for (width, height) in [(1280, 800), (1000, 500), (700, 1000), (390, 800), (390, 1100)] {
+    tab.resize(width, height)
+    tab.store(:local, "cranes", from_a_later_edition)
+    wait(1s)
+    tab.double_click("Raise a new flock on map 44")
+    wait(5s)
+    expect_practice(tab, 1, 44)
+  }
+}
+
 test "another tab's unplayable save ends a flight, and takes away the dialog that would replace it" {
   (text, heading) = unplayable[each(0..unplayable.size)]
   tab = open_after(1)
@@ -77,7 +110,7 @@ test "no control writes over an unplayable save that this tab hasn't heard of" {
   (text, heading) = unplayable[each(0..unplayable.size)]
   tab = open_game([])
   for (moves, controls) in presses {
-    tab.store(:local, "cranes", json.encode(Save { moves }))
+    tab.store(:local, "cranes", json.encode(Save(moves: moves)))
     tab.store(:local, "cranes", text, is_heard: false)
     for control in controls { tab.click(control) }
     wait(1s)
@@ -87,7 +120,7 @@ test "no control writes over an unplayable save that this tab hasn't heard of" {
 
 test "an offer that's out of date doesn't replace the game that another tab has begun" {
   tab = open_with("[broken")
-  begun = json.encode(Save { seed: 4, moves: [:fly_to(2)] })
+  begun = json.encode(Save(4, [:fly_to(2)]))
   tab.store(:local, "cranes", begun, is_heard: false)
   tab.click("Raise a new flock")
   expect_practice(tab, 2, 4)
@@ -102,9 +135,9 @@ test "accepting in one tab opens the new flock in both" {
 }
 
 test "a new flock can be played when it can't be saved" {
-  tab = open_with("[broken")
+  tab = open_with(each("[broken", from_a_later_edition.replace("44", "17")))
   tab.set_storage_full(true)
-  tab.click("Raise a new flock")
+  tab.click(css(".save-notice button"))
   wait(1s)
   fly(tab, ["Hollow Fen", "Hollow Fen"])
   expect_practice(tab, 3, 17)

@@ -66,7 +66,7 @@ test "whenever a leader is lost, the atlas shows a way that a bird really went" 
 }
 
 test "a flock that's lost on its first leg has flown nowhere" {
-  save = Save { seed: 118, moves: moves_for(118, tend: false) }
+  save = Save(118, moves_for(118, tend: false))
   tab = open_tab("/")
   tab.click("Atlas")
   expect expect_true_record(tab, save, Game(118).after(save.moves)) == [coast]

@@ -11,7 +11,7 @@ import ../session { MapNumber, Save }
 
 // A game that's played at random, as it's saved and as it stands after each move.
 pub fn after_each_move(seed: MapNumber) -> List<(Save, Game)> {
-  var save = Save { seed }, game = Game(seed), moments = List<(Save, Game)>()
+  var save = Save(seed), game = Game(seed), moments = List<(Save, Game)>()
   for move in careless_moves(seed) {
     save.moves.push(move)
     _ = game.play(move)
