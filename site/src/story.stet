@@ -23,6 +23,8 @@ fn ending(trip: Trip, land: Land) -> Text? {
     :settled => "gave up the journey, and stayed at {place}"
     :exhausted => "died of hunger after leaving {place}"
     :caught => "fell to a bobcat on dry ground at {place}"
+    :stranded => "stayed behind at {place}"
+    :lost => "died at {place}, lost"
     :flying | :arrived => none
   }
 }
@@ -43,7 +45,7 @@ pub fn wanderings(journey: Journey, land: Land) -> List<Text> {
   if strays.is_empty() { [] } else { ["Strayed on the way: {listed(strays)}."] }
 }
 
-// What has happened since the last journey. Only the marshes on its course are worth a mention.
+// What has happened since the last journey. Only the marshes on its way are worth a mention.
 pub fn news(game: Game) -> List<Text> {
   var lines = List<Text>()
   journey = game.journeys.last() else return lines
@@ -67,7 +69,7 @@ pub fn news(game: Game) -> List<Text> {
   }
 
   shifts = game.news.shifts
-    .filter(shift => journey.course.has(shift.place))
+    .filter(shift => journey.way.has(shift.place))
     .map(shift => { "{game.land.name(shift.place)} is now {shift.now.name}" })
 
   if not shifts.is_empty() { lines.push("{listed(shifts)}.") }

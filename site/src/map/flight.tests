@@ -11,21 +11,20 @@ test "a flight passes through its stops, with the flock in a V behind" {
 }
 
 test "the leader flies in front, and a stray is drawn by way of its refuge" {
-  earlier = Game(17).after(moves_for(17, journeys: 7, tend: false))
+  earlier = Game(17).after(moves_for(17, journeys: 6))
   flight = flight_of(:migrate, earlier, earlier.after([:migrate])) else panic("nobody flew")
   :wild(plan) = earlier.stage else panic("there's no plan")
   expect flight.flyers[0].id == plan.leader
 
-  // As in report.tests, Milo and Otis both stray to Cattail Mere.
-  (milo, otis, cattail_mere) = (12, 14, 22)
+  (lumi, milo, elk_flats, bishops_pools) = (11, 12, 35, 25)
   strays = flight.flyers.filter(flyer => flyer.stops != flight.course)
-  expect strays.map(flyer => flyer.id) == [milo, otis]
-  expect strays.all(flyer => flyer.stops.has(cattail_mere))
+  expect strays.map(flyer => flyer.id) == [lumi, milo]
+  expect strays[0].stops.has(elk_flats) and strays[1].stops.has(bishops_pools)
 }
 
-test "only this summer's three chicks are drawn as chicks" {
+test "only this summer's two chicks are drawn as chicks" {
   earlier = Game(17).after(moves_for(17, journeys: 8, tend: false))
   flight = flight_of(:migrate, earlier, earlier.after([:migrate])) else panic("nobody flew")
-  (quill, rue, sol) = (16, 17, 18)
-  expect flight.flyers.filter(flyer => flyer.is_chick).map(flyer => flyer.id) == [quill, rue, sol]
+  (rue, sol) = (17, 18)
+  expect flight.flyers.filter(flyer => flyer.is_chick).map(flyer => flyer.id) == [rue, sol]
 }

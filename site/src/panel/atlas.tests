@@ -1,6 +1,6 @@
 import test_tabs { css }
 import ../helpers { open_after, open_game, read_all }
-import ../rules/players { careless_moves }
+import ../rules/players { careless_moves, moves_for }
 
 with test_tabs
 
@@ -42,23 +42,25 @@ test "the two stops that every chick missed are counted neither as taught nor as
   set_time_limit(120s)
   tab = open_game(careless_moves(7), seed: 7)
 
-  // The flock knows none of these four. It rode past the first two, and has forgotten the others.
-  expect [16, 18, 28, 33].all(id => tab.count(css("#place-{id}.unknown")) == 1)
-  expect tab.has_text(css(".epilogue"), "Of your 24 stops, 2 have passed out of living memory.")
+  // The flock knows none of these ten. It rode past the first two, and has forgotten the others.
+  expect [16, 18, 5, 10, 17, 19, 25, 28, 32, 33].all(
+    id => tab.count(css("#place-{id}.unknown")) == 1
+  )
+  expect tab.has_text(css(".epilogue"), "Of your 24 stops, 8 have passed out of living memory.")
   tab.click("Atlas")
   tab.click("Autumn, year 1")
   expect read_all(tab, ".comparison")
     == ["You led them 3,706 km, and taught them 22 of your 24 stops."]
 }
 
-// Milo, the last bird, flew by Bishop's Pools to Teal Fen, and starved on the next leg.
+// Kit, the last bird, flew by Rush Pools to Amber Tower, and starved on the next leg.
 test "a journey that no bird finished ends where the last one was lost" {
   set_time_limit(120s)
-  tab = open_after(19)
+  tab = open_game(moves_for(5, tend: false), seed: 5)
   tab.click("Open the atlas")
-  expect read_all(tab, ".report li") == ["Milo died of hunger after leaving Teal Fen."]
+  expect read_all(tab, ".report li") == ["Kit died of hunger after leaving Amber Tower."]
   expect read_all(tab, ".comparison")
-    == ["None of them arrived. The furthest that any got was Teal Fen, after 541 km."]
-  expect read_all(tab, ".plate:last-child .length") == ["541 km"]
-  expect read_all(tab, ".weave li:has(.current.visited) span") == ["Bishop's Pools", "Teal Fen"]
+    == ["None of them arrived. The furthest that any got was Amber Tower, after 528 km."]
+  expect read_all(tab, ".plate:last-child .length") == ["528 km"]
+  expect read_all(tab, ".weave li:has(.current.visited) span") == ["Amber Tower", "Rush Pools"]
 }

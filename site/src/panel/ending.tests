@@ -1,5 +1,6 @@
 import test_tabs { css, wait }
-import ../helpers { open_after, read_all }
+import ../helpers { open_after, open_game, read_all }
+import ../rules/players { moves_for }
 
 with test_tabs
 
@@ -8,28 +9,29 @@ test "a tended flock outlives its founders, and the ending counts what they forg
   tab = open_after(19, tend: true)
   expect read_all(tab, ".journal h2") == ["They know the way"]
   expect tab.has_text(css(".epilogue"), "1,829 km. This autumn 40 cranes")
-  expect tab.has_text(css(".epilogue"), "in 1,030 km")
+  expect tab.has_text(css(".epilogue"), "in 916 km")
   taught = [2, 26, 8, 4, 6, 16, 17, 13, 20, 11, 19, 15]
   faint = taught.sum(id => tab.count(css("#place-{id}.unknown")))
   expect faint > 0 and tab.has_text(css(".epilogue"), "Of your 12 stops, {faint} have passed")
 
-  // Three of its four stops are yours, and 1,030 km is 22% more than the straight line's 844.
-  expect read_all(tab, ".hopes li:not(.met) span") == [Hope.their_own.title, Hope.straight.title]
-
-  // Twenty-seven arrived in the spring of year 6, and thirty-six that autumn.
-  expect read_all(tab, ".hopes small") == ["Autumn, year 3", "Autumn, year 6", "Spring, year 9"]
+  // Twenty-nine arrived in the spring of year 6, and thirty-eight that autumn. In the spring of
+  // year 8, one of three stops was yours. That was 945 km, 12% more than the straight line's 844,
+  // and the next was 916.
+  expect read_all(tab, ".hopes small")
+    == ["Autumn, year 3", "Autumn, year 6", "Spring, year 9", "Spring, year 8", "Autumn, year 8"]
 }
 
 test "a neglected flock dies out, and every page still draws" {
   set_time_limit(120s)
-  tab = open_after(19)
+  tab = open_game(moves_for(22, tend: false), seed: 22)
   expect read_all(tab, ".journal h2") == ["The sky is empty"]
     and tab.count(css(".bird, .figure")) == 0
   tab.click("Open the atlas")
 
-  // Cleo, the last founder, stayed behind in the spring of year 7, and two birds arrived without
-  // her.
-  expect read_all(tab, ".hopes small") == ["Autumn, year 3", "Autumn, year 7"]
+  // Ada, the last founder, stayed behind in the autumn of year 6. Lumi went on alone, and from the
+  // spring of year 8 made just one stop, which was yours.
+  expect read_all(tab, ".hopes small") == ["Autumn, year 3", "Spring, year 7", "Spring, year 8"]
+  expect read_all(tab, ".hopes li:not(.met) span") == [Hope.thriving.title, Hope.their_own.title]
   tab.click("Flock")
   expect tab.is_visible("No cranes are left.")
 }

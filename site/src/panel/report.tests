@@ -1,30 +1,33 @@
 import test_tabs { becomes_true, css, wait }
-import ../helpers { open_after, read_all }
+import ../helpers { open_after, open_game, read_all }
+import ../rules/players { moves_for }
 
 with test_tabs
 
 test "the roll call adds up, and names every bird that didn't arrive" {
-  tab = open_after(11)
-  expect read_all(tab, ".roll span") == ["10 set out", "5 arrived", "2 stayed behind", "3 died"]
+  tab = open_game(moves_for(36, journeys: 12, tend: false), seed: 36)
+  expect read_all(tab, ".roll span") == ["20 set out", "7 arrived", "2 stayed behind", "11 died"]
   expect read_all(tab, ".report li") == [
-    "Dash fell to a bobcat on dry ground at Hollow Fen.",
-    "Otis and Uma gave up the journey, and stayed at Lark Mere.",
-    "Quill died of hunger after leaving Gallows Slough.",
-    "Tove died of hunger after leaving Lark Mere.",
+    "Ada, Cleo, Hugo, Iris, Lumi, Sol, Yara and Zeph died of hunger after leaving Copper Slough.",
+    "Greta and Rue gave up the journey, and stayed at Bittern Flats.",
+    "Juno fell to a bobcat on dry ground at Copper Slough.",
+    "Milo and Nell died of hunger after leaving Bittern Flats.",
+    "Bea hatched this summer.",
+    "Crow Bog is now fair.",
   ]
 }
 
 test "a journey's outcome isn't given away while the birds are in the air" {
-  tab = open_after(7)
+  tab = open_after(7, tend: true)
   tab.click("Watch them fly north")
   wait(2s)
   expect read_all(tab, ".roll i") == ["Autumn, year 4"]
   wait(15s)
   expect read_all(tab, ".roll i") == ["Spring, year 5"]
   expect read_all(tab, ".report li") == [
-    "Strayed on the way: Milo to Cattail Mere and Otis to Sedge Pools then Cattail Mere.",
-    "Quill, Rue and Sol hatched this summer.",
-    "Hollow Fen is now dry, Moon Mere is now dry and Copper Pools is now dry.",
+    "Strayed on the way: Otis to Teal Fen then Elk Flats.",
+    "Sol, Tove, Uma, Vesper, Wynn, Xan, Yara, Zeph, Arlo, Bea and Cosmo hatched this summer.",
+    "Lark Mere is now dry.",
   ]
 }
 

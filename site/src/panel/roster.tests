@@ -20,13 +20,13 @@ test "a chick that went by van has no memory of that stop, and less experience" 
 
 test "a new chick knows only the nest, and two elders can remember one marsh differently" {
   set_time_limit(120s)
-  tab = open_after(8)
+  tab = open_after(8, tend: true)
   tab.click("Flock")
-  expect tab.count(css("#place-13 .food-thin")) == 1
-  tab.click("Milo")
   expect tab.count(css("#place-13 .food-fair")) == 1
+  tab.click("Otis")
+  expect tab.count(css("#place-13 .food-rich")) == 1
   expect tab.has_text(css(".profile"), "in year 4, in generation 2.")
-  tab.click("Quill")
+  tab.click("Sol")
   expect read_all(tab, ".place text") == ["Cradle Marsh"]
 }
 

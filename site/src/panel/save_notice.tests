@@ -10,11 +10,19 @@ with test_tabs
 const cannot_be_read = "Your saved game can't be read"
 const other_rules = "Your game was saved under different rules"
 
-const from_a_later_edition = `{"edition":1000,"seed":44,"moves":[{"fly_to":[2]},"hibernate"]}`
+// The game wrote this before there were editions, five journeys in.
+const from_the_first_edition =
+  `{"seed":44,"moves":[{"fly_to":2},{"fly_to":2},{"fly_to":2},{"fly_to":3},{"fly_to":3},`
+    + `{"fly_to":3},{"fly_to":24},{"fly_to":4},{"fly_to":27},{"fly_to":29},{"fly_to":8},`
+    + `{"fly_to":14},{"fly_to":18},{"fly_to":17},{"fly_to":1},{"restore":17},"migrate",`
+    + `{"restore":24},"migrate",{"restore":14},"migrate",{"restore":29},"migrate"]}`
+
+const from_a_later_edition = `{"edition":1000,"seed":44,"moves":[{"fly_to":2},"hibernate"]}`
 
 // Saves that can't be played, each with what the page says of it.
 const unplayable: List<(Text, Text)> = [
   ("[broken", cannot_be_read),
+  (from_the_first_edition, other_rules),
   (from_a_later_edition, other_rules),
 ]
 
@@ -56,7 +64,7 @@ test "a save that can't be read stays until a new flock is accepted" {
 }
 
 test "a save from another edition stays until a new flock on the same map is accepted" {
-  text = from_a_later_edition
+  text = each(from_the_first_edition, from_a_later_edition)
   tab = open_with(text)
   expect_notice(tab, other_rules, text)
   tab.reload()

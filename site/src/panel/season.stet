@@ -64,8 +64,8 @@ fn intent(plan: Plan, land: Land) -> Text {
 // from the flock's.
 fn leaders_detour(game: Game) -> Text? {
   (elder, latest) = (try leader(game.flock), try game.journeys.last())
-  missed = latest.course.filter(stop => not elder.route.has(stop))
-  refuges = elder.route.filter(stop => not latest.course.has(stop))
+  missed = latest.way.filter(stop => not elder.route.has(stop))
+  refuges = elder.route.filter(stop => not latest.way.has(stop))
   if missed.is_empty() { return none }
 
   strayed = if refuges.is_empty() {

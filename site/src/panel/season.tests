@@ -90,22 +90,21 @@ test "a leader that went by van isn't said to retrace the stop that it missed" {
     == ["Bram leads, and means to retrace its last journey. Last time, it missed Crow Slough."]
 }
 
-// A chick leaves Lark Mere with 195 km in it, and its next meal is 161 + 136 km further on.
+// A chick leaves Hollow Fen with 360 km in it, and its next meal is 301 + 161 km further on.
 test "hunger is forecast, and the offered restoration ends it" {
-  tab = open_after(6)
-  expect tab.has_text(css(".alert"), "fly 102 km hungry, on the way to Copper Pools.")
-  expect tab.count(css(".hunger")) == 1
-    and tab.has_text("Restore Sorrel Flats", "102 km less hunger")
+  tab = open_after(8, tend: true)
+  expect tab.has_text(css(".alert"), "fly 102 km hungry, on the way to Sorrel Flats.")
+  expect tab.count(css(".hunger")) == 1 and tab.has_text("Restore Lark Mere", "102 km less hunger")
 
-  // That's the last three quarters of the leg from Sorrel Flats.
-  expect tab.attribute(css(".hunger"), "points") == "515.2,482.2 588.9,553.0"
-  tab.click("Restore Sorrel Flats")
+  // That's the last 102 km of the 161 from Lark Mere.
+  expect tab.attribute(css(".hunger"), "points") == "390.8,437.2 490.6,458.6"
+  tab.click("Restore Lark Mere")
   expect tab.count(css(".hunger, .alert.danger")) == 0
 }
 
 test "a disagreement is reported, and goes to the leader" {
-  expect read_all(open_after(8), ".dispute")
-    == ["Milo remembers Copper Pools as fair, but the flock believes Ada, who found it thin."]
+  expect read_all(open_after(8, tend: true), ".dispute")
+    == ["Otis remembers Copper Pools as rich, but the flock believes Ada, who found it fair."]
 }
 
 test "a move in a second tab ends the first tab's flight, and both show the same season" {

@@ -51,7 +51,7 @@ test "whenever a leader is lost, the atlas shows a way that a bird really went" 
   tab = open_tab("/")
   tab.click("Atlas")
   var cut_short = 0, strayed = 0
-  for seed in [1, 6, 8, 18, 27, 82] {
+  for seed in [1, 6, 8, 18, 27, 30] {
     for (save, game) in after_each_journey(MapNumber(seed)) {
       journey = game.journeys[game.journeys.size - 1]
       leader = journey.plan?.leader else continue
@@ -66,8 +66,8 @@ test "whenever a leader is lost, the atlas shows a way that a bird really went" 
 }
 
 test "a flock that's lost on its first leg has flown nowhere" {
-  save = Save(118, moves_for(118, tend: false))
+  save = Save(545, moves_for(545, tend: false))
   tab = open_tab("/")
   tab.click("Atlas")
-  expect expect_true_record(tab, save, Game(118).after(save.moves)) == [coast]
+  expect expect_true_record(tab, save, Game(545).after(save.moves)) == [coast]
 }

@@ -64,7 +64,7 @@ fn detours(journey: Journey, land: Land) -> List<Text> {
   for bird in journey.trips.map(trip => trip.crane) {
     var refuges = List<Text>()
     for night, stop in bird.route {
-      if stop != journey.course[night] { refuges.push(land.name(stop)) }
+      if stop != journey.way[night] { refuges.push(land.name(stop)) }
     }
 
     if refuges.is_empty() { continue }
@@ -91,7 +91,7 @@ fn other_news(journey: Journey, earlier: Game, game: Game) -> List<Text> {
   }
 
   changes = game.land.ids()
-    .filter(id => journey.course.has(id) and game.land.food(id) != earlier.land.food(id))
+    .filter(id => journey.way.has(id) and game.land.food(id) != earlier.land.food(id))
     .map(id => "{game.land.name(id)} is now {game.land.food(id).name}")
   if not changes.is_empty() { lines.push("{in_words(changes)}.") }
   lines
@@ -101,7 +101,7 @@ test "every report accounts for each bird that set out, and for all that has cha
   set_time_limit(120s)
   tab = open_tab("/")
   var all_said = ""
-  for (save, game) in after_each_journey(each(35, 36)) {
+  for (save, game) in after_each_journey(each(20, 36)) {
     show(tab, save)
     earlier = Game(save.seed).after(save.moves[..save.moves.size - 1])
     journey = game.journeys[earlier.journeys.size]
@@ -148,12 +148,12 @@ test "the year, the flock's picture and the map keep up with each journey" {
   }
 }
 
-test "the ending counts the five that arrived, and not the fifteen that set out" {
+test "the ending counts the five that arrived, and not the nine that set out" {
   set_time_limit(120s)
   tab = open_tab("/")
-  (save, game) = after_each_journey(36)[18]
+  (save, game) = after_each_journey(20)[18]
   show(tab, save)
-  expect read_all(tab, ".roll span")[..2] == ["15 set out", "5 arrived"]
+  expect read_all(tab, ".roll span")[..2] == ["9 set out", "5 arrived"]
 
   (yours, theirs) = (game.journeys[0].course, game.journeys[18].course)
   forgotten = yours.count(stop => not is_known(stop, game)).with_noun("has", "have")

@@ -44,7 +44,7 @@ fn intent(path: [PlaceId], course: [PlaceId], game: Game) -> Text {
   }
 
   var missed = List<Text>(), refuges = List<Text>()
-  last = game.journeys[game.journeys.size - 1].course
+  last = game.journeys[game.journeys.size - 1].way
   for id in last {
     if not elder.route.has(id) { missed.push(land.name(id)) }
   }
@@ -95,11 +95,11 @@ test "the journal names every stop that the next journey will lose or gain" {
   set_time_limit(120s)
   tab = open_tab("/")
   var were_some_missed = false, were_some_refuges = false
-  for seed in [4, 25] {
+  for seed in [4, 8] {
     for (save, game) in after_each_journey(MapNumber(seed)) {
       if game.stage is :over { break }
       show(tab, save)
-      (last, next) = (game.journeys[game.journeys.size - 1].course, course_flown(game))
+      (last, next) = (game.journeys[game.journeys.size - 1].way, course_flown(game))
       said = read_all(tab, ".intent")[0]
       for stop in game.land.ids().filter(id => last.has(id) != next.has(id)) {
         expect said.contains(game.land.name(stop))

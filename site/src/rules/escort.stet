@@ -100,5 +100,5 @@ pub fn Escort.passengers(self) -> List<Crane> {
 pub fn Escort.journey(self) -> Journey {
   proved require @here() == coast
 
-  Journey(first_autumn, none, @course, @trips)
+  Journey(first_autumn, none, @course, @course, @trips)
 }

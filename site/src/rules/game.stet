@@ -12,9 +12,9 @@ import ./school { School }
 import ./survey
 import ./weather { Shift }
 
-// Raise this with any change that makes the same moves play out differently, so that games which were
-// saved before it aren't given a new history.
-pub const edition = 1
+// Raise this with any change that makes the same moves play out differently, so that games which
+// were saved before it aren't given a new history.
+pub const edition = 2
 
 pub const last_autumn = Date { year: 10, season: :autumn }
 

@@ -17,8 +17,9 @@ fn wild(arrives: Bool = true) -> Trip { trip_of(false, arrives) }
 fn is_met(hope: Hope, trips: [Trip], stops: [PlaceId] = [], pan_x: F64 = 0.0) -> Bool {
   var land = small_land()
   land.places[pan].at.x = pan_x
-  led = Journey(first_autumn, none, [nest, pond, mill, coast], [founder()])
-  hope.is_met_by(Journey(first_autumn.next(), none, [nest] + stops + [coast], trips), led, land)
+  (yours, theirs) = ([nest, pond, mill, coast], [nest] + stops + [coast])
+  led = Journey(first_autumn, none, yours, yours, [founder()])
+  hope.is_met_by(Journey(first_autumn.next(), none, theirs, theirs, trips), led, land)
 }
 
 test "only birds that arrive count toward a hope" {

@@ -36,9 +36,11 @@ pub type Journey {
   pub readonly date: Date,
   // This is none for the journey that the ultralight led.
   pub readonly plan: Plan?,
-  // The way that was set from home to home, which may include a stop that wasn't planned. It can
-  // be that no bird flew all of it, so what's shown of a past journey is its `track`.
+  // What was set before takeoff, from home to home, which may include a stop that wasn't planned.
   pub readonly course: List<PlaceId>,
+  // The home that the flock left, and each place on the course that it really set off for. It can
+  // be that no bird flew all of it, so what's shown of a past journey is its `track`.
+  pub readonly way: List<PlaceId>,
   pub readonly trips: List<Trip>,
 }
   // Nobody is left in the air.
@@ -48,11 +50,12 @@ pub fn Journey.new(
   date: Date,
   take plan: Plan?,
   course: [PlaceId],
+  way: [PlaceId],
   take trips: List<Trip>,
 ) -> Journey {
   proved require every trip in trips { trip.fate != :flying }
 
-  Journey { date, plan, course, trips }
+  Journey { date, plan, course, way, trips }
 }
 
 // The way that the journey really went. That's the ultralight's course, or else the route of the
@@ -78,8 +81,8 @@ pub fn Journey.tally(self) -> Tally {
   Tally {
     departed: @trips.size,
     arrived: @trips.count(trip => trip.fate == :arrived),
-    settled: @trips.count(trip => trip.fate == :settled),
-    died: @trips.count(trip => trip.fate is :exhausted | :caught),
+    settled: @trips.count(trip => trip.fate is :settled | :stranded),
+    died: @trips.count(trip => trip.fate is :exhausted | :caught | :lost),
   }
 }
 

@@ -25,13 +25,46 @@ pub fn migrate(flock: [Crane], plan: Plan, land: Land, date: Date, edit rng: Rng
   claim keeps_together(result, plan, land)
 
   path = course(plan, flock, land)
-  var trips = List<Trip>()
-  for crane in flock {
-    may_stray = crane.age(date.year) <= 1 and crane.band.id != plan.leader
-    trips.push(follow(path, crane, may_stray, land, edit rng))
+  goal = path[path.size - 1]
+  var way: List<PlaceId> = [path[0]]
+  var trips = flock.map(crane => set_out(crane, land, path[0], goal))
+  for i in 1..path.size {
+    if not is_known(goal, trips) { break }
+
+    // The unplanned marsh is seen only from the leg between the stops on either side of it.
+    is_next = if plan.path.has(path[i]) {
+      is_known(path[i], trips)
+    } else {
+      way.last() == path[i - 1] and is_known(path[i + 1], trips)
+    }
+
+    if not is_next { continue }
+    for edit trip in trips {
+      if trip.fate != :flying { continue }
+      may_stray = trip.crane.age(date.year) <= 1 and trip.crane.band.id != plan.leader
+      follow(edit trip, path[i], path, may_stray, land, edit rng)
+    }
+
+    way.push(path[i])
   }
 
-  Journey(date, plan, path, trips)
+  for edit trip in trips {
+    if trip.fate == :flying {
+      trip.end_early(if can_stay(trip, land) { :stranded } else { :lost })
+    }
+  }
+
+  Journey(date, plan, path, way, trips)
+}
+
+// Whether a bird that's still traveling remembers a place ahead. What it knew at takeoff is enough
+// to go by, since even a stray never lands further along the course than the flock.
+fn is_known(place: PlaceId, trips: [Trip]) -> Bool {
+  trips.any(trip => trip.fate == :flying and trip.departed.remembers(place))
+}
+
+fn can_stay(trip: Trip, land: Land) -> Bool {
+  land.is_marsh(trip.last_stop()) and land.food(trip.last_stop()) != :dry
 }
 
 // Whether a course has the plan's stops in order, and at most one more, which is a rich marsh.
@@ -46,11 +79,13 @@ pub spec fn carries_out(flown: [PlaceId], plan: Plan, land: Land) -> Bool {
       }))
 }
 
-// Whether every bird kept to the course. A chick or a yearling may stray, unless it's the leader.
+// Whether every bird kept to the flock's way. A chick or a yearling may stray, unless it's the
+// leader.
 pub spec fn keeps_together(flown: Journey, plan: Plan, land: Land) -> Bool {
   every trip in flown.trips {
     band = trip.departed.band
     trip.keeps_to(
+      flown.way,
       flown.course,
       land,
       flown.date.year - band.hatch_year <= 1 and band.id != plan.leader,
@@ -99,23 +134,21 @@ pub fn hunger(path: [PlaceId], flock: [Crane], land: Land) -> List<Int> {
   shortfalls
 }
 
-fn follow(path: [PlaceId], crane: Crane, may_stray: Bool, land: Land, edit rng: Rng) -> Trip {
-  proved require reaches_goal_last(path)
-  claim identical(result.departed, crane) and path.last() == result.goal
-  claim result.fate != :flying
-  claim result.crane.recalls_truly(land) and result.ends_plausibly(land)
-  claim result.keeps_to(path, land, may_stray)
+// One bird's part in the flock's next leg. None strays on the leg that ends at home.
+fn follow(
+  edit trip: Trip,
+  stop: PlaceId,
+  path: [PlaceId],
+  may_stray: Bool,
+  land: Land,
+  edit rng: Rng,
+) {
+  proved require trip.fate == :flying
 
-  var trip = set_out(crane, land, path[0], path[path.size - 1])
-  for stop in path[1..path.size - 1] {
-    strays = may_stray and rng.chance(stray_risk(land.km(trip.last_stop(), stop)))
-    next = if strays { refuge(stop, path, trip, land, edit rng) } else { stop }
-    fly_leg(edit trip, next, land, edit rng)
-    if trip.fate != :flying { return trip }
-  }
-
-  fly_leg(edit trip, path[path.size - 1], land, edit rng)
-  trip
+  km = land.km(trip.last_stop(), stop)
+  strays = may_stray and stop != trip.goal and rng.chance(stray_risk(km))
+  next = if strays { refuge(stop, path, trip, land, edit rng) } else { stop }
+  fly_leg(edit trip, next, land, edit rng)
 }
 
 fn stray_risk(km: Int) -> F64 { 0.03 + F64(max(km - easy_leg_km, 0)) / 500.0 }
@@ -147,8 +180,7 @@ fn fly_leg(edit trip: Trip, to: PlaceId, land: Land, edit rng: Rng) {
 
   km = land.km(trip.last_stop(), to)
   if rng.chance(hunger_risk(km - trip.reserve)) {
-    can_stay = land.is_marsh(trip.last_stop()) and land.food(trip.last_stop()) != :dry
-    trip.end_early(if can_stay and rng.chance(0.5) { :settled } else { :exhausted })
+    trip.end_early(if can_stay(trip, land) and rng.chance(0.5) { :settled } else { :exhausted })
     return
   }
 

@@ -1,6 +1,9 @@
+import ./crane { Band, hatch }
+import ./geometry { Point }
 import ./journey { Tally }
-import ./land { coast, nest }
-import ./samples { fen, mill, pan, pond, small_land, veteran }
+import ./land { Food, coast, nest }
+import ./samples { fen, long_way, mill, oak, pan, pond, small_land, veteran }
+import ./trip { Fate }
 
 const by_the_marshes = Plan { path: [nest, pond, fen, coast], leader: 0, change: :repeat }
 const straight = Plan { path: [nest, coast], leader: 0, change: :repeat }
@@ -75,4 +78,118 @@ test "a rich marsh is a surprise unless its most experienced witness remembers i
   expect course(straight, [saw_it_rich, veteran(1, [nest, pan], small_land())], land)
     == [nest, pan, coast]
   expect course(straight, [saw_it_dry, veteran(1, [nest, pan], land)], land) == [nest, coast]
+}
+
+// Each bird knows some of the places, and is a chick or else an adult.
+type Stop = pond | mill | fen | oak | pan | coast
+data Sketch { knows: List<Stop>, is_chick: Bool }
+type Sketches = List<Sketch> where it.size <= 5
+
+fn id_of(stop: Stop) -> PlaceId { [pond, mill, fen, oak, pan, coast][Int(stop)] }
+
+// The birds that were still traveling after this many legs, with all that they knew by then.
+fn travelers(journey: Journey, legs_flown: Int) -> List<(Trip, List<PlaceId>)> {
+  journey.trips.filter_map(trip => {
+    stops = trip.crane.route
+    if stops.size <= legs_flown { return none }
+    if stops.size == legs_flown + 1 and trip.fate is :caught | :arrived { return none }
+    (trip, trip.departed.memory.keys() + stops[..legs_flown + 1])
+  })
+}
+
+// Works the way out from the rules' words, given only which birds were lost, and when.
+fn plain_way(journey: Journey, planned: [PlaceId]) -> List<PlaceId> {
+  spotted = journey.course.find_where(stop => not planned.has(stop))
+  var way: List<PlaceId> = [planned[0]], ahead = planned[1..].list()
+  loop {
+    known = travelers(journey, way.size - 1).flat_map(((_, places)) => places)
+    if not known.has(coast) { return way }
+    while not known.has(ahead[0]) { ahead.remove(0) }
+    if spotted is some(at)
+        and way.last() == journey.course[at - 1]
+        and ahead[0] == journey.course[at + 1] {
+      way.push(journey.course[at])
+    } else {
+      way.push(ahead.remove(0))
+    }
+  }
+}
+
+test "a flock goes only where the birds that are left remember, whoever is lost" (
+  sketches: Sketches,
+  foods: [Food; 3],
+  seed: u32,
+) {
+  // Distances are doubled, so that many birds starve, and only the pan is near enough to stray to.
+  var land = small_land(), rng = random.new(seed)
+  for edit place in land.places { place.at = place.at * 2.0 }
+  land.places[pan].at = land.at(fen) + Point { x: -100.0, y: -60.0 }
+  for i, marsh in [pond, fen, pan] { land.places[marsh].food = foods[i] }
+
+  var birds: List<Crane> = [veteran(0, long_way, land)]
+  for sketch in sketches {
+    var bird =
+      hatch(Band { id: birds.size, hatch_year: if sketch.is_chick { 5 } else { 1 }, lifespan: 9 })
+    for stop in sketch.knows { bird.visit(id_of(stop), :thin) }
+    birds.push(bird)
+  }
+
+  for _ in 0..50 {
+    journey = migrate(
+      birds,
+      Plan { ..straight, path: long_way },
+      land,
+      Date { year: 5, season: :autumn },
+      edit rng,
+    )
+    way = plain_way(journey, long_way)
+    expect journey.way == way
+    for trip in journey.trips {
+      for night, stop in trip.crane.route {
+        expect stop == way[night] or (trip.crane.age(5) == 0 and not journey.course.has(stop))
+      }
+    }
+
+    for (trip, _) in travelers(journey, way.size - 1) {
+      has_food = trip.last_stop() != nest and land.food(trip.last_stop()) != :dry
+      expect trip.fate == if has_food { Fate.stranded } else { Fate.lost }
+    }
+
+    expect journey.trips.count(trip => trip.fate is :stranded | :lost)
+      == travelers(journey, way.size - 1).size
+  }
+}
+
+// Only the first bird knows the mill. If it starves on the way to the pond, the rest fly 500 km
+// from there to the fen, and not two legs of 250. That's 100 km hungry, which stops 12%, and 43%
+// stray to the pan.
+test "hunger and straying on a leg that leaves out a stop go by its real length" {
+  var land = small_land()
+  land.places[pond].at = Point { x: 0.0, y: 500.0 }
+  land.places[mill].at = Point { x: 0.0, y: 750.0 }
+  land.places[mill].food = :rich
+  land.places[fen].at = Point { x: 0.0, y: 1000.0 }
+  land.places[pan].at = Point { x: 50.0, y: 1000.0 }
+  land.places[coast].at = Point { x: 0.0, y: 1100.0 }
+  plan = Plan { ..straight, path: [nest, pond, mill, fen, coast] }
+  birds = List.filled_by(
+    400,
+    id => veteran(id, if id == 0 { plan.path } else { [nest, pond, fen, oak, coast] }, land),
+  )
+  var left_out = 0
+  for seed in 0..20 {
+    var rng = random.new(seed)
+    journey = migrate(birds, plan, land, Date { year: 1, season: :autumn }, edit rng)
+    at_pond = journey.trips.filter(trip => trip.crane.route.has(pond))
+    hungry_percent = 100 * at_pond.count(trip => trip.last_stop() == pond) / at_pond.size
+    stray_percent = 100 * at_pond.count(trip => trip.crane.route.has(pan)) / at_pond.size
+    if journey.way.has(mill) {
+      expect hungry_percent == 0 and stray_percent < 10
+    } else {
+      expect 7 < hungry_percent < 25 and 25 < stray_percent < 50
+      left_out += 1
+    }
+  }
+
+  expect 0 < left_out < 20
 }

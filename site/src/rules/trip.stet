@@ -2,8 +2,10 @@
 import ./crane { Crane }
 import ./land { Land, PlaceId }
 
-// A bird that has `settled` gave up, and lives on at the last marsh that it reached.
-pub type Fate = flying | arrived | settled | exhausted | caught
+// A bird that has `settled` gave up, and lives on at the last marsh that it reached. When no bird
+// is left that knows the way, one that's `stranded` lives on like that too, and one that's `lost`
+// dies.
+pub type Fate = flying | arrived | settled | exhausted | caught | stranded | lost
 
 pub type Trip {
   // The bird as it was when it left, and as it is now.
@@ -40,24 +42,31 @@ pub fn set_out(departed: Crane, land: Land, from: PlaceId, goal: PlaceId) -> Tri
 
 pub fn Trip.last_stop(self) -> PlaceId { @crane.route[@crane.route.size - 1] }
 
-// Whether the bird made one stop each night, for as long as it lasted. That's the course's stop, or
+// Whether the bird made one stop each night, for as long as it lasted. That's the flock's stop, or
 // for a stray, a marsh off the course in its place.
-pub spec fn Trip.keeps_to(self, course: [PlaceId], land: Land, may_stray: Bool) -> Bool {
+pub spec fn Trip.keeps_to(
+  self,
+  way: [PlaceId],
+  course: [PlaceId],
+  land: Land,
+  may_stray: Bool,
+) -> Bool {
   route = @crane.route
-  route.size <= course.size
+  route.size <= way.size
     and (every night, stop in route {
-      stop == course[night]
+      stop == way[night]
         or (may_stray and night > 0 and land.is_marsh(stop) and not course.has(stop))
     })
-    and (@fate != :arrived or route.size == course.size)
-    and (@fate is not :settled | :exhausted or route.size < course.size)
+    and (@fate is :settled | :exhausted | :caught or route.size == way.size)
+    and (@fate is not :settled | :exhausted or route.size < way.size)
 }
 
-// A bird stays behind only at a marsh that has food, so never at a home, and a bobcat only catches
-// it on dry ground.
+// A bird stays behind only at a marsh that has food, so never at a home, and dies lost only where
+// it couldn't have stayed. A bobcat only catches it on dry ground.
 pub spec fn Trip.ends_plausibly(self, land: Land) -> Bool {
   match @fate {
-    :settled => land.is_marsh(@last_stop()) and land.food(@last_stop()) != :dry
+    :settled | :stranded => land.is_marsh(@last_stop()) and land.food(@last_stop()) != :dry
+    :lost => not land.is_marsh(@last_stop()) or land.food(@last_stop()) == :dry
     :caught => land.food(@last_stop()) == :dry
     :flying | :arrived | :exhausted => true
   }
@@ -83,7 +92,7 @@ pub fn Trip.ride_in_van(edit self) {
 }
 
 pub fn Trip.end_early(edit self, fate: Fate) {
-  proved require fate is :settled | :exhausted | :caught
+  proved require fate is not :flying | :arrived
   claim identical(self, Trip { ..old self, fate })
 
   @fate = fate
