@@ -29,6 +29,20 @@ fn ending(trip: Trip, land: Land) -> Text? {
   }
 }
 
+// Says what the flock no longer knew, once some of its birds were lost.
+pub fn forgotten(journey: Journey, land: Land) -> List<Text> {
+  birds = journey.trips.map(trip => trip.departed)
+  var lines = journey.left_out().map(stop => {
+    "They left out {land.name(stop)}, which only {names(birds.filter(bird => bird.remembers(stop)))} knew."
+  })
+
+  if journey.trips.any(trip => trip.fate is :stranded | :lost) {
+    lines.push("No bird that was left knew the way.")
+  }
+
+  lines
+}
+
 // Names the birds that didn't make the same stops as the rest.
 pub fn wanderings(journey: Journey, land: Land) -> List<Text> {
   if journey.plan is none {

@@ -18,6 +18,10 @@ pub view Guide() {
       "and only through places that someone in the flock remembers. If birds disagree about a marsh, the most experienced is believed, right or wrong."
     </p>
     <p>
+      <b>"What a bird knows is lost with it. "</b>
+      "The rest leave out any stop that none of them remembers. If none remembers the home that they're bound for, they go no further."
+    </p>
+    <p>
       <b>"You can tempt them. "</b>
       "If a marsh in the pale band along their route is rich, and that's news to them, they'll drop in. "
       "They do so once a journey at most, and it's how to show them a straighter way."

@@ -18,6 +18,7 @@ pub view Report(journey: Journey, land: Land, news: [Text] = []) {
     </p>
     <ul>
       for line in story.losses(journey, land) { <li class="danger">{line}</li> }
+      for line in story.forgotten(journey, land) { <li>{line}</li> }
       for line in story.wanderings(journey, land) + news { <li>{line}</li> }
     </ul>
   </div>

@@ -1,7 +1,7 @@
 // When birds are lost, the course that they set and the way that they went can differ. These tests
 // go by the birds' own routes.
 import test_tabs { BrowserTab, css, open_tab }
-import ../helpers { read_all }
+import ../helpers { open_game, read_all }
 import ../map/flight { flight_of }
 import ../rules/game { Game }
 import ../rules/land { PlaceId, coast, nest }
@@ -70,4 +70,44 @@ test "a flock that's lost on its first leg has flown nowhere" {
   tab = open_tab("/")
   tab.click("Atlas")
   expect expect_true_record(tab, save, Game(545).after(save.moves)) == [coast]
+}
+
+// Only Effie has been to Willow Pools, and Widow's Bog was to be spotted on the way there.
+test "a stop that was left out is reported, isn't drawn, and isn't one that the leader missed" {
+  save = Save(509, moves_for(509, journeys: 3, tend: false))
+  game = Game(509).after(save.moves)
+  tab = open_game(save.moves[..save.moves.size - 1], seed: 509)
+  expect tab.has_text(css(".intent"), "They'll spot Widow's Bog")
+  show(tab, save)
+  expect read_all(tab, ".roll span") == ["8 set out", "7 arrived", "1 died"]
+  expect read_all(tab, ".report li") == [
+    "Effie fell to a bobcat on dry ground at Drover's Mill.",
+    "They left out Willow Pools, which only Effie knew.",
+    "Bittern Fen is now fair.",
+  ]
+
+  expect read_all(tab, ".intent") == ["Ada leads, and means to add a stop at Hollow Bog."]
+  expect tab.count(css("#place-13.unknown, #place-36.unknown")) == 2
+  tab.click("Atlas")
+  expect expect_true_record(tab, save, game) == [nest, 3, 26, 17, 28, 11, 10, 35, 20, 31, 24, coast]
+}
+
+test "a chick that's left alone goes no further, and earns no star" {
+  (map, roll, last_stop, ending) = each(
+    (
+      866,
+      "3 set out, 0 arrived, 1 stayed behind, 2 died",
+      35,
+      "Pip stayed behind at Cattail Flats.",
+    ),
+    (2950, "3 set out, 0 arrived, 3 died", 3, "Milo died at Bishop's Mill, lost."),
+  )
+
+  save = Save(MapNumber(map), moves_for(map, tend: false))
+  tab = open_game(save.moves, seed: save.seed)
+  expect read_all(tab, ".roll span").join(", ") == roll
+  expect read_all(tab, ".report li")[1..] == [ending, "No bird that was left knew the way."]
+  expect read_all(tab, ".journal h2") == ["The sky is empty"]
+  tab.click("Atlas")
+  expect expect_true_record(tab, save, Game(map).after(save.moves)).last() == last_stop
 }

@@ -1,4 +1,4 @@
-import test_tabs { css, open_tab }
+import test_tabs { BrowserTab, css, open_tab }
 import ../helpers { read_all }
 import ../rules/crane { Crane }
 import ../rules/game { Game }
@@ -6,6 +6,7 @@ import ../rules/hopes { Hope }
 import ../rules/journey { Journey }
 import ../rules/land { Land }
 import ../rules/trip { Fate }
+import ../session { Save }
 import ./plain {
   after_each_journey, between_homes, by_name, in_km, in_words, is_known, length_of, show,
 }
@@ -14,7 +15,7 @@ with test_tabs
 
 fn roll_call(journey: Journey) -> List<Text> {
   arrived = journey.trips.count(trip => trip.fate == :arrived)
-  stayed = journey.trips.count(trip => trip.fate == :settled)
+  stayed = journey.trips.count(trip => trip.fate == :settled or trip.fate == :stranded)
   died = journey.trips.size - arrived - stayed
   var parts: List<Text> = ["{journey.trips.size} set out", "{arrived} arrived"]
   if stayed > 0 { parts.push("{stayed} stayed behind") }
@@ -30,11 +31,12 @@ const endings: List<(Fate, Text)> = [
 
 fn losses(journey: Journey, land: Land) -> List<Text> {
   var lines = List<Text>()
-  for (fate, words) in endings {
+  for (fate, words) in endings + [(:stranded, "stayed behind at"), (:lost, "died at")] {
     for place in land.ids() {
       lost = journey.trips.filter(trip => trip.fate == fate and trip.crane.route.last() == place)
       if lost.is_empty() { continue }
-      lines.push("{by_name(lost.map(trip => trip.departed))} {words} {land.name(place)}.")
+      cause = if fate == :lost { ", lost" } else { "" }
+      lines.push("{by_name(lost.map(trip => trip.departed))} {words} {land.name(place)}{cause}.")
     }
   }
 
@@ -54,6 +56,24 @@ fn family_news(journey: Journey, game: Game) -> List<Text> {
 
   if had_founders and game.flock.first() is some(eldest) and eldest.band.id >= 8 {
     lines.push("No bird in the flock remembers you now.")
+  }
+
+  lines
+}
+
+// A stop was left out if the flock set off for one that came later in the plan, and never for it.
+fn gaps_in_memory(journey: Journey, land: Land) -> List<Text> {
+  var lines = List<Text>()
+  path = journey.plan?.path else return lines
+  lost = journey.trips.filter(trip => trip.fate != :arrived).map(trip => trip.departed)
+  for i, stop in path {
+    if journey.way.has(stop) or not path[i..].any(later => journey.way.has(later)) { continue }
+    knowers = by_name(lost.filter(bird => bird.memory.has(stop)))
+    lines.push("They left out {land.name(stop)}, which only {knowers} knew.")
+  }
+
+  if journey.trips.any(trip => trip.fate == :stranded or trip.fate == :lost) {
+    lines.push("No bird that was left knew the way.")
   }
 
   lines
@@ -97,26 +117,40 @@ fn other_news(journey: Journey, earlier: Game, game: Game) -> List<Text> {
   lines
 }
 
+// Checks the report of the latest journey, and returns what it says.
+fn expect_report(tab: BrowserTab, save: Save, game: Game) -> Text {
+  show(tab, save)
+  earlier = Game(save.seed).after(save.moves[..save.moves.size - 1])
+  journey = game.journeys[earlier.journeys.size]
+  expect read_all(tab, ".roll span") == roll_call(journey)
+  expect read_all(tab, ".report li.danger").sorted() == losses(journey, game.land).sorted()
+  expect read_all(tab, ".report li:not(.danger)")
+    == gaps_in_memory(journey, game.land)
+      + detours(journey, game.land)
+      + family_news(journey, game)
+      + other_news(journey, earlier, game)
+  read_all(tab, ".report li").join(" ")
+}
+
 test "every report accounts for each bird that set out, and for all that has changed since" {
   set_time_limit(120s)
   tab = open_tab("/")
   var all_said = ""
   for (save, game) in after_each_journey(each(20, 36)) {
-    show(tab, save)
-    earlier = Game(save.seed).after(save.moves[..save.moves.size - 1])
-    journey = game.journeys[earlier.journeys.size]
-    expect read_all(tab, ".roll span") == roll_call(journey)
-    expect read_all(tab, ".report li.danger").sorted() == losses(journey, game.land).sorted()
-    expect read_all(tab, ".report li:not(.danger)")
-      == detours(journey, game.land)
-        + family_news(journey, game)
-        + other_news(journey, earlier, game)
-    all_said.add(read_all(tab, ".report li").join(" "))
+    all_said.add(expect_report(tab, save, game))
   }
 
   topics = ["the van", "Strayed", "hatched", "old age", "remembers you", "★", "is now"]
   expect topics.all(topic => all_said.contains(topic))
   expect endings.all(((_, words)) => all_said.contains(words))
+}
+
+test "so does every report of a flock that forgets a stop, and later the way" {
+  set_time_limit(120s)
+  tab = open_tab("/")
+  var all_said = ""
+  for (save, game) in after_each_journey(96) { all_said.add(expect_report(tab, save, game)) }
+  expect all_said.contains("They left out") and all_said.contains("knew the way")
 }
 
 test "the year, the flock's picture and the map keep up with each journey" {

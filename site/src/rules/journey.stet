@@ -72,6 +72,13 @@ pub fn Journey.track(self) -> List<PlaceId> {
   routes.max_by(route => (route.size, route.count(stop => @course.has(stop)))) else @course
 }
 
+// The planned stops that the flock passed over. Those beyond where its journey ended don't count.
+pub fn Journey.left_out(self) -> List<PlaceId> {
+  planned = @plan?.path else return []
+  furthest = @course.find_last_where(stop => @way.has(stop)) else return []
+  @course[..furthest].filter(stop => planned.has(stop) and not @way.has(stop))
+}
+
 pub data Tally { departed: Int, arrived: Int, settled: Int, died: Int }
 
 pub fn Journey.tally(self) -> Tally {
