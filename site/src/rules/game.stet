@@ -153,13 +153,14 @@ pub fn Game.play(edit self, move: Move) -> Bool {
     }
   }
 
-  // The flock flies whenever it has a plan, and it flies that very plan.
+  // The flock flies whenever it has a plan, and it flies as much of that very plan as it remembers.
   claim if move is :migrate { result == (old @stage is :wild(_)) }
   claim if move is :migrate and old @stage is :wild(next) {
     @journeys.get(old @journeys.size) is some(flown)
       and flown.plan == next
       and migration.carries_out(flown.course, next, old @land)
       and migration.keeps_together(flown, next, old @land)
+      and migration.goes_by_memory(flown, next)
   }
 
   // One marsh can be restored each season, and no more.

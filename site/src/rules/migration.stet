@@ -5,7 +5,7 @@ import ./flock { belief, least_endurance }
 import ./journey { Date, Journey, accounts_for }
 import ./land { Land, PlaceId, legs }
 import ./plan { Plan, easy_leg_km }
-import ./trip { Trip, set_out }
+import ./trip { Fate, Trip, set_out }
 
 // From the air, cranes can see a rich marsh this far to either side.
 pub const sight_km = 120.0
@@ -23,12 +23,27 @@ pub fn migrate(flock: [Crane], plan: Plan, land: Land, date: Date, edit rng: Rng
   claim carries_out(result.course, plan, land)
   claim every trip in result.trips { trip.crane.recalls_truly(land) and trip.ends_plausibly(land) }
   claim keeps_together(result, plan, land)
+  claim goes_by_memory(result, plan)
 
   path = course(plan, flock, land)
   goal = path[path.size - 1]
   var way: List<PlaceId> = [path[0]]
   var trips = flock.map(crane => set_out(crane, land, path[0], goal))
+  prove reaches_goal_last(path)
+  spec var reached = 0
   for i in 1..path.size {
+    invariant accounts_for(trips, flock) and way.first() == path[0]
+    invariant every trip in trips { is_under_way(trip, way, path, plan, land, date) }
+    invariant every trip in trips { trip.fate != :arrived or i == path.size }
+    invariant i < path.size or not is_known(goal, trips)
+    invariant 0 <= reached < i and way.last() == path[reached]
+    invariant every passed in reached + 1..i {
+      not plan.path.has(path[passed]) or not is_known(path[passed], trips)
+    }
+
+    invariant every leg in 1..way.size { is_remembered_leg(leg, way, trips, plan) }
+    invariant every leg in 1..way.size { is_next_leg(leg, way, trips, path, plan) }
+
     if not is_known(goal, trips) { break }
 
     // The unplanned marsh is seen only from the leg between the stops on either side of it.
@@ -39,13 +54,95 @@ pub fn migrate(flock: [Crane], plan: Plan, land: Land, date: Date, edit rng: Rng
     }
 
     if not is_next { continue }
-    for edit trip in trips {
-      if trip.fate != :flying { continue }
-      may_stray = trip.crane.age(date.year) <= 1 and trip.crane.band.id != plan.leader
-      follow(edit trip, path[i], path, may_stray, land, edit rng)
-    }
+    fly_together(edit trips, edit way, path[i], path, plan, land, date, edit rng)
+    spec reached = i
+  }
 
-    way.push(path[i])
+  spec aloft = trips
+  strand(edit trips, land)
+  prove every leg in 1..way.size {
+    every place: PlaceId { was_known(place, leg, trips) == was_known(place, leg, aloft) }
+  }
+
+  prove every leg in 1..way.size { is_next_leg(leg, way, trips, path, plan) }
+  Journey(date, plan, path, way, trips)
+}
+
+// What's true of each bird between one leg and the next.
+spec fn is_under_way(
+  trip: Trip,
+  way: [PlaceId],
+  path: [PlaceId],
+  plan: Plan,
+  land: Land,
+  date: Date,
+) -> Bool {
+  band = trip.departed.band
+  trip.keeps_to(way, path, land, date.year - band.hatch_year <= 1 and band.id != plan.leader)
+    and trip.crane.recalls_truly(land)
+    and trip.ends_plausibly(land)
+    and trip.fate is not :stranded | :lost
+    and path.last() == trip.goal
+}
+
+// Every bird that's still traveling sets off for the same stop, whoever is lost on the way to it.
+fn fly_together(
+  edit trips: List<Trip>,
+  edit way: List<PlaceId>,
+  stop: PlaceId,
+  path: [PlaceId],
+  plan: Plan,
+  land: Land,
+  date: Date,
+  edit rng: Rng,
+) {
+  proved require path.has(stop) and not way.is_empty()
+  proved require every trip in trips {
+    is_under_way(trip, way, path, plan, land, date) and trip.fate != :arrived
+  }
+
+  claim way == old way + [stop] and trips.size == old trips.size
+  claim every i, trip in trips { identical(trip.departed, (old trips)[i].departed) }
+  claim every trip in trips { is_under_way(trip, way, path, plan, land, date) }
+  claim every trip in trips {
+    trip.fate != if path.last() == stop { Fate.flying } else { Fate.arrived }
+  }
+
+  claim every leg in 1..old way.size {
+    every place: PlaceId {
+      was_known(place, leg, trips) == was_known(place, leg, old trips)
+    }
+  }
+
+  claim every place: PlaceId {
+    was_known(place, old way.size, trips) == is_known(place, old trips)
+  }
+
+  for edit trip in trips {
+    if trip.fate != :flying { continue }
+    may_stray = trip.crane.age(date.year) <= 1 and trip.crane.band.id != plan.leader
+    follow(edit trip, stop, path, may_stray, land, edit rng)
+  }
+
+  way.push(stop)
+}
+
+// Ends the trips of any birds that are left without the way home.
+fn strand(edit trips: List<Trip>, land: Land) {
+  claim trips.size == old trips.size
+  claim every i, trip in trips {
+    earlier = (old trips)[i]
+    identical(trip.departed, earlier.departed)
+      and identical(trip.crane, earlier.crane)
+      and trip.goal == earlier.goal
+      and trip.fate
+        == if earlier.fate != :flying {
+          earlier.fate
+        } else if can_stay(earlier, land) {
+          Fate.stranded
+        } else {
+          Fate.lost
+        }
   }
 
   for edit trip in trips {
@@ -53,8 +150,6 @@ pub fn migrate(flock: [Crane], plan: Plan, land: Land, date: Date, edit rng: Rng
       trip.end_early(if can_stay(trip, land) { :stranded } else { :lost })
     }
   }
-
-  Journey(date, plan, path, way, trips)
 }
 
 // Whether a bird that's still traveling remembers a place ahead. What it knew at takeoff is enough
@@ -90,6 +185,58 @@ pub spec fn keeps_together(flown: Journey, plan: Plan, land: Land) -> Bool {
       land,
       flown.date.year - band.hatch_year <= 1 and band.id != plan.leader,
     )
+  }
+}
+
+// Whether the flock went only where its birds remembered, and gave up only what they didn't.
+pub spec fn goes_by_memory(flown: Journey, plan: Plan) -> Bool {
+  flown.way.first() == flown.course.first()
+    and (every leg in 1..flown.way.size {
+      is_remembered_leg(leg, flown.way, flown.trips, plan)
+        and is_next_leg(leg, flown.way, flown.trips, flown.course, plan)
+    })
+    and (every trip in flown.trips {
+      trip.fate is not :stranded | :lost or not trip.departed.remembers(trip.goal)
+    })
+}
+
+// Whether one of the birds that set off on a leg remembered this place.
+spec fn was_known(place: PlaceId, leg: Int, trips: [Trip]) -> Bool {
+  any trip in trips { trip.set_off_on(leg) and trip.departed.memory.has(place) }
+}
+
+// Whether they remembered the home that they were bound for, and the leg's end if that was planned.
+spec fn is_remembered_leg(leg: Int, way: [PlaceId], trips: [Trip], plan: Plan) -> Bool {
+  require 0 < leg < way.size
+
+  plan.path.last() is some(goal)
+    and was_known(goal, leg, trips)
+    and (not plan.path.has(way[leg]) or was_known(way[leg], leg, trips))
+}
+
+// Whether a leg goes on along the course, and passes over no planned stop that they remembered. It
+// ends at the unplanned marsh only if they were flying between the stops on either side of that.
+spec fn is_next_leg(
+  leg: Int,
+  way: [PlaceId],
+  trips: [Trip],
+  course: [PlaceId],
+  plan: Plan,
+) -> Bool {
+  require 0 < leg < way.size
+
+  any to in 1..course.size {
+    any from in 0..to {
+      course[from] == way[leg - 1]
+        and course[to] == way[leg]
+        and (plan.path.has(course[to])
+          or (course[to - 1] == course[from]
+            and course.get(to + 1) is some(beyond)
+            and was_known(beyond, leg, trips)))
+        and (every i in from + 1..to {
+          not plan.path.has(course[i]) or not was_known(course[i], leg, trips)
+        })
+    }
   }
 }
 

@@ -42,6 +42,11 @@ pub fn set_out(departed: Crane, land: Land, from: PlaceId, goal: PlaceId) -> Tri
 
 pub fn Trip.last_stop(self) -> PlaceId { @crane.route[@crane.route.size - 1] }
 
+// Whether the bird was still traveling when this leg began. The first leg is 1.
+pub spec fn Trip.set_off_on(self, leg: Int) -> Bool {
+  @crane.route.size > leg or (@crane.route.size == leg and @fate is :settled | :exhausted)
+}
+
 // Whether the bird made one stop each night, for as long as it lasted. That's the flock's stop, or
 // for a stray, a marsh off the course in its place.
 pub spec fn Trip.keeps_to(
