@@ -8,12 +8,16 @@ import ./rules/land { PlaceId }
 
 pub type MapNumber = Int where 1 <= it <= 9999, "Choose a map from 1 to 9999."
 
+const first_map: MapNumber = 17
+
 // Make one with `Save(…)`, which marks it with this edition. The default is for the saves that were
 // made before there were editions.
 pub data Save { edition: Int = 1, seed: MapNumber = 17, moves: List<Move> = [] }
 pub Save is Json
 
-pub fn Save.new(seed: MapNumber = 17, moves: [Move] = []) -> Save { Save { edition, seed, moves } }
+pub fn Save.new(seed: MapNumber = first_map, moves: [Move] = []) -> Save {
+  Save { edition, seed, moves }
+}
 
 // What every edition's saves have. Another edition may have moves that this one has never heard of.
 data Outline is Json { edition: Int = 1, seed: MapNumber, moves: json.RawJson }
@@ -33,17 +37,25 @@ live save = storage.slot(save_key, Save(), from_text: read_save, on.outside_chan
 // Why what's stored can't be played. While there's a reason, only `accept_new_flock` writes to it.
 pub type Trouble = unreadable | other_rules(map: MapNumber)
 
-pub live trouble: Trouble? = if @save.is_unreadable {
-  :unreadable
-} else if @save.value.edition != edition {
-  :other_rules(@save.value.seed)
-} else {
-  none
+pub var trouble: Trouble? = stored_trouble()
+
+live other_tabs = storage.watch(save_key, on.outside_change: look_again())
+
+// This doesn't ask the slot, which stops looking at what's stored while it has moves that it
+// couldn't save.
+fn stored_trouble() -> Trouble? {
+  found = read_save(try Storage.get(:local, save_key)) else return :unreadable
+  if found.edition == edition { none } else { :other_rules(found.seed) }
 }
 
-// A tab that was frozen may not have heard what another has stored, so this looks again.
-fn may_save() -> Bool {
+// A tab that was frozen may not have heard what another has stored.
+fn look_again() {
   @save.read_again()
+  @trouble = stored_trouble()
+}
+
+fn may_save() -> Bool {
+  look_again()
   @trouble is none
 }
 
@@ -99,14 +111,12 @@ pub fn start_over(map: MapNumber) {
 // The offer lapses if another tab has since stored something else, such as a game that can be
 // played.
 pub fn accept_new_flock(offered_for: Trouble) {
-  @save.read_again()
+  look_again()
   if @trouble != offered_for { return }
-  match offered_for {
-    :other_rules(map) => @save.set(Save(map))
 
-    // A slot won't write its default over text that it can't read, so the text is removed instead.
-    :unreadable => _ = Storage.set(:local, save_key, none)
-  }
+  // The old text goes first, so that the new flock can be played even if it can't be saved.
+  _ = Storage.set(:local, save_key, none)
+  start_over(if offered_for is :other_rules(map) { map } else { first_map })
 }
 
 fn play(move: Move) {

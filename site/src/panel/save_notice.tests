@@ -34,7 +34,7 @@ fn open_with(text: Str) -> BrowserTab {
 }
 
 fn expect_notice(tab: BrowserTab, heading: Str, stored: Str) {
-  expect read_all(tab, "h2") == [heading] and tab.count(css("button")) == 1
+  expect read_all(tab, "h2") == [heading] and tab.count(css("main button")) == 1
   expect tab.count(css(".chart, .roost, .standing, dialog")) == 0
   expect tab.stored(:local, "cranes") == stored
 }
@@ -149,4 +149,19 @@ test "a new flock can be played when it can't be saved" {
   wait(1s)
   fly(tab, ["Hollow Fen", "Hollow Fen"])
   expect_practice(tab, 3, 17)
+}
+
+test "moves that couldn't be saved aren't written later over another tab's unplayable save" {
+  (text, heading) = unplayable[each(0..unplayable.size)]
+  tab = open_game([])
+  tab.set_storage_full(true)
+  fly(tab, ["Hollow Fen"])
+  tab.set_storage_full(false)
+  is_heard = each(true, false)
+  tab.store(:local, "cranes", text, is_heard: is_heard)
+  if not is_heard { fly(tab, ["Hollow Fen"]) }
+  wait(2m)
+  expect_notice(tab, heading, text)
+  tab.click(css(".save-notice button"))
+  expect read_all(tab, "h2") == ["Practice flight 1 of 5"]
 }
