@@ -58,11 +58,17 @@ notebook.stet, and the views are in map/ and panel/. Most of what follows is cla
 
 **Proved.** Every place on the game's next plan is remembered by a living bird. A flock on its own
 always has a plan, until the game ends. The course that it sets is that plan, with at most one
-unplanned stop, which is a rich marsh. A bird strays from that course only if it's a chick or a
+unplanned stop, which is a rich marsh. A bird strays from the others only if it's a chick or a
 yearling, and isn't the leader.
 
-**Only tested.** That the plan is a good one, or ever cuts a corner, and that the unplanned marsh is
-in sight and is news to the flock.
+On the way, the flock never begins a leg unless a bird that's still traveling remembers the home that
+it's bound for, and the leg's end too if that was planned. It keeps the course's order, and leaves out
+no planned stop that one of those birds remembered at takeoff. It makes the unplanned stop only from
+the leg that passes it. A bird is stranded, or dies lost, only if it had never been to that home.
+
+**Only tested.** That the plan is a good one, or ever cuts a corner. That the unplanned marsh is in
+sight and is news to the flock, and that they do drop in when they fly its leg. That hunger and
+straying follow a leg's real length.
 
 ### It follows its most experienced bird when memories conflict
 
@@ -88,14 +94,15 @@ a bird has left.
 ### Every departing crane is accounted for
 
 **Proved.** A finished journey has one trip for each bird that set out, and the numbers that arrived,
-stayed behind and died add up to them. A bird stays behind only at a marsh that has food, is caught
-only on dry ground, and never gives up or starves on a leg that it has the energy for. The next flock
-is the very birds that arrived, with their memories unchanged, less those whose lifespans ran out
-that winter, and plus that summer's chicks. No two birds share an id, and none that has left comes
-back. The track that's worked out for a journey without you is the route of one of its birds.
+stayed behind and died add up to them. A bird stays behind only at a marsh that has food, dies lost
+only where it couldn't stay, is caught only on dry ground, and never gives up or starves on a leg that
+it has the energy for. The next flock is the very birds that arrived, with their memories unchanged,
+less those whose lifespans ran out that winter, and plus that summer's chicks. No two birds share an
+id, and none that has left comes back. The track that's worked out for a journey without you is the
+route of one of its birds.
 
-**Only tested.** That the report names each bird that was lost, that the atlas draws the track of the
-bird that got furthest, and which birds breed, if any.
+**Only tested.** That the report names each bird that was lost and each stop that was left out, that
+the atlas draws the track of the bird that got furthest, and which birds breed, if any.
 
 ### One marsh can be restored each season
 
@@ -108,6 +115,15 @@ takes back a flight.
 **Only tested.** The weather between journeys, that Undo frees the season's restoration, and that the
 page's buttons make these moves, one for each click or double click.
 
+### A saved game comes back as it was left, or the page says why it can't
+
+**Only tested.** All of it. site/src/rules/edition.tests plays 450 whole games, and fails if they stop
+playing out as they did when this edition was made. Then raise `edition` in game.stet, and add its
+fingerprint to that test. A change that alters none of those games would get past it.
+
+A browser has no lock on its storage, so a save that another tab writes within a few milliseconds of
+your move can still be lost.
+
 ### Where the proofs stop
 
 What's said above about balking and hunger is proved of the functions that fly one leg, `fly_or_ride`
@@ -116,7 +132,7 @@ and `fly_leg`. That no other code puts a bird in the van or ends its trip is onl
 The proofs don't say that a call ends, or that it can't panic. Indexes and sums are checked as the
 page runs, and whole games are played at random to try them.
 
-Everything that's drawn is only tested, as are the forecast, the hopes, saving, and that a map can be
+Everything that's drawn is only tested, as are the forecast, the hopes, and that a map can be
 crossed. The tests in site/src/readback follow whole games, and compare the page's figures, names and
 routes with answers that they work out for themselves. They don't check the scenery or the styles.
 
@@ -126,6 +142,12 @@ routes with answers that they work out for themselves. They don't check the scen
 - A flock may land where it didn't plan to. Once a journey it can drop in on a rich marsh that it
   sees from the air, and a young bird may stray to another marsh for a night. That's how new places
   come to be remembered.
+- The birds are counted again before they leave an unplanned marsh, so they may leave out the stop that
+  they were flying to when they saw it. If they never pass that marsh, the report doesn't mention it.
+- A stray counts as being with the flock, even if it's the last bird, and never takes refuge at a place
+  on the course, even one that was left out. If they can't go on, its fate depends on where it really is.
+- The new flock that's offered for an unreadable save is on map 17. In a save that can be read, a move
+  that can't be played is passed over, since two tabs can each save one at once.
 - Nobody dies on the journey that you lead, and every chick flies its last leg.
 - A stop that every chick missed is still one of yours in the atlas, but it isn't counted as taught,
   or as forgotten, unless they know it from a practice flight.
