@@ -37,6 +37,29 @@ one of them, and a bird that has died or stayed behind isn't.
   that was left knew the way. The flight, the atlas and the hopes follow the way that was really flown.
   Leaving out a stop with the rest isn't straying, or missing it.
 
+### Storms
+
+A storm blows during the autumn journeys of years 5, 7 and 9, and is foretold when that year's spring
+begins. It's a circle of radius 200 km, centered where that spring's plan first reaches the east-west
+line midway between the homes. It never moves, and changes no marsh's food. A place or a leg touches it
+if it comes within 200 km of the center, or exactly that.
+
+- The flock first plans as in any season. If a leg touches the storm, it keeps that plan up to the start
+  of the first such leg, and from the end of the last. A **way round** joins those parts through at most
+  two places that a member remembers and that are in neither part, so that no leg touches. It takes the
+  easiest, by its beliefs, on top of the season's one change.
+- With no way round, it drops the stops that touch the storm, and flies through.
+- A bird that sets off on a leg that touches the storm has one chance in three of dying in it, before
+  hunger is tried. The rules for lost birds still apply, even if they take the rest into the storm.
+- No bird strays on a storm's journey, and a rich marsh tempts them only if the legs to and from it are
+  both clear. A marsh in the storm can still be restored, and its offer says where it is.
+- The map shows the storm from the foretelling until the journey ends, and so does that journey in the
+  atlas. In spring, the journal gives the way round that they'd take from that spring's plan. In autumn
+  it gives the real one and who remembers it, and warns you if their course touches the storm.
+- The report names those that died in the storm. A stop that was dropped for it isn't forgotten or missed.
+- Next spring the leader starts from the route that it really flew, so a detour outlives its storm.
+- The sixth hope is met if all that set out in the autumn of year 9 arrive.
+
 ### Saved games
 
 A save is a map number and a list of moves, and says which edition of the rules made it. Saves from
