@@ -12,7 +12,7 @@ import ./players { careless_moves, moves_for }
 const fingerprints: List<(Int, Text)> = [(1, "a0a247dc92e348f8"), (2, "3d885cf250dd43c8")]
 
 // The facts are written out one by one, so that a new field or a reworded sentence changes nothing.
-fn history(seed: Int, moves: [Move]) -> Text {
+fn history(seed: Int, moves: [Move], journeys: Int, hopes: [Hope]) -> Text {
   var game = Game(seed), facts = ""
   for place in game.land.places {
     facts.add("{place.name} {place.at.x.to_fixed(1)} {place.at.y.to_fixed(1)}\n")
@@ -20,6 +20,7 @@ fn history(seed: Int, moves: [Move]) -> Text {
 
   for move in moves {
     flown = game.journeys.size
+    if flown == journeys { break }
     _ = game.play(move)
     facts.add(game.land.places.map(place => "{place.food.km}").join(" "))
     for bird in game.birds() {
@@ -32,7 +33,7 @@ fn history(seed: Int, moves: [Move]) -> Text {
     }
   }
 
-  for hope in Hope.all {
+  for hope in hopes {
     facts.add("\n{hope.met_on(game.journeys, game.land)?.title() else "never"}")
   }
 
@@ -40,11 +41,11 @@ fn history(seed: Int, moves: [Move]) -> Text {
 }
 
 // It takes this many games for a small change in a rare risk to decide some bird's fate.
-fn fingerprint() -> Text {
+fn fingerprint(journeys: Int, hopes: [Hope]) -> Text {
   var games = ""
   for seed in 1..=150 {
     for moves in [moves_for(seed), moves_for(seed, tend: false), careless_moves(seed)] {
-      games.add(history(seed, moves))
+      games.add(history(seed, moves, journeys, hopes))
     }
   }
 
@@ -54,5 +55,11 @@ fn fingerprint() -> Text {
 test "saved games play out as they did when this edition was made, or else the edition must be raised" {
   set_time_limit(120s)
   expect fingerprints.map(row => row.0) == List.filled_by(edition, i => i + 1)
-  expect fingerprint() == fingerprints[edition - 1].1
+  expect fingerprint(99, Hope.all) == fingerprints[edition - 1].1
+}
+
+// This fingerprint was taken under edition 2, which had no storms, and five hopes.
+test "before the autumn of year 5, games play out as they did before there were storms" {
+  set_time_limit(120s)
+  expect fingerprint(8, Hope.all[..5]) == "25a100e0df052735"
 }
