@@ -27,6 +27,18 @@ fn Line.side_of(self, point: Point) -> F64 {
   (@to.x - @from.x) * (point.y - @from.y) - (@to.y - @from.y) * (point.x - @from.x)
 }
 
+// This and the next compare squares, since a root or a division could round a tie either way.
+pub fn Point.is_within(self, km: F64, other: Point) -> Bool {
+  dot(other - self, other - self) <= km * km
+}
+
+pub fn Line.comes_within(self, km: F64, point: Point) -> Bool {
+  if @from.is_within(km, point) or @to.is_within(km, point) { return true }
+  along = @to - @from
+  0.0 < dot(point - @from, along) < dot(along, along)
+    and @side_of(point) * @side_of(point) <= km * km * dot(along, along)
+}
+
 fn Line.separates(self, a: Point, b: Point) -> Bool { @side_of(a) * @side_of(b) < 0.0 }
 
 pub fn Line.crosses(self, other: Line) -> Bool {

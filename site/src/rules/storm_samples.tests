@@ -1,0 +1,45 @@
+// A country for storms, which are centered on B.
+//
+//                      nest (500, 100)
+//                       A (500, 250)
+//        E (280, 350)                  G (720, 350)
+//   P (200, 500)   M    B (500, 500)
+//        F (280, 650)                  H (720, 650)
+//                       C (500, 750)
+//                      coast (500, 900)
+import ./geometry { Point }
+import ./land { Food, Kind, Land, Place, PlaceId, coast, nest }
+import ./samples { small_land }
+import ./storm { Storm }
+
+pub const a: PlaceId = 2
+pub const b: PlaceId = 3
+pub const c: PlaceId = 4
+pub const e: PlaceId = 5
+pub const f: PlaceId = 6
+pub const g: PlaceId = 7
+pub const h: PlaceId = 8
+pub const m: PlaceId = 9
+pub const p: PlaceId = 10
+
+pub const due_south: List<PlaceId> = [nest, a, b, c, coast]
+pub const over_b = Storm { center: Point { x: 500.0, y: 500.0 } }
+
+const sites: List<(Text, Kind, Food, F64, F64)> = [
+  ("Cradle Marsh", :home, :rich, 500.0, 100.0),
+  ("Winter Bay", :home, :rich, 500.0, 900.0),
+  ("A", :marsh, :rich, 500.0, 250.0),
+  ("B", :marsh, :rich, 500.0, 500.0),
+  ("C", :marsh, :rich, 500.0, 750.0),
+  ("E", :marsh, :fair, 280.0, 350.0),
+  ("F", :marsh, :fair, 280.0, 650.0),
+  ("G", :marsh, :fair, 720.0, 350.0),
+  ("H", :marsh, :fair, 720.0, 650.0),
+  ("M", :marsh, :dry, 390.0, 500.0),
+  ("P", :marsh, :dry, 200.0, 500.0),
+]
+
+pub fn storm_land() -> Land {
+  places = sites.map(((name, kind, food, x, y)) => Place { name, at: Point { x, y }, kind, food })
+  Land { ..small_land(), places }
+}
