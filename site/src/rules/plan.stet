@@ -1,8 +1,10 @@
 // How a flock chooses its way. It starts from the route that its leader last flew, and dares one
 // change to it at most, so a tradition wears smooth slowly.
 import ./crane { Crane, chick_endurance }
+import ./detour { Detour }
 import ./flock { belief, defers_to, is_remembered, leader }
 import ./land { Food, Land, PlaceId, coast, legs, nest, stopovers }
+import ./storm { Storm }
 
 // Young birds tend to fall behind on a leg that's longer than this.
 pub const easy_leg_km = 300
@@ -16,8 +18,14 @@ pub type Change =
   | swap(stop: PlaceId, other: PlaceId)
   | add(other: PlaceId, next: PlaceId)
 
-// The whole way, from one home to the other, and how it differs from the leader's last route.
-pub data Plan { path: List<PlaceId>, leader: Size, change: Change }
+// The whole way, from one home to the other, and how it differs from the leader's last route. It
+// has a detour just when a storm will blow during the journey.
+pub data Plan { path: List<PlaceId>, leader: Size, change: Change, detour: Detour? = none }
+
+pub fn Plan.storm(self) -> Storm? { @detour?.storm }
+
+// The way that they'd have gone in fair weather.
+pub fn Plan.usual(self) -> List<PlaceId> { @detour?.usual else @path }
 
 // Returns none if the flock has lost the memory of either home.
 pub fn plan(flock: [Crane], land: Land, from: PlaceId, to: PlaceId, may_change: Bool) -> Plan? {
@@ -46,12 +54,13 @@ pub fn plan(flock: [Crane], land: Land, from: PlaceId, to: PlaceId, may_change: 
   Plan { path: [from] + changed(tradition, change) + [to], leader: elder.band.id, change }
 }
 
-// Whether it retraces the route of the most experienced of these birds, apart from its one change.
+// Whether it retraces the route of the most experienced of these birds, apart from its one change
+// and any storm.
 pub spec fn Plan.follows_leader_of(self, flock: [Crane], from: PlaceId, to: PlaceId) -> Bool {
   any i, elder in flock {
     elder.band.id == @leader
       and (every j in 0..flock.size { defers_to(flock, j, i) })
-      and @path == [from] + changed(way_back(elder), @change) + [to]
+      and @usual() == [from] + changed(way_back(elder), @change) + [to]
   }
 }
 
@@ -112,16 +121,21 @@ fn best_change(stops: [PlaceId], flock: [Crane], land: Land, from: PlaceId, to: 
     every place, food in foods { food == (belief(flock, place)?.food else Food.dry) }
   }
 
-  believed = land.ids().map(place => belief(flock, place)?.food else :dry)
+  believed = believed_food(flock, land)
   options = changes(stops, stopovers(land.ids()), to).filter(change => is_thinkable(change, flock))
-
-  // A route has to serve in both directions, or each spring would undo the autumn's change.
-  best = options.min_by(change => {
-    path = [from] + changed(stops, change) + [to]
-    effort(path, land, believed) + effort(path.reversed(), land, believed)
-  })
-
+  best = options.min_by(
+    change => round_trip_effort([from] + changed(stops, change) + [to], land, believed)
+  )
   best else :repeat
+}
+
+pub fn believed_food(flock: [Crane], land: Land) -> List<Food> {
+  land.ids().map(place => belief(flock, place)?.food else :dry)
+}
+
+// A route has to serve in both directions, or each spring would undo the autumn's change.
+pub fn round_trip_effort(path: [PlaceId], land: Land, believed: [Food]) -> Int {
+  effort(path, land, believed) + effort(path.reversed(), land, believed)
 }
 
 fn is_thinkable(change: Change, flock: [Crane]) -> Bool {
