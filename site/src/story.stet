@@ -22,6 +22,7 @@ fn ending(trip: Trip, land: Land) -> Text? {
   match trip.fate {
     :settled => "gave up the journey, and stayed at {place}"
     :exhausted => "died of hunger after leaving {place}"
+    :downed => "died in the storm after leaving {place}"
     :caught => "fell to a bobcat on dry ground at {place}"
     :stranded => "stayed behind at {place}"
     :lost => "died at {place}, lost"

@@ -89,7 +89,7 @@ pub fn Journey.tally(self) -> Tally {
     departed: @trips.size,
     arrived: @trips.count(trip => trip.fate == :arrived),
     settled: @trips.count(trip => trip.fate is :settled | :stranded),
-    died: @trips.count(trip => trip.fate is :exhausted | :caught | :lost),
+    died: @trips.count(trip => trip.fate is :exhausted | :downed | :caught | :lost),
   }
 }
 

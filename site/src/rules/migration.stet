@@ -15,6 +15,8 @@ const stray_km = 170
 // A dry roost has no water to keep a bobcat off.
 const dry_roost_risk = 0.012
 
+const storm_risk = 1.0 / 3.0
+
 pub fn migrate(flock: [Crane], plan: Plan, land: Land, date: Date, edit rng: Rng) -> Journey {
   proved require reaches_goal_last(plan.path)
   claim accounts_for(result.trips, flock)
@@ -120,7 +122,13 @@ fn fly_together(
 
   for edit trip in trips {
     if trip.fate != :flying { continue }
-    may_stray = trip.crane.age(date.year) <= 1 and trip.crane.band.id != plan.leader
+    if plan.is_stormy(trip.last_stop(), stop, land) and rng.chance(storm_risk) {
+      trip.end_early(:downed)
+      continue
+    }
+
+    may_stray =
+      plan.detour is none and trip.crane.age(date.year) <= 1 and trip.crane.band.id != plan.leader
     follow(edit trip, stop, path, may_stray, land, edit rng)
   }
 
@@ -258,6 +266,7 @@ pub fn course(plan: Plan, flock: [Crane], land: Land) -> List<PlaceId> {
   for i in 1..plan.path.size {
     (from, to) = (plan.path[i - 1], plan.path[i])
     for marsh in surprises {
+      if plan.is_stormy(from, marsh, land) or plan.is_stormy(marsh, to, land) { continue }
       detour = land.length([from, marsh, to]) - land.km(from, to)
       if detour < least_detour and land.leg(from, to).distance_to(land.at(marsh)) <= sight_km {
         best = plan.path[..i] + [marsh] + plan.path[i..]

@@ -1,8 +1,10 @@
 import ./crane { Band, hatch }
+import ./detour { heed }
 import ./geometry { Point }
 import ./journey { Tally }
 import ./land { Food, coast, nest }
 import ./samples { fen, long_way, mill, oak, pan, pond, small_land, veteran }
+import ./storm_samples { a, adults, b, c, due_south, e, f, m, over_b, p, storm_land }
 import ./trip { Fate }
 
 const by_the_marshes = Plan { path: [nest, pond, fen, coast], leader: 0, change: :repeat }
@@ -192,4 +194,60 @@ test "hunger and straying on a leg that leaves out a stop go by its real length"
   }
 
   expect 0 < left_out < 20
+}
+
+fn in_the_storm(birds: [Crane], land: Land, year: Int = 5) -> Journey {
+  var rng = random.new(1)
+  plan = heed(over_b, Plan { ..straight, path: due_south }, birds, land)
+  migrate(birds, plan, land, Date { year, season: :autumn }, edit rng)
+}
+
+// From A to C is 500 km, and these birds have 400 in them, so hunger stops one in eight.
+test "a storm takes one in three of those that fly through it, and hunger is tried on the rest" {
+  land = storm_land()
+  trips = in_the_storm(adults(6000, [], land), land).trips
+  downed = trips.filter(trip => trip.fate == :downed)
+  expect 1900 < downed.size < 2100
+  expect 440 < trips.count(trip => trip.fate is :settled | :exhausted) < 560
+  expect downed.all(trip => trip.crane.route == [nest, a])
+}
+
+test "a bird that dies in the storm learns nothing of where it was going" {
+  land = storm_land()
+  birds = List.filled_by(30, id => veteran(id, if id < 10 { due_south } else { [] }, land))
+  chicks = in_the_storm(birds, land).trips[10..].filter(trip => trip.fate == :downed)
+  expect not chicks.is_empty() and chicks.all(trip => trip.crane.memory.keys() == [nest, a])
+}
+
+test "on a way round, the storm harms none, and no chick strays" {
+  var land = storm_land()
+  for marsh in [e, f] { land.places[marsh].food = :rich }
+  journey = in_the_storm(adults(300, [e, f], land), land, year: 1)
+  expect journey.tally().arrived == 300
+  expect journey.trips.all(trip => trip.crane.route == [nest, a, e, f, c, coast])
+
+  // In fair weather, some would.
+  var rng = random.new(1)
+  fair = Plan { ..straight, path: journey.course }
+  expect migrate(adults(300, [e, f], land), fair, land, journey.date, edit rng).trips
+    .any(trip => trip.crane.route != journey.course)
+}
+
+test "a rich marsh tempts them only if the legs to and from it are both clear" {
+  var land = storm_land()
+  birds = adults(8, [e, f], land)
+  plan = heed(over_b, Plan { ..straight, path: due_south }, birds, land)
+  land.places[m].food = :rich
+  expect course(Plan { ..plan, detour: none }, birds, land).has(m)
+  expect course(plan, birds, land) == plan.path
+
+  // Here it's just outside the storm, but the leg from it to the further of E and F isn't.
+  land.places[m].at = Point { x: 320.0, y: each(400.0, 600.0) }
+  expect not over_b.covers(m, land)
+  on_one_leg = Plan { ..plan, path: [e, f] }
+  expect course(Plan { ..on_one_leg, detour: none }, birds, land) == [e, m, f]
+  expect course(on_one_leg, birds, land) == [e, f]
+
+  land.places[p].food = :rich
+  expect course(on_one_leg, birds, land) == [e, p, f]
 }

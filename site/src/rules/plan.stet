@@ -24,6 +24,11 @@ pub data Plan { path: List<PlaceId>, leader: Size, change: Change, detour: Detou
 
 pub fn Plan.storm(self) -> Storm? { @detour?.storm }
 
+// Whether a storm will blow on this journey, and this leg touches it.
+pub fn Plan.is_stormy(self, from: PlaceId, to: PlaceId, land: Land) -> Bool {
+  @detour is some(detour) and detour.storm.touches(from, to, land)
+}
+
 // The way that they'd have gone in fair weather.
 pub fn Plan.usual(self) -> List<PlaceId> { @detour?.usual else @path }
 

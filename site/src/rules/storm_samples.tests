@@ -7,9 +7,10 @@
 //        F (280, 650)                  H (720, 650)
 //                       C (500, 750)
 //                      coast (500, 900)
+import ./crane { Crane }
 import ./geometry { Point }
 import ./land { Food, Kind, Land, Place, PlaceId, coast, nest }
-import ./samples { small_land }
+import ./samples { small_land, veteran }
 import ./storm { Storm }
 
 pub const a: PlaceId = 2
@@ -42,4 +43,18 @@ const sites: List<(Text, Kind, Food, F64, F64)> = [
 pub fn storm_land() -> Land {
   places = sites.map(((name, kind, food, x, y)) => Place { name, at: Point { x, y }, kind, food })
   Land { ..small_land(), places }
+}
+
+pub const finn = 5
+
+// Adults that have all just flown north by C, B and A. Only Finn had been to these other places,
+// and the first bird leads, having flown the route before.
+pub fn adults(count: Size, finns_places: [PlaceId], land: Land) -> List<Crane> {
+  List.filled_by(count, id => {
+    earlier = if id == 0 { due_south } else if id == finn { finns_places.list() } else { [] }
+    var bird = veteran(id, earlier, land)
+    bird.start_new_route()
+    for stop in due_south.reversed() { bird.visit(stop, land.food(stop)) }
+    bird
+  })
 }

@@ -4,8 +4,8 @@ import ./land { Land, PlaceId }
 
 // A bird that has `settled` gave up, and lives on at the last marsh that it reached. When no bird
 // is left that knows the way, one that's `stranded` lives on like that too, and one that's `lost`
-// dies.
-pub type Fate = flying | arrived | settled | exhausted | caught | stranded | lost
+// dies. One that's `downed` died in a storm.
+pub type Fate = flying | arrived | settled | exhausted | downed | caught | stranded | lost
 
 pub type Trip {
   // The bird as it was when it left, and as it is now.
@@ -44,7 +44,7 @@ pub fn Trip.last_stop(self) -> PlaceId { @crane.route[@crane.route.size - 1] }
 
 // Whether the bird was still traveling when this leg began. The first leg is 1.
 pub spec fn Trip.set_off_on(self, leg: Int) -> Bool {
-  @crane.route.size > leg or (@crane.route.size == leg and @fate is :settled | :exhausted)
+  @crane.route.size > leg or (@crane.route.size == leg and @fate is :settled | :exhausted | :downed)
 }
 
 // Whether the bird made one stop each night, for as long as it lasted. That's the flock's stop, or
@@ -62,8 +62,8 @@ pub spec fn Trip.keeps_to(
       stop == way[night]
         or (may_stray and night > 0 and land.is_marsh(stop) and not course.has(stop))
     })
-    and (@fate is :settled | :exhausted | :caught or route.size == way.size)
-    and (@fate is not :settled | :exhausted or route.size < way.size)
+    and (@fate is :settled | :exhausted | :downed | :caught or route.size == way.size)
+    and (@fate is not :settled | :exhausted | :downed or route.size < way.size)
 }
 
 // A bird stays behind only at a marsh that has food, so never at a home, and dies lost only where
@@ -73,7 +73,7 @@ pub spec fn Trip.ends_plausibly(self, land: Land) -> Bool {
     :settled | :stranded => land.is_marsh(@last_stop()) and land.food(@last_stop()) != :dry
     :lost => not land.is_marsh(@last_stop()) or land.food(@last_stop()) == :dry
     :caught => land.food(@last_stop()) == :dry
-    :flying | :arrived | :exhausted => true
+    :flying | :arrived | :exhausted | :downed => true
   }
 }
 
