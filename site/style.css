@@ -12,6 +12,7 @@
   --yours: #b4461e;
   --theirs: #173f6b;
   --hunger: #c1121f;
+  --storm: #55477f;
 }
 
 body, .desk { background: var(--paper) }

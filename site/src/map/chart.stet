@@ -10,7 +10,7 @@ import ../rules/land { Place, PlaceId, coast, nest }
 import ../session
 import ../words { describe }
 import ./paths { moved_to }
-import ./routes { History, Legend, Outlook, Route }
+import ./routes { History, Legend, Outlook, Route, StormCloud }
 import ./scenery { Scenery }
 import ./sky { Sky }
 import ./symbols { Symbol }
@@ -52,6 +52,7 @@ view Country(game: Game) {
 
 // The map in one bird's head.
 view Recollection(bird: Crane, game: Game) {
+  <StormCloud storm={game.storm}/>
   if game.stage is not :practice(_) {
     <Route path={bird.route} land={game.land} ink={:flown}/>
   }

@@ -12,6 +12,9 @@
 .route-flown, .key-theirs { stroke: var(--theirs); stroke-width: 5 }
 .route-worn { stroke: var(--theirs); stroke-width: 9; opacity: .1 }
 
+.cloud { fill: var(--storm); fill-opacity: .2; stroke: var(--storm); stroke-width: 3 }
+.storm path { stroke: var(--storm); stroke-width: 2; stroke-linecap: round; opacity: .3 }
+
 .legend rect { fill: var(--plate); opacity: .85 }
 .legend path { stroke-linecap: round }
 .legend text { font: italic 16px var(--font-heading); fill: var(--ink) }

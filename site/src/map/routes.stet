@@ -3,6 +3,7 @@ import ../rules/forecast { Forecast, forecast }
 import ../rules/game { Game }
 import ../rules/land { Land, PlaceId, nest }
 import ../rules/migration { sight_km }
+import ../rules/storm { Storm, storm_km }
 import ../session
 import ./paths { moved_to, through, xy }
 
@@ -10,6 +11,19 @@ pub type Ink = yours | proposed | faded | expected | flown | worn
 
 pub view Route(path: [PlaceId], land: Land, ink: Ink) {
   <polyline class="route route-{ink.name}" points={through(path, land)}/>
+}
+
+// It's drawn under the routes and the places, so that their names can be read through it.
+pub view StormCloud(storm: Storm?) {
+  center = storm?.center else return
+
+  <g class="storm" transform={moved_to(center)}>
+    <pattern id="rain" width="34" height="44" patternUnits="userSpaceOnUse" patternTransform="rotate(20)">
+      <path d="M8 3 v13 M25 25 v13"/>
+    </pattern>
+    <circle class="cloud" r={storm_km}/>
+    <circle r={storm_km} fill="url(#rain)"/>
+  </g>
 }
 
 // The lines that bear on the player's next move.
@@ -22,6 +36,7 @@ pub view Outlook(game: Game) {
     }
     :wild(plan) => {
       <polyline class="sight" points={through(plan.path, game.land)} stroke-width={2.0 * sight_km}/>
+      <StormCloud storm={game.storm}/>
       <Expected outlook={forecast(plan, game.flock, game.land)} land={game.land}/>
       <Route path={game.journeys[0].course} land={game.land} ink={:faded}/>
     }

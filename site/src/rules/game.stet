@@ -9,6 +9,7 @@ import ./land { Food, Land, PlaceId, coast, nest }
 import ./migration
 import ./plan { Plan, has_no_home_midway, plan }
 import ./school { School }
+import ./storm { Storm, foretell, is_storm_year }
 import ./survey
 import ./weather { Shift }
 
@@ -46,6 +47,8 @@ pub type Game {
   pub readonly journeys: List<Journey> = [],
   pub readonly restorations: Map<Date, PlaceId> = Map(),
   pub readonly news: News = News {},
+  // This year's storm, from its foretelling in spring until the end of the autumn journey.
+  pub readonly storm: Storm? = none,
   pub readonly ever_hatched: Size = family.founder_count,
 }
   claim if @stage is :leading(escort) {
@@ -265,6 +268,7 @@ fn Game.finish(edit self, take journey: Journey) {
   }
 
   var rng = dice(@seed, @journeys.size + 1, 0)
+  foretold = @storm.take()
   @stage = :over
   @news = carry_on(edit @flock, journey, @ever_hatched, edit rng)
   @ever_hatched += @news.hatched.size
@@ -276,9 +280,14 @@ fn Game.finish(edit self, take journey: Journey) {
 
   // On their first journey alone, they repeat what they were shown.
   may_change = @journeys.size > 1
-  if plan(@flock, @land, @date.season.from, @date.season.to, may_change) is some(next) {
-    @stage = :wild(next)
+  usual = plan(@flock, @land, @date.season.from, @date.season.to, may_change) else return
+  if @date.season == :autumn {
+    @storm = foretold
+  } else if is_storm_year(@date.year) {
+    @storm = foretell(usual.path, @land)
   }
+
+  @stage = :wild(usual)
 }
 
 // Turns the flock that set out on a journey into the one that will make the next.
