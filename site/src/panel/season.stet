@@ -1,5 +1,6 @@
 // The journal's page for a season in which the cranes will travel alone.
 import icons { Icon }
+import ../omens
 import ../rules/crane { name_of }
 import ../rules/flock { leader, sharpest_dispute }
 import ../rules/forecast { Offer, forecast }
@@ -21,6 +22,15 @@ pub view SeasonAhead(game: Game, plan: Plan) {
       " They'll spot {game.land.name(marsh)} from the air, and drop in."
     }
   </p>
+  if game.date.season == :spring and game.storm is some(storm) {
+    <p class="omen">{omens.foretelling(storm, plan, game.flock, game.land)}</p>
+  }
+  if omens.response(plan, @outlook.course, game.flock, game.land) is some(response) {
+    <p class="omen">{response}</p>
+  }
+  if omens.warning(plan, @outlook.course, game.land) is some(warning) {
+    <p class="alert danger storm-warning">{warning}</p>
+  }
   if sharpest_dispute(game.flock, game.land.marshes()) is some(quarrel) {
     (elder, junior) = (name_of(quarrel.believed.witness), name_of(quarrel.overruled.witness))
     <p class="dispute muted">
@@ -29,7 +39,7 @@ pub view SeasonAhead(game: Game, plan: Plan) {
     </p>
   }
   if @outlook.hungry_km() > 0 {
-    <p class="alert danger">
+    <p class="alert danger hunger-warning">
       "The weakest will fly {km(@outlook.hungry_km())} hungry, on the way to "
       "{place_names(@outlook.shortfalls.map(shortfall => shortfall.to), game.land)}. Some may not make it."
     </p>
@@ -49,12 +59,15 @@ pub view SeasonAhead(game: Game, plan: Plan) {
   </footer>
 }
 
+// A storm can undo either half of the season's change, so this tells only what's left of it.
 fn intent(plan: Plan, land: Land) -> Text {
   aim = match plan.change {
-    :repeat => "retrace its last journey"
-    :cut(stop) => "cut the corner at {land.name(stop)}"
-    :swap(stop, other) => "try {land.name(other)} in place of {land.name(stop)}"
-    :add(other, _) => "add a stop at {land.name(other)}"
+    :swap(stop, other) if plan.path.has(other) and not plan.path.has(stop) =>
+      "try {land.name(other)} in place of {land.name(stop)}"
+    :cut(stop) | :swap(stop, _) if not plan.path.has(stop) => "cut the corner at {land.name(stop)}"
+    :add(other, _) | :swap(_, other) if plan.path.has(other) => "add a stop at {land.name(other)}"
+    _ if plan.path != plan.usual() => "retrace its last journey where the storm allows"
+    else => "retrace its last journey"
   }
 
   "{name_of(plan.leader)} leads, and means to {aim}."

@@ -1,6 +1,10 @@
 import test_tabs { css, open_tab, role, wait }
 import ../helpers { open_after, open_game, read_all }
+import ../rules/detour { heed }
+import ../rules/land { PlaceId, coast, nest }
+import ../rules/plan { Change }
 import ../rules/players { moves_for }
+import ../rules/storm_samples { a, adults, b, c, e, f, g, m, over_b, storm_land }
 
 with test_tabs
 
@@ -125,4 +129,21 @@ test "the game goes on when nothing can be saved" {
   }
 
   expect read_all(tab, ".journal h2") == ["Spring, year 3"]
+}
+
+test "the leader isn't said to gain a stop that the storm rules out, or lose one that it needs" {
+  retrace = "retrace its last journey where the storm allows"
+  (usual, change, aim): (List<PlaceId>, Change, Text) = each(
+    ([nest, a, b, c, coast], :repeat, retrace),
+    ([nest, a, m, b, c, coast], :add(m, b), retrace),
+    ([nest, a, b, c, coast], :cut(e), retrace),
+    ([nest, a, m, c, coast], :swap(b, m), "cut the corner at B"),
+    ([nest, a, b, c, coast], :swap(e, a), "add a stop at A"),
+    ([nest, a, b, c, coast], :swap(g, a), "try A in place of G"),
+    ([nest, a, e, f, c, coast], :repeat, "retrace its last journey"),
+  )
+
+  land = storm_land()
+  plan = heed(over_b, Plan { path: usual, leader: 0, change }, adults(8, [e, f], land), land)
+  expect intent(plan, land) == "Ada leads, and means to {aim}."
 }

@@ -80,7 +80,7 @@ test "each season's page names the leader, its change of route, and the hunger a
     legs = hungry_legs(course, game)
     warning = "The weakest will fly {in_km(hungry_km(course, game))} hungry, on the way to "
       + "{in_words(legs.map(leg => "{land.name(leg.0)}"))}. Some may not make it."
-    expect read_all(tab, ".alert.danger").join("") == if legs.is_empty() { "" } else { warning }
+    expect read_all(tab, ".hunger-warning").join("") == if legs.is_empty() { "" } else { warning }
     expect tab.count(css(".hunger")) == legs.size
 
     all_said.add(read_all(tab, ".intent")[0])

@@ -1,0 +1,66 @@
+// Tells what the flock will do about a storm, in sentences.
+import ./rules/crane { Crane, name_of }
+import ./rules/detour { reroute }
+import ./rules/flock { belief }
+import ./rules/land { Land, PlaceId }
+import ./rules/plan { Plan }
+import ./rules/storm { Storm }
+import ./words { listed, place_names }
+
+// What they'd do if they flew this spring's plan southward, with today's memories.
+pub fn foretelling(storm: Storm, spring: Plan, flock: [Crane], land: Land) -> Text {
+  prospect = match reroute(spring.path.reversed(), storm, flock, land).1 {
+    :round(from, [], to) => "They know a way round it, {straight(from, to, land)}."
+    :round(_, via, _) => "They know a way round it, by {place_names(via, land)}."
+    :through => "They know no way round it."
+    :clear => panic("a storm is centered on spring's plan")
+  }
+
+  "A storm will come in autumn, where the map shows it. {prospect}"
+}
+
+// How the storm changes this autumn's journey. The course has any marsh that they'll drop in on.
+pub fn response(plan: Plan, course: [PlaceId], flock: [Crane], land: Land) -> Text? {
+  detour = try plan.detour
+  var text = "The storm has come."
+  match detour.passage {
+    :round(from, [], to) => text.add(" They'll go round it, {straight(from, to, land)}.")
+    :round(_, via, _) => text.add(" They'll go round it by {vouched_for(via, flock, land)}.")
+    :clear | :through => if warning(plan, course, land) is none {
+      text.add(" Their course keeps clear of it.")
+    }
+  }
+
+  // A stop that they only thought of adding this season has never been mentioned.
+  skipped = detour.usual.filter(stop => not course.has(stop) and plan.change.added() != stop)
+  if not skipped.is_empty() {
+    text.add(" They'll skip {place_names(skipped, land)} because of it.")
+  }
+
+  text
+}
+
+pub fn warning(plan: Plan, course: [PlaceId], land: Land) -> Text? {
+  hit = (try plan.storm()).legs_hit(course, land)
+  if hit.is_empty() { return none }
+  spans = hit.map(((from, to)) => "from {land.name(from)} to {land.name(to)}")
+  "They know no way round, and will fly through the storm {listed(spans)}. "
+    + "Each bird has one chance in three of dying on {if hit.size == 1 { "that leg" } else { "each of those legs" }}."
+}
+
+fn straight(from: PlaceId, to: PlaceId, land: Land) -> Text {
+  "straight from {land.name(from)} to {land.name(to)}"
+}
+
+// Names the places, each with the most experienced bird that remembers it.
+fn vouched_for(places: [PlaceId], flock: [Crane], land: Land) -> Text {
+  var by_witness = Map<Size, List<PlaceId>>()
+  for place in places {
+    account = belief(flock, place) else panic("they planned through a place that none remembers")
+    by_witness.get_or_insert(account.witness, []).push(place)
+  }
+
+  by_witness
+    .map((id, known) => "{place_names(known, land)}, which {name_of(id)} remembers")
+    .join(", and ")
+}
