@@ -102,15 +102,15 @@ view Restoration(game: Game) {
     </p>
   } else if session.airborne is none {
     <h3>"Restore one marsh, here or on the map"</h3>
-    <Offers offers={session.offers[..@shown]}/>
+    <Offers offers={session.offers[..@shown]} game={game}/>
     <details>
       <summary>"Other marshes"</summary>
-      <Offers offers={session.offers[@shown..]}/>
+      <Offers offers={session.offers[@shown..]} game={game}/>
     </details>
   }
 }
 
-view Offers(offers: [Offer]) {
+view Offers(offers: [Offer], game: Game) {
   <div class="choices">
     for offer in offers {
       <Choice id={offer.place} verb="Restore">
@@ -124,7 +124,12 @@ view Offers(offers: [Offer]) {
             :in_sight => "they'd spot it"
             :remembered => "remembered"
             :unknown => "unknown to them"
+            :in_storm => "in the storm"
           }
+        }
+        // In spring it can still feed them, so the offer says both.
+        if game.date.season == :spring and game.storm is some(storm) and storm.covers(offer.place, game.land) {
+          "; " <span class="later">"in the storm this autumn"</span>
         }
       </Choice>
     }

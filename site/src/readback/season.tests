@@ -129,7 +129,16 @@ test "each offer to restore a marsh says what restoring it really does" {
       restored = game.after([:restore(marsh)])
       course = course_flown(restored)
       relief = hunger - hungry_km(course, restored)
+      is_in_storm =
+        game.storm is some(storm) and storm.center.distance_to(game.land.at(marsh)) <= 200.0
+      later = if is_in_storm and game.date.season == :spring {
+        "; in the storm this autumn"
+      } else {
+        ""
+      }
+
       effect = match relief {
+        _ if is_in_storm and plan.detour is not none => "in the storm"
         _ if relief > 0 => "{in_km(relief)} less hunger"
         _ if relief < 0 => "{in_km(-relief)} more hunger"
         _ if plan.path.has(marsh) => "on their route"
@@ -138,11 +147,11 @@ test "each offer to restore a marsh says what restoring it really does" {
         else => "unknown to them"
       }
 
-      expect read_all(tab, "#effect-{marsh}") == [effect]
+      expect read_all(tab, "#effect-{marsh}") == [effect + later]
       expect read_all(tab, ".choice:has(#effect-{marsh}) small")
         == ["{game.land.food(marsh).name} marsh"]
       reliefs[game.land.name(marsh)] = relief
-      all_said.add(effect)
+      all_said.add(effect + later)
     }
 
     // They're all offered, with the most relief first.
@@ -150,7 +159,7 @@ test "each offer to restore a marsh says what restoring it really does" {
       == reliefs.values().sorted().reversed()
   }
 
-  expect ["less", "more", "route", "spot", "remembered", "unknown"].all(
+  expect ["less", "more", "route", "spot", "remembered", "unknown", "this autumn"].all(
     word => all_said.contains(word)
   )
 }

@@ -29,6 +29,7 @@ pub table Prospect | is_on_course: Bool {
   in_sight         | true
   remembered       | false
   unknown          | false
+  in_storm         | false
 }
 
 // `relief` is how many fewer kilometers would be flown hungry.
@@ -43,7 +44,13 @@ pub fn offers(plan: Plan, flock: [Crane], land: Land) -> List<Offer> {
     outcome = forecast(plan, flock, restored)
     restored.places[place].food = land.food(place)
 
-    how = prospect(plan.path.has(place), outcome.course.has(place), is_remembered(flock, place))
+    is_in_storm = plan.storm() is some(storm) and storm.covers(place, land)
+    how = prospect(
+      is_in_storm,
+      plan.path.has(place),
+      outcome.course.has(place),
+      is_remembered(flock, place),
+    )
     found.push(Offer { place, prospect: how, relief: hungry_km - outcome.hungry_km() })
   }
 
@@ -51,15 +58,22 @@ pub fn offers(plan: Plan, flock: [Crane], land: Land) -> List<Offer> {
     offer => (
       -offer.relief,
       not offer.prospect.is_on_course,
+      offer.prospect == :in_storm,
       land.food(offer.place).km,
       Int(offer.prospect),
     )
   )
 }
 
-table prospect(is_planned: Bool, is_on_course: Bool, is_known: Bool) -> Prospect {
-  true | _    | _    => :planned
-  _    | true | _    => :in_sight
-  _    | _    | true => :remembered
-  _    | _    | _    => :unknown
+table prospect(
+  is_in_storm: Bool,
+  is_planned: Bool,
+  is_on_course: Bool,
+  is_known: Bool,
+) -> Prospect {
+  true | _    | _    | _    => :in_storm
+  _    | true | _    | _    => :planned
+  _    | _    | true | _    => :in_sight
+  _    | _    | _    | true => :remembered
+  _    | _    | _    | _    => :unknown
 }

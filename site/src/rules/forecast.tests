@@ -1,5 +1,7 @@
+import ./detour { heed }
 import ./land { coast, nest }
 import ./samples { fen, pan, pond, small_land, veteran }
+import ./storm_samples { a, adults, c, due_south, e, f, m, over_b, p, storm_land }
 
 test "the marsh that would end the flock's hunger is offered first" {
   var land = small_land()
@@ -15,4 +17,20 @@ test "the marsh that would end the flock's hunger is offered first" {
     Offer { place: fen, prospect: :remembered, relief: 0 },
     Offer { place: pond, prospect: :unknown, relief: 0 },
   ]
+}
+
+// Each bird leaves A with 400 km in it, flies 242 to E, finds nothing, and has 300 to go to F.
+test "the forecast and the offers follow the way round, and a marsh in the storm comes last" {
+  var land = storm_land()
+  land.places[e].food = :dry
+  birds = adults(8, [e, f], land)
+  plan = heed(over_b, Plan { path: due_south, leader: 0, change: :repeat }, birds, land)
+  expect forecast(plan, birds, land).course == [nest, a, e, f, c, coast]
+  expect forecast(plan, birds, land).shortfalls
+    == [Shortfall { from: e, to: f, km: 142 }, Shortfall { from: f, to: c, km: 22 }]
+
+  found = offers(plan, birds, land)
+  expect found[0] == Offer { place: e, prospect: :planned, relief: 142 + 22 }
+  expect found.has(Offer { place: p, prospect: :in_sight, relief: 152 })
+  expect found.last() == Offer { place: m, prospect: :in_storm, relief: 0 }
 }
