@@ -18,7 +18,13 @@ pub view StormCloud(storm: Storm?) {
   center = storm?.center else return
 
   <g class="storm" transform={moved_to(center)}>
-    <pattern id="rain" width="34" height="44" patternUnits="userSpaceOnUse" patternTransform="rotate(20)">
+    <pattern
+      id="rain"
+      width="34"
+      height="44"
+      patternUnits="userSpaceOnUse"
+      patternTransform="rotate(20)"
+    >
       <path d="M8 3 v13 M25 25 v13"/>
     </pattern>
     <circle class="cloud" r={storm_km}/>

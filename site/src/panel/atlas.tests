@@ -31,36 +31,34 @@ test "a dropped stop's thread ends, and a stop that the cranes found isn't count
   tab = open_after(11, tend: true)
   tab.click("Atlas")
   expect tab.attribute(css(".route-flown"), "points")
-    == "475.5,72.0 346.0,244.2 490.6,458.6 588.9,553.0 538.8,841.9 436.4,915.0"
-  expect tab.has_text(css(".comparison"), "kept 3 of your 12 stops")
-  expect read_all(tab, ".weave li:not(.yours) span") == ["Elk Flats"]
+    == "475.5,72.0 346.0,244.2 333.1,424.8 270.2,589.2 436.4,915.0"
+  expect tab.has_text(css(".comparison"), "kept 1 of your 12 stops")
+  expect read_all(tab, ".weave li:not(.yours) span") == ["Elk Flats", "Salt Slough"]
   expect read_all(tab, ".weave li:nth-child(8) span") == ["Pilgrim Oak"]
   expect tab.count(css(".weave li:nth-child(8) .visited")) == 2
 }
 
 test "the two stops that every chick missed are counted neither as taught nor as forgotten" {
   set_time_limit(120s)
-  tab = open_game(careless_moves(7), seed: 7)
+  tab = open_game(careless_moves(107), seed: 107)
 
-  // The flock knows none of these ten. It rode past the first two, and has forgotten the others.
-  expect [16, 18, 5, 10, 17, 19, 25, 28, 32, 33].all(
-    id => tab.count(css("#place-{id}.unknown")) == 1
-  )
-  expect tab.has_text(css(".epilogue"), "Of your 24 stops, 8 have passed out of living memory.")
+  // The flock knows none of these six. It rode past the first two, and has forgotten the others.
+  expect [36, 18, 30, 12, 4, 6].all(id => tab.count(css("#place-{id}.unknown")) == 1)
+  expect tab.has_text(css(".epilogue"), "Of your 21 stops, 4 have passed out of living memory.")
   tab.click("Atlas")
   tab.click("Autumn, year 1")
   expect read_all(tab, ".comparison")
-    == ["You led them 3,706 km, and taught them 22 of your 24 stops."]
+    == ["You led them 3,182 km, and taught them 19 of your 21 stops."]
 }
 
-// Kit, the last bird, flew by Rush Pools to Amber Tower, and starved on the next leg.
+// Hugo, the last bird, flew by Cattail Fen to Lone Mere, and starved on the next leg.
 test "a journey that no bird finished ends where the last one was lost" {
   set_time_limit(120s)
-  tab = open_game(moves_for(5, tend: false), seed: 5)
+  tab = open_game(moves_for(19, tend: false), seed: 19)
   tab.click("Open the atlas")
-  expect read_all(tab, ".report li") == ["Kit died of hunger after leaving Amber Tower."]
+  expect read_all(tab, ".report li") == ["Hugo died of hunger after leaving Lone Mere."]
   expect read_all(tab, ".comparison")
-    == ["None of them arrived. The furthest that any got was Amber Tower, after 528 km."]
-  expect read_all(tab, ".plate:last-child .length") == ["528 km"]
-  expect read_all(tab, ".weave li:has(.current.visited) span") == ["Amber Tower", "Rush Pools"]
+    == ["None of them arrived. The furthest that any got was Lone Mere, after 572 km."]
+  expect read_all(tab, ".plate:last-child .length") == ["572 km"]
+  expect read_all(tab, ".weave li:has(.current.visited) span") == ["Cattail Fen", "Lone Mere"]
 }

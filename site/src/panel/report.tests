@@ -5,15 +5,26 @@ import ../rules/players { moves_for }
 with test_tabs
 
 test "the roll call adds up, and names every bird that didn't arrive" {
-  tab = open_game(moves_for(36, journeys: 12, tend: false), seed: 36)
-  expect read_all(tab, ".roll span") == ["20 set out", "7 arrived", "2 stayed behind", "11 died"]
+  tab = open_game(moves_for(53, journeys: 9, tend: false), seed: 53)
+  expect read_all(tab, ".roll span") == ["18 set out", "7 arrived", "1 stayed behind", "10 died"]
   expect read_all(tab, ".report li") == [
-    "Ada, Cleo, Hugo, Iris, Lumi, Sol, Yara and Zeph died of hunger after leaving Copper Slough.",
-    "Greta and Rue gave up the journey, and stayed at Bittern Flats.",
-    "Juno fell to a bobcat on dry ground at Copper Slough.",
-    "Milo and Nell died of hunger after leaving Bittern Flats.",
-    "Bea hatched this summer.",
-    "Crow Bog is now fair.",
+    "Finn, Iris, Sol and Uma died of hunger after leaving Badger Slough.",
+    "Juno and Lumi died of hunger after leaving Rush Flats.",
+    "Kit, Quill and Tove died of hunger after leaving Kettle Butte.",
+    "Nell gave up the journey, and stayed at Willow Pools.",
+    "Rue fell to a bobcat on dry ground at Rush Flats.",
+    "Effie and Hugo died of old age over the winter.",
+    "Badger Slough is now thin and Tinker's Bog is now fair.",
+  ]
+}
+
+test "those that died in the storm are told apart from those that starved on the same leg" {
+  tab = open_game(moves_for(1, journeys: 9, tend: false), seed: 1)
+  expect read_all(tab, ".roll span") == ["15 set out", "8 arrived", "2 stayed behind", "5 died"]
+  expect read_all(tab, ".report li.danger") == [
+    "Greta, Milo and Sol died in the storm after leaving Sedge Fen.",
+    "Iris and Nell gave up the journey, and stayed at Sedge Fen.",
+    "Lumi and Pip died of hunger after leaving Sedge Fen.",
   ]
 }
 
@@ -42,8 +53,8 @@ test "each bird that the report counts as lost leaves the sky, and a feather beh
   tab = open_after(8)
   tab.click("Watch them fly south")
   expect tab.count(css(".sky .bird")) == 15
-  expect becomes_true(15s, () => tab.count(css(".feather")) == 4)
-  expect tab.count(css(".sky .bird")) == 11
+  expect becomes_true(15s, () => tab.count(css(".feather")) == 5)
+  expect tab.count(css(".sky .bird")) == 10
   wait(15s)
-  expect read_all(tab, ".roll span") == ["15 set out", "11 arrived", "4 died"]
+  expect read_all(tab, ".roll span") == ["15 set out", "10 arrived", "5 died"]
 }

@@ -17,6 +17,8 @@ const from_the_first_edition =
     + `{"fly_to":14},{"fly_to":18},{"fly_to":17},{"fly_to":1},{"restore":17},"migrate",`
     + `{"restore":24},"migrate",{"restore":14},"migrate",{"restore":29},"migrate"]}`
 
+const from_before_storms = `{"edition":2,"seed":44,"moves":[{"fly_to":2}]}`
+
 const from_a_later_edition = `{"edition":1000,"seed":44,"moves":[{"fly_to":2},"hibernate"]}`
 
 // Saves that can't be played, each with what the page says of it.
@@ -64,7 +66,7 @@ test "a save that can't be read stays until a new flock is accepted" {
 }
 
 test "a save from another edition stays until a new flock on the same map is accepted" {
-  text = each(from_the_first_edition, from_a_later_edition)
+  text = each(from_the_first_edition, from_before_storms, from_a_later_edition)
   tab = open_with(text)
   expect_notice(tab, other_rules, text)
   tab.reload()

@@ -128,7 +128,9 @@ view Offers(offers: [Offer], game: Game) {
           }
         }
         // In spring it can still feed them, so the offer says both.
-        if game.date.season == :spring and game.storm is some(storm) and storm.covers(offer.place, game.land) {
+        if game.date.season == :spring
+            and game.storm is some(storm)
+            and storm.covers(offer.place, game.land) {
           "; " <span class="later">"in the storm this autumn"</span>
         }
       </Choice>

@@ -94,15 +94,17 @@ test "a leader that went by van isn't said to retrace the stop that it missed" {
     == ["Bram leads, and means to retrace its last journey. Last time, it missed Crow Slough."]
 }
 
-// A chick leaves Hollow Fen with 360 km in it, and its next meal is 301 + 161 km further on.
+// A chick leaves Elk Flats with 360 km in it, flies 353 to a meal of 220, and has 369 to go from
+// there.
 test "hunger is forecast, and the offered restoration ends it" {
-  tab = open_after(8, tend: true)
-  expect tab.has_text(css(".alert"), "fly 102 km hungry, on the way to Sorrel Flats.")
-  expect tab.count(css(".hunger")) == 1 and tab.has_text("Restore Lark Mere", "102 km less hunger")
+  tab = open_after(14, tend: true)
+  expect tab.has_text(css(".alert"), "fly 142 km hungry, on the way to Gallows Slough.")
+  expect tab.count(css(".hunger")) == 1
+    and tab.has_text("Restore Cattail Mere", "142 km less hunger")
 
-  // That's the last 102 km of the 161 from Lark Mere.
-  expect tab.attribute(css(".hunger"), "points") == "390.8,437.2 490.6,458.6"
-  tab.click("Restore Lark Mere")
+  // That's the last 142 km of the 369 from Salt Slough.
+  expect tab.attribute(css(".hunger"), "points") == "435.5,744.6 538.8,841.9"
+  tab.click("Restore Cattail Mere")
   expect tab.count(css(".hunger, .alert.danger")) == 0
 }
 

@@ -5,7 +5,7 @@ import ./plain { after_each_journey, between_homes, expect_line, in_km, length_o
 with test_tabs
 
 // This flock's route grew longer than the player's for a while.
-const map_number = 15
+const map_number = 11
 
 test "every plate has its own date, length and stops, and is compared with yours" {
   set_time_limit(120s)

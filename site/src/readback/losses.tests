@@ -66,10 +66,10 @@ test "whenever a leader is lost, the atlas shows a way that a bird really went" 
 }
 
 test "a flock that's lost on its first leg has flown nowhere" {
-  save = Save(545, moves_for(545, tend: false))
+  save = Save(116, moves_for(116, tend: false))
   tab = open_tab("/")
   tab.click("Atlas")
-  expect expect_true_record(tab, save, Game(545).after(save.moves)) == [coast]
+  expect expect_true_record(tab, save, Game(116).after(save.moves)) == [coast]
 }
 
 // Only Effie has been to Willow Pools, and Widow's Bog was to be spotted on the way there.
@@ -94,13 +94,8 @@ test "a stop that was left out is reported, isn't drawn, and isn't one that the 
 
 test "a chick that's left alone goes no further, and earns no star" {
   (map, roll, last_stop, ending) = each(
-    (
-      866,
-      "3 set out, 0 arrived, 1 stayed behind, 2 died",
-      35,
-      "Pip stayed behind at Cattail Flats.",
-    ),
-    (2950, "3 set out, 0 arrived, 3 died", 3, "Milo died at Bishop's Mill, lost."),
+    (1667, "3 set out, 0 arrived, 1 stayed behind, 2 died", 8, "Bea stayed behind at Amber Fen."),
+    (2055, "3 set out, 0 arrived, 3 died", 10, "Quill died at Mink Mere, lost."),
   )
 
   save = Save(MapNumber(map), moves_for(map, tend: false))

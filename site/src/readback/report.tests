@@ -26,6 +26,7 @@ fn roll_call(journey: Journey) -> List<Text> {
 const endings: List<(Fate, Text)> = [
   (:settled, "gave up the journey, and stayed at"),
   (:exhausted, "died of hunger after leaving"),
+  (:downed, "died in the storm after leaving"),
   (:caught, "fell to a bobcat on dry ground at"),
 ]
 
@@ -136,7 +137,7 @@ test "every report accounts for each bird that set out, and for all that has cha
   set_time_limit(120s)
   tab = open_tab("/")
   var all_said = ""
-  for (save, game) in after_each_journey(each(20, 36)) {
+  for (save, game) in after_each_journey(each(42, 59)) {
     all_said.add(expect_report(tab, save, game))
   }
 
@@ -149,7 +150,7 @@ test "so does every report of a flock that forgets a stop, and later the way" {
   set_time_limit(120s)
   tab = open_tab("/")
   var all_said = ""
-  for (save, game) in after_each_journey(96) { all_said.add(expect_report(tab, save, game)) }
+  for (save, game) in after_each_journey(52) { all_said.add(expect_report(tab, save, game)) }
   expect all_said.contains("They left out") and all_said.contains("knew the way")
 }
 
@@ -182,18 +183,18 @@ test "the year, the flock's picture and the map keep up with each journey" {
   }
 }
 
-test "the ending counts the five that arrived, and not the nine that set out" {
+test "the ending counts the eight that arrived, and not the eleven that set out" {
   set_time_limit(120s)
   tab = open_tab("/")
-  (save, game) = after_each_journey(20)[18]
+  (save, game) = after_each_journey(58)[18]
   show(tab, save)
-  expect read_all(tab, ".roll span")[..2] == ["9 set out", "5 arrived"]
+  expect read_all(tab, ".roll span")[..2] == ["11 set out", "8 arrived"]
 
   (yours, theirs) = (game.journeys[0].course, game.journeys[18].course)
   forgotten = yours.count(stop => not is_known(stop, game)).with_noun("has", "have")
   expect read_all(tab, ".epilogue")[0]
     == "You led eight orphans {in_km(length_of(yours, game.land))}. "
-      + "This autumn 5 cranes that never heard your engine "
+      + "This autumn 8 cranes that never heard your engine "
       + "made the crossing in {in_km(length_of(theirs, game.land))}. "
       + "Of your {between_homes(yours).size} stops, {forgotten} passed out of living memory."
 }

@@ -3,6 +3,7 @@ import ../helpers { read_all }
 import ../rules/crane { Crane }
 import ../rules/game { Game }
 import ../rules/land { PlaceId }
+import ../rules/plan { Plan }
 import ../session { MapNumber }
 import ./plain { after_each_journey, expect_line, in_km, in_words, is_known, show }
 
@@ -33,10 +34,12 @@ fn senior(birds: [Crane]) -> Crane {
 }
 
 // This compares the plan's path with the leader's route, and doesn't look at the plan's change.
-fn intent(path: [PlaceId], course: [PlaceId], game: Game) -> Text {
-  (elder, land) = (senior(game.flock), game.land)
-  dropped = elder.route.first_where(stop => not path.has(stop))
-  aim = match (dropped, path.first_where(stop => not elder.route.has(stop))) {
+// What's lost or gained only because of a storm is told elsewhere.
+fn intent(plan: Plan, course: [PlaceId], game: Game) -> Text {
+  (elder, land, path, usual) = (senior(game.flock), game.land, plan.path, plan.usual())
+  dropped = elder.route.first_where(stop => not path.has(stop) and not usual.has(stop))
+  aim = match (dropped, path.first_where(stop => usual.has(stop) and not elder.route.has(stop))) {
+    (none, none) if path != usual => "retrace its last journey where the storm allows"
     (none, none) => "retrace its last journey"
     (some(stop), none) => "cut the corner at {land.name(stop)}"
     (none, some(other)) => "add a stop at {land.name(other)}"
@@ -72,7 +75,7 @@ test "each season's page names the leader, its change of route, and the hunger a
     :wild(plan) = game.stage else break
     show(tab, save)
     (land, course) = (game.land, course_flown(game))
-    expect read_all(tab, ".intent") == [intent(plan.path, course, game)]
+    expect read_all(tab, ".intent") == [intent(plan, course, game)]
     expect_line(tab, ".route-expected", course, land)
     expect_line(tab, ".sight", plan.path, land)
     expect tab.attribute(css(".sight"), "stroke-width") == "240"
@@ -100,7 +103,7 @@ test "the journal names every stop that the next journey will lose or gain" {
       if game.stage is :over { break }
       show(tab, save)
       (last, next) = (game.journeys[game.journeys.size - 1].way, course_flown(game))
-      said = read_all(tab, ".intent")[0]
+      said = read_all(tab, ".intent, .omen").join(" ")
       for stop in game.land.ids().filter(id => last.has(id) != next.has(id)) {
         expect said.contains(game.land.name(stop))
       }

@@ -9,7 +9,9 @@ import ./players { careless_moves, moves_for }
 // If the test below fails after a change to the rules, raise `edition` in game.stet, and add a row
 // with the new fingerprint. Leave the old rows as they are, since players have saves that rely on
 // them. Only a change to the test itself, or to players.tests, is a reason to rewrite the latest.
-const fingerprints: List<(Int, Text)> = [(1, "a0a247dc92e348f8"), (2, "3d885cf250dd43c8")]
+const fingerprints: List<(Int, Text)> = [
+  (1, "a0a247dc92e348f8"), (2, "3d885cf250dd43c8"), (3, "95c82dd3bbca601a"),
+]
 
 // The facts are written out one by one, so that a new field or a reworded sentence changes nothing.
 fn history(seed: Int, moves: [Move], journeys: Int, hopes: [Hope]) -> Text {

@@ -2,6 +2,7 @@
 import json { Json }
 import random { Rng }
 import ./crane { Crane }
+import ./detour { heed }
 import ./escort { Escort }
 import ./family
 import ./journey { Date, Journey, accounts_for, first_autumn }
@@ -15,7 +16,7 @@ import ./weather { Shift }
 
 // Raise this with any change that makes the same moves play out differently, so that games which
 // were saved before it aren't given a new history.
-pub const edition = 2
+pub const edition = 3
 
 pub const last_autumn = Date { year: 10, season: :autumn }
 
@@ -287,7 +288,13 @@ fn Game.finish(edit self, take journey: Journey) {
     @storm = foretell(usual.path, @land)
   }
 
-  @stage = :wild(usual)
+  @stage = :wild(
+    if @date.season == :autumn and @storm is some(storm) {
+      heed(storm, usual, @flock, @land)
+    } else {
+      usual
+    }
+  )
 }
 
 // Turns the flock that set out on a journey into the one that will make the next.

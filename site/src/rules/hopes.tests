@@ -44,3 +44,23 @@ test "660 km is within a tenth of 600, and 662 isn't" {
   expect is_met(:straight, [wild()], stops: [pan], pan_x: 138.0)
   expect not is_met(:straight, [wild()], stops: [pan], pan_x: 140.0)
 }
+
+test "the sixth hope needs every bird that set out in the autumn of year 9 to arrive" {
+  var stays = set_out(wild().departed, small_land(), nest, coast)
+  stays.land_at(pond, 150, small_land())
+  stays.end_early(:settled)
+  (last_bird, met_on): (Trip, Date?) =
+    each((wild(), Date { year: 9, season: :autumn }), (stays, none))
+
+  // No bird is lost on any other journey.
+  var journeys = List<Journey>(), date = first_autumn
+  for _ in 0..19 {
+    last = if date.title() == "Autumn, year 9" { last_bird } else { wild() }
+    journeys.push(
+      Journey(date, none, [nest, coast], [nest, coast], List.filled(30, wild()) + [last])
+    )
+    date = date.next()
+  }
+
+  expect Hope.weathered.met_on(journeys, small_land()) == met_on
+}
