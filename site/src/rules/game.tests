@@ -128,19 +128,9 @@ fn eight_adults() -> List<Crane> {
 // Flies with one throw of the dice after another, until hunger or a bobcat takes just this bird,
 // with this as its last stop, and no bird strays.
 fn losing(id: Size, fate: Fate, last_stop: PlaceId, birds: [Crane], land: Land) -> Game {
-  leader_id = leader(birds)?.band.id else panic("there are no birds")
-  earlier =
-    [first_autumn, first_autumn.next()].map(date => Journey(date, none, whole_plan, whole_plan, []))
   for seed in 0..5000 {
-    game = Game {
-      seed,
-      land,
-      flock: birds,
-      date: Date { year: 2, season: :autumn },
-      stage: :wild(Plan { path: whole_plan, leader: leader_id, change: :repeat }),
-      journeys: earlier,
-    }.after([:migrate])
-
+    game =
+      staged(seed, Date { year: 2, season: :autumn }, whole_plan, birds, land).after([:migrate])
     trips = game.journeys[2].trips
     if trips[id].fate == fate
         and trips[id].last_stop() == last_stop
@@ -226,4 +216,24 @@ test "a flock that loses its leader flies the whole plan, if another bird knows 
   game = losing(0, :exhausted, a, birds, country(350.0, :fair))
   expect game.flock.size == 3 and game.flock.all(bird => bird.route == whole_plan)
   expect report(game) == ["Ada died of hunger after leaving A."]
+}
+
+// A game that's about to fly this path, after as many journeys as come before the date.
+pub fn staged(seed: Int, date: Date, path: [PlaceId], birds: [Crane], land: Land) -> Game {
+  var earlier = List<Journey>(), day = first_autumn
+  while day != date {
+    earlier.push(Journey(day, none, path, path, []))
+    day = day.next()
+  }
+
+  leader_id = leader(birds)?.band.id else panic("there are no birds")
+  Game {
+    seed,
+    land,
+    flock: birds,
+    date,
+    stage: :wild(Plan { path, leader: leader_id, change: :repeat }),
+    journeys: earlier,
+    ever_hatched: birds.size,
+  }
 }
