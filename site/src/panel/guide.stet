@@ -4,6 +4,7 @@ import ../map/symbols { InlineSymbol }
 import ../notebook
 import ../rules/crane { chick_endurance }
 import ../rules/land { Food }
+import ../rules/storm { storm_km }
 
 pub view Guide() {
   <dialog.Dialog aria-label="How cranes learn" class="guide" on.close={notebook.close()}>
@@ -25,6 +26,13 @@ pub view Guide() {
       <b>"You can tempt them. "</b>
       "If a marsh in the pale band along their route is rich, and that's news to them, they'll drop in. "
       "They do so once a journey at most, and it's how to show them a straighter way."
+    </p>
+    <p>
+      <b>"Storms blow in the autumns of years 5, 7 and 9. "</b>
+      "Each is foretold in spring, and reaches {storm_km.to_fixed(0)} km from its center. "
+      "The flock goes round if it can do so by one or two places that someone remembers, so use the spring to show them a marsh to one side. "
+      "Otherwise they skip the stops in the storm and fly through, and each bird has one chance in three of dying on a leg that touches it. "
+      "No bird strays on that journey, and no marsh tempts them into the storm."
     </p>
     <p>
       <b>"Marshes keep drying out. "</b>
