@@ -1,6 +1,7 @@
 // Which page of the notebook is open, and what's picked out on it. The map follows along.
 import ./rules/crane { Crane }
 import ./rules/flock { leader }
+import ./rules/storm { Storm }
 import ./session
 
 pub table Section | title: Str {
@@ -22,6 +23,13 @@ pub live plate: Int = min(@picked_journey else Int.max_value(), session.current.
 
 pub live bird: Crane? = session.current.birds().first_where(crane => @picked_bird == crane.band.id)
   else leader(session.current.birds())
+
+// The atlas shows the storm that blew on its journey, and not one that's still to come.
+pub live storm: Storm? = if @section == :atlas {
+  session.current.journeys.get(@plate)?.plan?.storm()
+} else {
+  session.current.storm
+}
 
 pub fn turn_to(next: Section) {
   session.skip_flight()

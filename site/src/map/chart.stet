@@ -44,6 +44,7 @@ view Country(game: Game) {
   } else {
     <Outlook game={game}/>
   }
+  <StormCloud storm={notebook.storm}/>
   if @is_wild { <Legend/> }
   for id, place in game.land.places key id {
     <Marker id={id} place={place} is_unknown={@is_wild and not is_remembered(game.flock, id)}/>
@@ -52,7 +53,7 @@ view Country(game: Game) {
 
 // The map in one bird's head.
 view Recollection(bird: Crane, game: Game) {
-  <StormCloud storm={game.storm}/>
+  <StormCloud storm={notebook.storm}/>
   if game.stage is not :practice(_) {
     <Route path={bird.route} land={game.land} ink={:flown}/>
   }

@@ -13,7 +13,7 @@ pub view Route(path: [PlaceId], land: Land, ink: Ink) {
   <polyline class="route route-{ink.name}" points={through(path, land)}/>
 }
 
-// It's drawn under the routes and the places, so that their names can be read through it.
+// It's drawn under the places, so that their names can be read through it.
 pub view StormCloud(storm: Storm?) {
   center = storm?.center else return
 
@@ -42,7 +42,6 @@ pub view Outlook(game: Game) {
     }
     :wild(plan) => {
       <polyline class="sight" points={through(plan.path, game.land)} stroke-width={2.0 * sight_km}/>
-      <StormCloud storm={game.storm}/>
       <Expected outlook={forecast(plan, game.flock, game.land)} land={game.land}/>
       <Route path={game.journeys[0].course} land={game.land} ink={:faded}/>
     }

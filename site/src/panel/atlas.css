@@ -28,6 +28,7 @@ polyline { fill: none; stroke-linecap: round; stroke-linejoin: round }
 circle { fill: currentColor }
 .ridge { stroke: #cbc1ad; stroke-width: 55 }
 .lake { stroke: #b3d3d5; stroke-width: 55 }
+.storm { fill: var(--storm); fill-opacity: .3; stroke: var(--storm); stroke-width: 10 }
 .taught { stroke: var(--yours); stroke-width: 14; opacity: .3 }
 .flown { stroke: currentColor; stroke-width: 24 }
 

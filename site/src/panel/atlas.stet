@@ -1,9 +1,10 @@
 // Every journey so far, with the player's detours fading out of them.
-import ../map/paths { through, xy }
+import ../map/paths { moved_to, through, xy }
 import ../notebook
 import ../rules/game { Game }
 import ../rules/journey { Journey }
 import ../rules/land { Land, stopovers }
+import ../rules/storm { storm_km }
 import ../rules/tradition { inherited, taught, threads }
 import ../words { km }
 import ./ending { Hopes }
@@ -73,6 +74,9 @@ view Plate(index: Size, journey: Journey, led: Journey, land: Land) {
     >
       <polyline class="ridge" points="{xy(land.ridge.from)} {xy(land.ridge.to)}"/>
       <polyline class="lake" points="{xy(land.lake.from)} {xy(land.lake.to)}"/>
+      if journey.plan?.storm() is some(storm) {
+        <circle class="storm" transform={moved_to(storm.center)} r={storm_km}/>
+      }
       <polyline class="taught" points={through(led.course, land)}/>
       <polyline class="flown" class.yours={journey.plan is none} points={through(@track, land)}/>
       for stop in stopovers(@track) {

@@ -20,7 +20,7 @@ test "every plate has its own date, length and stops, and is compared with yours
     (plate, length) = (".plate:nth-child({i + 1})", length_of(journey.course, land))
     kept = between_homes(yours).count(stop => journey.course.has(stop))
     expect read_all(tab, "{plate} small") == ["{season} {year}", in_km(length)]
-    expect tab.count(css("{plate} circle")) == journey.course.size - 2
+    expect tab.count(css("{plate} circle:not(.storm)")) == journey.course.size - 2
     expect tab.count(css("{plate} circle.yours")) == kept
     expect_line(tab, "{plate} .flown", journey.course, land)
     expect_line(tab, "{plate} .taught", yours, land)

@@ -25,7 +25,7 @@ fn expect_true_record(tab: BrowserTab, save: Save, game: Game) -> List<PlaceId> 
   (stops, km) = (route.filter(id => id != nest and id != coast), in_km(length_of(route, land)))
   expect_line(tab, ".plate:last-child .flown", route, land)
   expect read_all(tab, ".plate:last-child .length") == [km]
-  expect tab.count(css(".plate:last-child circle")) == stops.size
+  expect tab.count(css(".plate:last-child circle:not(.storm)")) == stops.size
   expect read_all(tab, ".weave li:has(.current.visited) span").sorted()
     == stops.map(stop => "{land.name(stop)}").sorted()
 

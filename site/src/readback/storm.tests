@@ -1,8 +1,9 @@
 import test_tabs { css, open_tab, wait }
-import ../helpers { open_after }
+import ../helpers { open_after, read_all }
 import ../rules/game { Game }
 import ../rules/land { Land, PlaceId }
-import ./plain { after_each_journey, show }
+import ../session { MapNumber }
+import ./plain { after_each_journey, in_words, show }
 
 with test_tabs
 
@@ -46,4 +47,71 @@ test "a restoration, Undo, a reload and the flight all leave the storm where it 
 
   tab.reload()
   expect tab.attribute(css(".chart .storm"), "transform") == center
+}
+
+test "the atlas shows each storm with the journey that it blew on, and with no other" {
+  set_time_limit(120s)
+  tab = open_tab("/")
+
+  // It's the spring of year 9, so the last storm has been foretold.
+  (save, game) = after_each_journey(15)[14]
+  show(tab, save)
+  tab.click("Atlas")
+  for i, journey in game.journeys {
+    tab.click(journey.date.title())
+    plate = ".plate:nth-child({i + 1})"
+    is_stormy = journey.date.title() is "Autumn, year 5" | "Autumn, year 7"
+    expect tab.count(css(".chart .storm, {plate} .storm")) == if is_stormy { 2 } else { 0 }
+    if not is_stormy { continue }
+    center = center_for(game.journeys[i - 1].plan?.path else [], game.land)
+    expect tab.attribute(css(".chart .storm"), "transform") == center
+    expect tab.attribute(css("{plate} .storm"), "transform") == center
+  }
+}
+
+test "autumn's journal and offers agree with the journey that's then flown" {
+  set_time_limit(120s)
+  tab = open_tab("/")
+  var all_said = ""
+  for seed in [18, 25, 42] {
+    for (save, game) in after_each_journey(MapNumber(seed)) {
+      center = game.storm?.center else continue
+      show(tab, save)
+      said = read_all(tab, ".omen").join("")
+      if game.date.season == :spring {
+        expect said.starts_with("A storm will come in autumn")
+        expect tab.count(css(".storm-warning")) == 0
+        continue
+      }
+
+      (land, flown) = (game.land, game.after([:migrate]).journeys[game.journeys.size])
+      (course, usual) = (flown.course, flown.plan?.usual() else [])
+      var spans = List<Text>()
+      for i in 1..course.size {
+        if land.leg(course[i - 1], course[i]).distance_to(center) > 200.0 { continue }
+        spans.push("from {land.name(course[i - 1])} to {land.name(course[i])}")
+      }
+
+      warnings = read_all(tab, ".storm-warning")
+      expect warnings.size == min(spans.size, 1)
+      expect warnings.all(warning => warning.contains("through the storm {in_words(spans)}."))
+      for place in (flown.plan?.path else []).filter(stop => not usual.has(stop)) {
+        knowers = game.flock.filter(bird => bird.memory.has(place))
+        elder = knowers.sorted_by(bird => -bird.experience)[0]
+        expect said.contains(land.name(place)) and said.contains("which {elder.name()} remembers")
+      }
+
+      // Nothing that's said before "skip" names a place that they won't land at.
+      promised = said.cut_text("skip").0
+      expect land.ids().all(id => course.has(id) or not promised.contains(land.name(id)))
+      poor = land.marshes().filter(id => land.food(id) != :rich)
+      tab.click("Other marshes")
+      expect poor.filter(id => read_all(tab, "#effect-{id}") == ["in the storm"])
+        == poor.filter(id => land.at(id).distance_to(center) <= 200.0)
+      tab.click("Other marshes")
+      all_said.add(said + warnings.join(""))
+    }
+  }
+
+  expect ["round it by", "straight from", "no way round"].all(words => all_said.contains(words))
 }
