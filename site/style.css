@@ -13,14 +13,15 @@
   --theirs: #173f6b;
   --hunger: #c1121f;
   --storm: #55477f;
+  --key-height: 1.5rem;
 }
 
 body, .desk { background: var(--paper) }
 
-/* The map is square and as tall as the window, and the journal scrolls beside it. */
+/* The map is square and, with its key, as tall as the window, and the journal scrolls beside it. */
 .desk {
   display: grid;
-  grid-template-columns: min(100dvh - 2rem, 100vw - 28rem) minmax(24rem, 36rem);
+  grid-template-columns: min(100dvh - 2rem - var(--key-height), 100vw - 28rem) minmax(24rem, 36rem);
   justify-content: center;
   align-items: start;
   align-content: start;
@@ -42,7 +43,7 @@ html { scroll-padding-bottom: 4.5rem }
 /* On a tall phone the map stays in view, so that a flight can be watched from anywhere in the journal. */
 @media (max-width: 56rem) and (max-aspect-ratio: 3 / 5) {
   .desk > :first-child { position: sticky; z-index: 5 }
-  html { scroll-padding-top: 100vw }
+  html { scroll-padding-top: calc(100vw + 2 * var(--key-height)) }
 }
 
 .notebook, .page { display: flex; flex-direction: column; flex: 1; align-self: stretch; gap: .7rem }

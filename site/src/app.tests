@@ -20,7 +20,10 @@ test "a click on a place that's out of reach says why, and the guide opens and c
   tab.click("Guide")
   expect tab.texts(css("dialog li small")) == ["0 km", "110 km", "220 km", "380 km"]
   expect tab.has_text(css("dialog"), "A wild chick flies 360 km on a full stomach.")
-  expect tab.has_text(css("dialog"), "Each is foretold in spring, and reaches 200 km from its center.")
+  expect tab.has_text(
+    css("dialog"),
+    "Each is foretold in spring, and reaches 200 km from its center.",
+  )
   tab.click("Back to the cranes")
   expect tab.count(css("dialog")) == 0
 }

@@ -9,8 +9,9 @@ import ../rules/game { Game }
 import ../rules/land { Place, PlaceId, coast, nest }
 import ../session
 import ../words { describe }
+import ./legend { Legend }
 import ./paths { moved_to }
-import ./routes { History, Legend, Outlook, Route, StormCloud }
+import ./routes { History, Outlook, Route, StormCloud }
 import ./scenery { Scenery }
 import ./sky { Sky }
 import ./symbols { Symbol }
@@ -32,6 +33,7 @@ pub view Chart(game: Game) {
         <Sky game={game}/>
       </div>
     </Zoomable>
+    <Legend game={game}/>
   </div>
 }
 
@@ -45,7 +47,6 @@ view Country(game: Game) {
     <Outlook game={game}/>
   }
   <StormCloud storm={notebook.storm}/>
-  if @is_wild { <Legend/> }
   for id, place in game.land.places key id {
     <Marker id={id} place={place} is_unknown={@is_wild and not is_remembered(game.flock, id)}/>
   }

@@ -77,15 +77,3 @@ view Reach(from: PlaceId, range: Int, land: Land) {
   <circle class="reach" transform={moved_to(land.at(from))} r={range}/>
   if session.pointed is some(to) { <Route path={[from, to]} land={land} ink={:proposed}/> }
 }
-
-pub view Legend() {
-  <g class="legend" transform="translate(14 958)">
-    <rect width="336" height="30" rx="5"/>
-    <path class="key-yours" d="M12 15 h24"/>
-    <text x="42" y="20">"your way"</text>
-    <path class="key-theirs" d="M126 15 h24"/>
-    <text x="158" y="20">"their way"</text>
-    <path class="key-hunger" d="M246 15 h18"/>
-    <text x="277" y="20">"hunger"</text>
-  </g>
-}
