@@ -20,11 +20,12 @@ fn row_of(crane: Crane, year: Int) -> Row {
 }
 
 pub view Roster(game: Game) {
+  // The name has no width, so that it takes up any spare room. Otherwise the last column would.
   live columns = [
-    data_table.column("name", "Name", width: 115),
-    data_table.column("age", "Age", width: 72, numeric: true),
+    data_table.column("name", "Name"),
+    data_table.column("age", "Age", width: 70, numeric: true),
     data_table.column("experience", "Stops", width: 80, numeric: true),
-    data_table.column("places", "Places", width: 76, numeric: true),
+    data_table.column("places", "Places", width: 70, numeric: true),
   ]
   live rows = game.birds().map(crane => row_of(crane, game.date.year))
   live table =

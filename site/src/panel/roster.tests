@@ -40,3 +40,15 @@ test "a profile counts the places that have changed since the bird saw them" {
   expect tab.has_text(css(".profile"), "the 15 places that Ada has seen")
   expect tab.has_text(css(".profile"), "Of those, 4 have changed since.")
 }
+
+test "the three columns of figures stand together, however wide the table is" {
+  set_time_limit(120s)
+  tab = open_after(1)
+  tab.click("Flock")
+  for (width, height) in [(1600, 800), (360, 760)] {
+    tab.resize(width, height)
+    widths = tab.bounding_boxes(css(".roster th")).map(box => box.width)
+    expect widths.size == 4 and widths[1..].all(it => it < 100.0)
+    expect not tab.overflows_horizontally(css(".roster"))
+  }
+}
