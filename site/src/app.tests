@@ -65,3 +65,17 @@ test "clicking at random breaks nothing" {
   set_time_limit(120s)
   open_after(each(0, 5)).run_random_steps(30)
 }
+
+test "the circling birds never cover the name of their home" {
+  set_time_limit(120s)
+  tab = open_after(each(0, 1))
+  for (width, height) in [(1280, 800), (390, 800)] {
+    tab.resize(width, height)
+    for _ in 0..3 {
+      (birds, names) = (tab.bounding_boxes(css(".sky .bird")), tab.bounding_boxes(css(".place.home text")))
+      expect birds.size == 8 and names.size == 2
+      expect not birds.any(bird => names.any(name => name.overlaps(bird)))
+      wait(1s)
+    }
+  }
+}

@@ -1,6 +1,6 @@
 // Everything that moves over the map. It's a layer of its own, so the ground isn't repainted.
 import ../rules/game { Game }
-import ../rules/land { Land }
+import ../rules/land { Land, nest }
 import ../session
 import ./flight { Flight, Flyer, Pose, leg_at, pose }
 import ./paths { moved_to, through, xy }
@@ -51,18 +51,21 @@ view Follower(flyer: Flyer, slot: Size, land: Land) {
   }
 }
 
-// Between flights, a few of the birds wheel over wherever the flock is staying.
+// Between flights, a few of the birds wheel over wherever the flock is staying. They keep to the
+// side that's away from its name, which is above the nest and below any other place.
 view Circling(game: Game) {
   live shown = min(game.flock.size, 8)
 
   <g transform={moved_to(game.land.at(game.whereabouts()))}>
-    <g class="wheel">
-      for i in 0..@shown {
-        crane = game.flock[i * game.flock.size / @shown]
-        <g transform="rotate({i * 27}) translate(0 {-50 - i % 3 * 8}) scale(.9)">
-          <Bird id={crane.band.id} is_chick={crane.age(game.date.year) == 0}/>
-        </g>
-      }
+    <g transform="translate(0 {if game.whereabouts() == nest { 31 } else { -31 }})">
+      <g class="wheel">
+        for i in 0..@shown {
+          crane = game.flock[i * game.flock.size / @shown]
+          <g transform="rotate({i * 42}) translate(0 {-32 - i % 2 * 5}) scale(.7)">
+            <Bird id={crane.band.id} is_chick={crane.age(game.date.year) == 0}/>
+          </g>
+        }
+      </g>
     </g>
   </g>
 }
