@@ -72,10 +72,31 @@ test "the circling birds never cover the name of their home" {
   for (width, height) in [(1280, 800), (390, 800)] {
     tab.resize(width, height)
     for _ in 0..3 {
-      (birds, names) = (tab.bounding_boxes(css(".sky .bird")), tab.bounding_boxes(css(".place.home text")))
+      (birds, names) = (
+        tab.bounding_boxes(css(".sky .bird")),
+        tab.bounding_boxes(css(".place.home text, .large-name.home")),
+      )
       expect birds.size == 8 and names.size == 2
       expect not birds.any(bird => names.any(name => name.overlaps(bird)))
       wait(1s)
     }
   }
+}
+
+test "on a phone, the key and the names on their route can be read, and none covers another" {
+  set_time_limit(120s)
+  tab = open_after(1)
+  tab.resize(360, 760)
+  expect tab.texts(css(".large-name")).size == 12 + 2
+  expect tab.texts(css(".large-name")).has("Gallows Slough")
+    and not tab.texts(css(".large-name")).has("Fox Bog")
+  names = tab.bounding_boxes(css(".large-name"))
+  expect (names + tab.bounding_boxes(css(".legend li"))).all(box => box.height >= 12.0)
+  expect names.all(name => names.count(other => other.overlaps(name)) == 1)
+
+  // The small names come back once they're large enough.
+  expect not tab.is_visible(css("#place-15 text"))
+  tab.click("Zoom in")
+  wait(1s)
+  expect tab.is_visible(css("#place-15 text")) and tab.texts(css(".large-name")) == []
 }

@@ -10,7 +10,7 @@
 .layers { position: relative; width: 100cqw }
 svg { display: block; width: 100% }
 
-.place text {
+.place text, .large-name {
   font: italic 16px var(--font-heading);
   text-anchor: middle;
   fill: var(--ink);
@@ -32,3 +32,13 @@ svg { display: block; width: 100% }
 .place { transition: opacity .6s }
 .place.choosable { cursor: pointer }
 .place.unknown:not(.open, .pointed) { opacity: .48 }
+.place.unknown.stormy:not(.open, .pointed) { opacity: .75 }
+
+.large-name { display: none; font-size: 35px; dominant-baseline: central; stroke: #f3ecd0e0; stroke-width: 8; pointer-events: none }
+.large-name.home { font-style: normal; font-weight: bold }
+
+/* Until a small map is zoomed in, the names on the route are written large. */
+@container (max-width: 28rem) {
+  .distant .large-name { display: block }
+  .distant .crowded-out { visibility: hidden }
+}

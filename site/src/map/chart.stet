@@ -1,14 +1,16 @@
 // The big map. What's drawn on it depends on which section of the notebook is open.
-import extra/zoomable { Zoomable }
+import extra/zoomable { Zoom, Zoomable }
 import widgets/toasts
 import ../notebook
 import ../refusals { refusal }
 import ../rules/crane { Crane }
 import ../rules/flock { is_remembered }
+import ../rules/forecast { forecast }
 import ../rules/game { Game }
 import ../rules/land { Place, PlaceId, coast, nest }
 import ../session
 import ../words { describe }
+import ./labels { Labels, labels }
 import ./legend { Legend }
 import ./paths { moved_to }
 import ./routes { History, Outlook, Route, StormCloud }
@@ -18,10 +20,24 @@ import ./symbols { Symbol }
 
 live takes_clicks = notebook.section == :journal and session.airborne is none
 
+// The route that the map is about just now.
+live route: List<PlaceId> = match (notebook.section, session.current.stage) {
+  (_, :practice(_)) => []
+  (:flock, _) if notebook.bird is some(bird) => bird.route
+  (:atlas, _) => session.current.journeys.get(notebook.plate)?.track() else []
+  (_, :leading(escort)) => escort.course
+  (_, :wild(plan)) => forecast(plan, session.current.flock, session.current.land).course
+  (_, :over) => session.current.journeys.last()?.track() else []
+}
+
+live names: Labels = labels(@route, session.opening.land)
+
 pub view Chart(game: Game) {
+  var zoom = Zoom()
+
   <div class="chart" class.piloted={game.journeys.is_empty()}>
-    <Zoomable label="The flyway" most={3.0}>
-      <div class="layers">
+    <Zoomable label="The flyway" most={3.0} zoom={edit @zoom}>
+      <div class="layers" class.distant={@zoom.scale < 2.0}>
         <svg viewBox="0 0 1000 1000" role="img" aria-label="A map of the flyway">
           <Scenery land={session.opening.land} seed={game.seed} season={game.date.season}/>
           if notebook.section == :flock and notebook.bird is some(bird) {
@@ -50,6 +66,7 @@ view Country(game: Game) {
   for id, place in game.land.places key id {
     <Marker id={id} place={place} is_unknown={@is_wild and not is_remembered(game.flock, id)}/>
   }
+  for id in @names.large.keys() { <LargeName id={id}/> }
 }
 
 // The map in one bird's head.
@@ -61,6 +78,18 @@ view Recollection(bird: Crane, game: Game) {
   for id, place in game.land.places key id {
     if bird.memory.get(id) is some(food) { <Marker id={id} place={Place { ..place, food }}/> }
   }
+  for id in @names.large.keys() {
+    if bird.remembers(id) { <LargeName id={id}/> }
+  }
+}
+
+// These are drawn after all the markers, so that none covers them. Only a small map shows them.
+view LargeName(id: PlaceId) {
+  middle = @names.large.get(id) else return
+
+  <text class="large-name" class.home={id == nest or id == coast} transform={moved_to(middle)}>
+    {session.opening.land.name(id)}
+  </text>
 }
 
 // The journal has a button for each choice too, so a marker doesn't need to take the focus.
@@ -79,6 +108,7 @@ view Marker(id: PlaceId, place: Place, is_unknown: Bool = false) {
     class="place"
     role="presentation"
     class.home={place.kind == :home}
+    class.stormy={notebook.storm is some(storm) and storm.covers(id, session.opening.land)}
     class.unknown={is_unknown}
     class.choosable={@is_choice}
     class.open={@is_choice and not @is_out_of_the_way}
@@ -91,7 +121,7 @@ view Marker(id: PlaceId, place: Place, is_unknown: Bool = false) {
   >
     <circle class="halo" cy="-6" r="29"/>
     <Symbol kind={place.kind} food={place.food}/>
-    <text y={label_offset(id)}>{place.name}</text>
+    <text y={label_offset(id)} class.crowded-out={@names.crowded_out.has(id)}>{place.name}</text>
   </g>
 }
 

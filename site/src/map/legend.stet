@@ -18,8 +18,11 @@ table Mark | label: Str {
 
 pub view Legend(game: Game) {
   live lines: List<Mark> = match notebook.section {
-    :flock if notebook.bird is some(bird) =>
-      if game.stage is :practice(_) or bird.route.size < 2 { [] } else { [:recalled] }
+    :flock if notebook.bird is some(bird) => if game.stage is :practice(_) or bird.route.size < 2 {
+      []
+    } else {
+      [:recalled]
+    }
     :atlas => history_marks(notebook.plate)
     else => outlook_marks(game)
   }
@@ -39,7 +42,9 @@ fn outlook_marks(game: Game) -> List<Mark> {
   match game.stage {
     :practice(_) => [:reach]
     :leading(escort) => if escort.course.size < 2 { [:reach] } else { [:reach, :yours] }
-    :wild(plan) if forecast(plan, game.flock, game.land).hungry_km() > 0 => [:faded, :expected, :sight, :hunger]
+    :wild(plan) if forecast(plan, game.flock, game.land).hungry_km() > 0 => [
+      :faded, :expected, :sight, :hunger,
+    ]
     :wild(_) => [:faded, :expected, :sight]
     :over => history_marks(game.journeys.size - 1)
   }
