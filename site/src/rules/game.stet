@@ -2,7 +2,7 @@
 import json { Json }
 import random { Rng }
 import ./crane { Crane }
-import ./detour { heed }
+import ./detour { heed, heeds }
 import ./escort { Escort }
 import ./family
 import ./journey { Date, Journey, accounts_for, first_autumn }
@@ -84,6 +84,17 @@ pub type Game {
   claim if @stage is :wild(next) {
     next.follows_leader_of(@flock, @date.season.from, @date.season.to)
       and has_no_home_midway(next.path)
+      and next.path[0] == @date.season.from
+      and next.path[next.path.size - 1] == @date.season.to
+  }
+  // A storm is known all through years 5, 7 and 9, and blows only in their autumns.
+  claim (@storm is not none) == (@stage is :wild(_) and @date.year is 5 | 7 | 9)
+  claim if @stage is :wild(next) {
+    identical(next.storm(), if @date.season == :autumn { @storm } else { none })
+  }
+  // They plan no stop in it, and never plan to fly through it if they know a way round.
+  claim if @stage is :wild(next) and next.storm() is some(blowing) {
+    heeds(next.path, next.usual(), blowing, @flock, @land)
   }
 
 // Whether a flock is the very birds that arrived, just as they arrived, less those that the news
@@ -161,10 +172,20 @@ pub fn Game.play(edit self, move: Move) -> Bool {
   claim if move is :migrate { result == (old @stage is :wild(_)) }
   claim if move is :migrate and old @stage is :wild(next) {
     @journeys.get(old @journeys.size) is some(flown)
-      and flown.plan == next
+      and identical(flown.plan, next)
       and migration.carries_out(flown.course, next, old @land)
       and migration.keeps_together(flown, next, old @land)
       and migration.goes_by_memory(flown, next)
+  }
+
+  // A storm never moves. No crane lands in it, and it kills only birds whose leg touches it.
+  claim if @stage is :wild(_) and @date.year == old @date.year { identical(@storm, old @storm) }
+  claim if move is :migrate and old @stage is :wild(next) {
+    @journeys.get(old @journeys.size) is some(flown)
+      and (every trip in flown.trips {
+        migration.is_downed_fairly(trip, flown.way, next, old @land)
+          and (if next.storm() is some(blowing) { blowing.spares(trip.crane.route, old @land) })
+      })
   }
 
   // One marsh can be restored each season, and no more.
@@ -260,6 +281,7 @@ fn Game.finish(edit self, take journey: Journey) {
   }
 
   claim identical(@journeys, old @journeys + [journey])
+  claim if @stage is :wild(_) and @date.year == old @date.year { identical(@storm, old @storm) }
   claim identical(@restorations, old @restorations) and @ever_hatched >= old @ever_hatched
 
   // Between journeys, the count changes only by the hatchings and deaths that are in the news.

@@ -237,3 +237,23 @@ pub fn staged(seed: Int, date: Date, path: [PlaceId], birds: [Crane], land: Land
     ever_hatched: birds.size,
   }
 }
+
+// This measures the distances for itself, and covers the homes, which the claims leave out.
+test "over a whole game, no bird lands in a storm, or dies of one that its leg keeps clear of" {
+  var downed = 0
+  for seed in 1..=40 {
+    game = Game(seed).after(moves_for(seed, tend: seed % 4 == 0))
+    for journey in game.journeys {
+      center = journey.plan?.storm()?.center else continue
+      for trip in journey.trips {
+        expect trip.crane.route.all(stop => game.land.at(stop).distance_to(center) > 200.0)
+        if trip.fate != :downed { continue }
+        leg = game.land.leg(trip.last_stop(), journey.way[trip.crane.route.size])
+        expect leg.distance_to(center) <= 200.0
+        downed += 1
+      }
+    }
+  }
+
+  expect downed > 0
+}

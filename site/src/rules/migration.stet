@@ -21,11 +21,15 @@ pub fn migrate(flock: [Crane], plan: Plan, land: Land, date: Date, edit rng: Rng
   proved require reaches_goal_last(plan.path)
   claim accounts_for(result.trips, flock)
   claim every trip in result.trips { plan.path.last() == trip.goal }
-  claim result.plan == plan and result.date == date
+  claim identical(result.plan, plan) and result.date == date
   claim carries_out(result.course, plan, land)
   claim every trip in result.trips { trip.crane.recalls_truly(land) and trip.ends_plausibly(land) }
   claim keeps_together(result, plan, land)
   claim goes_by_memory(result, plan)
+  claim every trip in result.trips { is_downed_fairly(trip, result.way, plan, land) }
+  claim if plan.storm() is some(storm) and storm.spares(plan.path, land) {
+    every trip in result.trips { storm.spares(trip.crane.route, land) }
+  }
 
   path = course(plan, flock, land)
   goal = path[path.size - 1]
@@ -38,6 +42,7 @@ pub fn migrate(flock: [Crane], plan: Plan, land: Land, date: Date, edit rng: Rng
     invariant every trip in trips { is_under_way(trip, way, path, plan, land, date) }
     invariant every trip in trips { trip.fate != :arrived or i == path.size }
     invariant i < path.size or not is_known(goal, trips)
+    invariant every stop in way { path.has(stop) }
     invariant 0 <= reached < i and way.last() == path[reached]
     invariant every passed in reached + 1..i {
       not plan.path.has(path[passed]) or not is_known(path[passed], trips)
@@ -67,7 +72,23 @@ pub fn migrate(flock: [Crane], plan: Plan, land: Land, date: Date, edit rng: Rng
   }
 
   prove every leg in 1..way.size { is_next_leg(leg, way, trips, path, plan) }
+  proof lands_clear(trips, way, path, plan, land)
   Journey(date, plan, path, way, trips)
+}
+
+// With no strays, every landing is on the course, and neither its stops nor its marsh is in the
+// storm.
+proof fn lands_clear(trips: [Trip], way: [PlaceId], path: [PlaceId], plan: Plan, land: Land) {
+  require carries_out(path, plan, land) and (every stop in way { path.has(stop) })
+  require plan.detour is none or (every trip in trips { trip.keeps_to(way, path, land, false) })
+  claim if plan.storm() is some(storm) and storm.spares(plan.path, land) {
+    every trip in trips { storm.spares(trip.crane.route, land) }
+  }
+
+  if plan.storm() is some(storm) and storm.spares(plan.path, land) {
+    prove storm.spares(path, land)
+    prove storm.spares(way, land)
+  }
 }
 
 // What's true of each bird between one leg and the next.
@@ -80,7 +101,13 @@ spec fn is_under_way(
   date: Date,
 ) -> Bool {
   band = trip.departed.band
-  trip.keeps_to(way, path, land, date.year - band.hatch_year <= 1 and band.id != plan.leader)
+  trip.keeps_to(
+    way,
+    path,
+    land,
+    plan.detour is none and date.year - band.hatch_year <= 1 and band.id != plan.leader,
+  )
+    and is_downed_fairly(trip, way, plan, land)
     and trip.crane.recalls_truly(land)
     and trip.ends_plausibly(land)
     and trip.fate is not :stranded | :lost
@@ -170,7 +197,8 @@ fn can_stay(trip: Trip, land: Land) -> Bool {
   land.is_marsh(trip.last_stop()) and land.food(trip.last_stop()) != :dry
 }
 
-// Whether a course has the plan's stops in order, and at most one more, which is a rich marsh.
+// Whether a course has the plan's stops in order, and at most one more, which is a rich marsh
+// that they can reach and leave without touching any storm.
 pub spec fn carries_out(flown: [PlaceId], plan: Plan, land: Land) -> Bool {
   flown == plan.path
     or (flown.size == plan.path.size + 1
@@ -179,11 +207,13 @@ pub spec fn carries_out(flown: [PlaceId], plan: Plan, land: Land) -> Bool {
           and land.is_marsh(flown[i])
           and land.food(flown[i]) == :rich
           and not plan.path.has(flown[i])
+          and not plan.is_stormy(plan.path[i - 1], flown[i], land)
+          and not plan.is_stormy(flown[i], plan.path[i], land)
       }))
 }
 
 // Whether every bird kept to the flock's way. A chick or a yearling may stray, unless it's the
-// leader.
+// leader or a storm is blowing.
 pub spec fn keeps_together(flown: Journey, plan: Plan, land: Land) -> Bool {
   every trip in flown.trips {
     band = trip.departed.band
@@ -191,9 +221,16 @@ pub spec fn keeps_together(flown: Journey, plan: Plan, land: Land) -> Bool {
       flown.way,
       flown.course,
       land,
-      flown.date.year - band.hatch_year <= 1 and band.id != plan.leader,
+      plan.detour is none and flown.date.year - band.hatch_year <= 1 and band.id != plan.leader,
     )
   }
+}
+
+// A bird dies in a storm only if one is blowing, and the leg that it set off on touches it.
+pub spec fn is_downed_fairly(trip: Trip, way: [PlaceId], plan: Plan, land: Land) -> Bool {
+  trip.fate != :downed
+    or (way.get(trip.crane.route.size) is some(next)
+      and plan.is_stormy(trip.last_stop(), next, land))
 }
 
 // Whether the flock went only where its birds remembered, and gave up only what they didn't.

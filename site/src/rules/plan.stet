@@ -51,6 +51,7 @@ pub fn plan(flock: [Crane], land: Land, from: PlaceId, to: PlaceId, may_change: 
   }
 
   claim if result is some(made) { may_change or made.change == :repeat }
+  claim if result is some(made) { made.detour is none }
 
   if not is_remembered(flock, from) or not is_remembered(flock, to) { return none }
   elder = try leader(flock)

@@ -27,6 +27,15 @@ pub fn Storm.touches(self, from: PlaceId, to: PlaceId, land: Land) -> Bool {
   land.leg(from, to).comes_within(storm_km, @center)
 }
 
+pub spec fn Storm.misses(self, path: [PlaceId], land: Land) -> Bool {
+  every i in 1..path.size { not @touches(path[i - 1], path[i], land) }
+}
+
+// Whether none of these places is in the storm. The homes are always far from one.
+pub spec fn Storm.spares(self, stops: [PlaceId], land: Land) -> Bool {
+  every stop in stops { stop == nest or stop == coast or not @covers(stop, land) }
+}
+
 // The legs of a path that touch the storm.
 pub fn Storm.legs_hit(self, path: [PlaceId], land: Land) -> List<(PlaceId, PlaceId)> {
   legs(path).filter(((from, to)) => @touches(from, to, land))
