@@ -74,7 +74,6 @@ fn without_stormy_stops(path: [PlaceId], storm: Storm, land: Land) -> List<Place
   claim drops_stormy_stops(result, path, storm, land)
 
   stops = path[1..path.size - 1].filter(stop => not storm.covers(stop, land))
-  prove every stop in stops { stop != nest and stop != coast and path.has(stop) }
   [path[0]] + stops + [path[path.size - 1]]
 }
 
@@ -258,12 +257,5 @@ proof fn goes_round(
   prove can_join(usual[from], usual[to], usual[..from + 1], usual[to..], storm, flock, land)
   prove every place in via { place != nest and place != coast }
   prove joins_up(path, usual[..from + 1], usual[to..])
-  prove storm.misses(path, land) by { cases via.size }
-  prove every i in 0..path.size { not storm.covers(path[i], land) } by {
-    prove if i == 0 {
-      not storm.touches(path[0], path[1], land)
-    } else {
-      not storm.touches(path[i - 1], path[i], land)
-    }
-  }
+  prove storm.misses(path, land)
 }

@@ -84,11 +84,6 @@ proof fn lands_clear(trips: [Trip], way: [PlaceId], path: [PlaceId], plan: Plan,
   claim if plan.storm() is some(storm) and storm.spares(plan.path, land) {
     every trip in trips { storm.spares(trip.crane.route, land) }
   }
-
-  if plan.storm() is some(storm) and storm.spares(plan.path, land) {
-    prove storm.spares(path, land)
-    prove storm.spares(way, land)
-  }
 }
 
 // What's true of each bird between one leg and the next.
