@@ -22,6 +22,9 @@ tried in Chromium.
 The **Atlas** gains a plate for each journey, and shows your stops dropping out of it. In **Flock**,
 pick a bird to see the map as it remembers it. The game is saved in the browser after each move.
 
+The key under the map lists the lines and areas that are drawn just now. On a phone, the names on the
+route are written large until you zoom in, and any small names in their way are hidden.
+
 ### When birds are lost on the way
 
 Before each leg of a journey without you, only the birds that are still traveling count. A stray is
@@ -63,7 +66,7 @@ if it comes within 200 km of the center, or exactly that.
 ### Saved games
 
 A save is a map number and a list of moves, and says which edition of the rules made it. Saves from
-before there were editions count as the first.
+before there were editions count as the first, and storms came with the third.
 
 - A save from another edition isn't replayed. The page says that it was saved under different rules,
   and offers a new flock on the same map.
@@ -82,7 +85,7 @@ notebook.stet, and the views are in map/ and panel/. Most of what follows is cla
 **Proved.** Every place on the game's next plan is remembered by a living bird. A flock on its own
 always has a plan, until the game ends. The course that it sets is that plan, with at most one
 unplanned stop, which is a rich marsh. A bird strays from the others only if it's a chick or a
-yearling, and isn't the leader.
+yearling, isn't the leader, and no storm is blowing.
 
 On the way, the flock never begins a leg unless a bird that's still traveling remembers the home that
 it's bound for, and the leg's end too if that was planned. It keeps the course's order, and leaves out
@@ -96,9 +99,9 @@ straying follow a leg's real length.
 ### It follows its most experienced bird when memories conflict
 
 **Proved.** The leader is the most experienced bird of the whole living flock, and the eldest of
-equals. The plan is that bird's last route, reversed, with at most one stop lost and one gained, and
-the rest in order. What the flock believes about a place is the word of the most experienced bird
-that has been there.
+equals. Before any storm is considered, the plan is that bird's last route, reversed, with at most one
+stop lost and one gained, and the rest in order. What the flock believes about a place is the word of
+the most experienced bird that has been there.
 
 **Only tested.** That the flock picks its route by those beliefs, and never by the real marshes, and
 that the journal reports the sharpest disagreement.
@@ -126,6 +129,22 @@ route of one of its birds.
 
 **Only tested.** That the report names each bird that was lost and each stop that was left out, that
 the atlas draws the track of the bird that got furthest, and which birds breed, if any.
+
+### No crane lands in a storm, and a flock that knows a way round never plans to fly through
+
+**Proved.** There's a storm just in years 5, 7 and 9. It stays where it was foretold, and blows only on
+the autumn journey. Between the homes, no bird lands at a place that touches it. A bird dies of it only
+on a leg that touches it, and both legs of an unplanned landing are clear.
+
+A plan that's clear of the storm stands. Otherwise, if they know a way round, no leg of the plan touches
+the storm, and the plan is the two parts that are kept, with at most two places between them. If they
+know none, it lacks just the stops that touch the storm.
+
+**Only tested.** Where the storm is centered, that the homes are never in it, and the geometry that says
+whether a place or a leg touches it, which the claims share with the code. That the way round is the
+easiest, and that a plan through the storm keeps its stops in order. That the storm takes one in three,
+before hunger, and all that the journal, the offers and the report say of it. That the same moves play
+out as they did in edition 2 until the autumn of year 5.
 
 ### One marsh can be restored each season
 
@@ -171,6 +190,15 @@ routes with answers that they work out for themselves. They don't check the scen
   on the course, even one that was left out. If they can't go on, its fate depends on where it really is.
 - The new flock that's offered for an unreadable save is on map 17. In a save that can be read, a move
   that can't be played is passed over, since two tabs can each save one at once.
+- Of equally easy ways round a storm, they take one with the fewest stops. A way round may have none,
+  or may bring back the stop that the season's change cut. The journal tells only what's left of that
+  change, and names the stops that they'll skip.
+- A flock with no way round may still end up clear of the storm, by dropping its stops or by being
+  tempted aside. The warning goes by the course that they'll really set, so then there's none.
+- In spring, the offer for a marsh in the coming storm also says what it would do for that spring's
+  journey. In autumn, such marshes are offered after the others that would make no difference.
+- A bird's own map shows this year's storm too. The atlas shows only the storm of the journey that's
+  open, and the map at the game's end shows none.
 - Nobody dies on the journey that you lead, and every chick flies its last leg.
 - A stop that every chick missed is still one of yours in the atlas, but it isn't counted as taught,
   or as forgotten, unless they know it from a practice flight.
