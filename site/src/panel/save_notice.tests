@@ -43,7 +43,10 @@ fn expect_notice(tab: BrowserTab, heading: Str, stored: Str) {
 
 fn expect_practice(tab: BrowserTab, flight: Int, map: Int) {
   expect read_all(tab, "h2") == ["Practice flight {flight} of 5"]
-  expect read_all(tab, ".place text") == Game(map).land.places.map(place => place.name)
+
+  // On a phone, the homes' names are the large ones.
+  expect read_all(tab, ".large-name") + read_all(tab, ".place text")
+    == Game(map).land.places.map(place => place.name)
   expect tab.count(css(".save-notice")) == 0
 }
 
