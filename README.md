@@ -18,12 +18,29 @@ tried in Chromium.
    wary or hungry goes by van, and misses that stop.
 3. **Restore one marsh** each spring and autumn, and watch them fly. You can keep their own stops
    from drying out, or tempt them with a marsh on a straighter way.
+4. **Call them back** to one of your old stops, if you like, to feed them or to show it to their chicks.
 
 The **Atlas** gains a plate for each journey, and shows your stops dropping out of it. In **Flock**,
 pick a bird to see the map as it remembers it. The game is saved in the browser after each move.
 
 The key under the map lists the lines and areas that are drawn just now. On a phone, the names on the
 route are written large until you zoom in, and any small names in their way are hidden.
+
+### Calls
+
+Before each journey without you, the journal has a folded list of the stops of the journey that you led
+that aren't on the leader's last route, in the order that you flew them. With none, there's no list.
+
+- **A stop that no living bird remembers isn't offered,** since a flock plans only through places that
+  a member remembers. The ticket for calls didn't make that exception, but the brief's rule outranks it.
+- A call takes the place of the season's one change. The plan is the leader's last route, reversed, with
+  your stop put in where it adds the fewest km, and at the earliest of equal positions.
+- You have one call a season, before or after restoring a marsh. Each has its own Undo until they fly.
+  A click on the map restores a marsh, and never calls them to it.
+- A storm stays where it was foretold. In its spring, the journal gives the way round from the new plan,
+  or says that this keeps clear. In its autumn they go round or through as with any plan, and the
+  journal says so if they'll skip your stop.
+- A call lasts for one journey. Afterwards they may keep the stop, or cut it again.
 
 ### When birds are lost on the way
 
@@ -43,9 +60,9 @@ one of them, and a bird that has died or stayed behind isn't.
 ### Storms
 
 A storm blows during the autumn journeys of years 5, 7 and 9, and is foretold when that year's spring
-begins. It's a circle of radius 200 km, centered where that spring's plan first reaches the east-west
-line midway between the homes. It never moves, and changes no marsh's food. A place or a leg touches it
-if it comes within 200 km of the center, or exactly that.
+begins. It's a circle of radius 200 km, centered where that spring's plan, before any call, first
+reaches the east-west line midway between the homes. It never moves, and changes no marsh's food. A place
+or a leg touches it if it comes within 200 km of the center, or exactly that.
 
 - The flock first plans as in any season. If a leg touches the storm, it keeps that plan up to the start
   of the first such leg, and from the end of the last. A **way round** joins those parts through at most
@@ -66,7 +83,8 @@ if it comes within 200 km of the center, or exactly that.
 ### Saved games
 
 A save is a map number and a list of moves, and says which edition of the rules made it. Saves from
-before there were editions count as the first, and storms came with the third.
+before there were editions count as the first, and storms came with the third. Calls didn't need a new
+one, since a game without them plays out as it did.
 
 - A save from another edition isn't replayed. The page says that it was saved under different rules,
   and offers a new flock on the same map.
