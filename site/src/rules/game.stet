@@ -8,7 +8,7 @@ import ./family
 import ./journey { Date, Journey, accounts_for, first_autumn }
 import ./land { Food, Land, PlaceId, coast, nest }
 import ./migration
-import ./plan { Plan, has_no_home_midway, plan }
+import ./plan { Plan, called_to, has_no_home_midway, old_stops, plan }
 import ./school { School }
 import ./storm { Storm, foretell, is_storm_year }
 import ./survey
@@ -20,7 +20,7 @@ pub const edition = 3
 
 pub const last_autumn = Date { year: 10, season: :autumn }
 
-pub type Move = fly_to(PlaceId) | restore(PlaceId) | migrate
+pub type Move = fly_to(PlaceId) | restore(PlaceId) | call(PlaceId) | migrate
 pub Move is Json
 
 // Two tabs can each save a restoration at once. Only the first is played, so both have to go.
@@ -137,6 +137,12 @@ pub fn Game.whereabouts(self) -> PlaceId {
   @journeys.last()?.date.season.to else nest
 }
 
+// The stops that the player can call the flock back to now.
+pub fn Game.calls(self) -> List<PlaceId> {
+  :wild(next) = @stage else return []
+  if next.change is :call(_, _) { [] } else { old_stops(@journeys[0].course, @flock) }
+}
+
 // Returns false, and changes nothing, if the move isn't open to the player now.
 pub fn Game.play(edit self, move: Move) -> Bool {
   claim result or identical(self, old self)
@@ -216,6 +222,7 @@ pub fn Game.play(edit self, move: Move) -> Bool {
   match move {
     :fly_to(place) => @practice(place) or @lead(place)
     :restore(place) => @restore(place)
+    :call(stop) => @call(stop)
     :migrate => @migrate()
   }
 }
@@ -262,6 +269,16 @@ fn Game.restore(edit self, place: PlaceId) -> Bool {
 
   @land.places[place].food = :rich
   @restorations[@date] = place
+  true
+}
+
+fn Game.call(edit self, stop: PlaceId) -> Bool {
+  :wild(next) = @stage else return false
+  if not @calls().has(stop) { return false }
+
+  usual = called_to(stop, @flock, @land, @date.season.from, @date.season.to)
+  @stage =
+    :wild(if next.storm() is some(storm) { heed(storm, usual, @flock, @land) } else { usual })
   true
 }
 

@@ -218,11 +218,19 @@ test "a flock that loses its leader flies the whole plan, if another bird knows 
   expect report(game) == ["Ada died of hunger after leaving A."]
 }
 
-// A game that's about to fly this path, after as many journeys as come before the date.
-pub fn staged(seed: Int, date: Date, path: [PlaceId], birds: [Crane], land: Land) -> Game {
+// A game that's about to fly this path, after as many journeys as come before the date. Those went
+// the same way, unless `led` gives another.
+pub fn staged(
+  seed: Int,
+  date: Date,
+  path: [PlaceId],
+  birds: [Crane],
+  land: Land,
+  led: List<PlaceId>? = none,
+) -> Game {
   var earlier = List<Journey>(), day = first_autumn
   while day != date {
-    earlier.push(Journey(day, none, path, path, []))
+    earlier.push(Journey(day, none, led else path, led else path, []))
     day = day.next()
   }
 

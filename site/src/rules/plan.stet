@@ -17,6 +17,8 @@ pub type Change =
   | cut(stop: PlaceId)
   | swap(stop: PlaceId, other: PlaceId)
   | add(other: PlaceId, next: PlaceId)
+  // The player has called them back to an old stop, which comes after this many of their own.
+  | call(stop: PlaceId, at: Size)
 
 // The whole way, from one home to the other, and how it differs from the leader's last route. It
 // has a detour just when a storm will blow during the journey.
@@ -60,6 +62,29 @@ pub fn plan(flock: [Crane], land: Land, from: PlaceId, to: PlaceId, may_change: 
   Plan { path: [from] + changed(tradition, change) + [to], leader: elder.band.id, change }
 }
 
+// The stops of the journey that the player led that the flock can be called back to. One that they
+// have all forgotten is gone, since they plan only through what they remember.
+pub fn old_stops(led: [PlaceId], flock: [Crane]) -> List<PlaceId> {
+  elder = leader(flock) else return []
+  stopovers(led).filter(stop => not elder.route.has(stop) and is_remembered(flock, stop))
+}
+
+// The plan whose one change is to go back to this stop.
+pub fn called_to(stop: PlaceId, flock: [Crane], land: Land, from: PlaceId, to: PlaceId) -> Plan {
+  elder = leader(flock) else panic("there's no bird to call")
+  tradition = way_back(elder)
+  change = Change.call(stop, handiest_leg([from] + tradition + [to], stop, land))
+  Plan { path: [from] + changed(tradition, change) + [to], leader: elder.band.id, change }
+}
+
+// The leg that a stop adds the fewest kilometers to, and the earliest of equals.
+fn handiest_leg(path: [PlaceId], stop: PlaceId, land: Land) -> Size {
+  added =
+    legs(path).map(((from, to)) => land.km(from, stop) + land.km(stop, to) - land.km(from, to))
+  least = added.min() else panic("a path has at least one leg")
+  added.find(least) else panic("the least is one of them")
+}
+
 // Whether it retraces the route of the most experienced of these birds, apart from its one change
 // and any storm.
 pub spec fn Plan.follows_leader_of(self, flock: [Crane], from: PlaceId, to: PlaceId) -> Bool {
@@ -89,9 +114,13 @@ pub fn Change.dropped(self) -> PlaceId? {
 
 pub fn Change.added(self) -> PlaceId? {
   match self {
-    :swap(_, other) | :add(other, _) => other
+    :swap(_, other) | :add(other, _) | :call(other, _) => other
     else => none
   }
+}
+
+pub fn Change.called(self) -> PlaceId? {
+  if self is :call(stop, _) { stop } else { none }
 }
 
 spec fn Change.touches(self, stop: PlaceId) -> Bool { @dropped() == stop or @added() == stop }
@@ -114,6 +143,7 @@ fn changed(stops: [PlaceId], change: Change) -> List<PlaceId> {
       at = stops.find(next) else stops.size
       stops[..at] + [other] + stops[at..]
     }
+    :call(stop, at) => stops[..at] + [stop] + stops[at..]
   }
 }
 
