@@ -3,7 +3,7 @@ import json { Json }
 import storage
 import ./map/flight { Flight, flight_of }
 import ./rules/forecast { Offer }
-import ./rules/game { Game, Move, edition, take_back_restoration }
+import ./rules/game { Game, Help, Move, edition, take_back }
 import ./rules/land { PlaceId }
 
 pub type MapNumber = Int where 1 <= it <= 9999, "Choose a map from 1 to 9999."
@@ -99,8 +99,8 @@ pub fn choose(place: PlaceId) {
 
 pub fn migrate() { play(:migrate) }
 
-pub fn undo_restoration() {
-  if may_save() { @save.change(it => take_back_restoration(edit it.moves)) }
+pub fn undo(help: Help) {
+  if may_save() { @save.change(it => take_back(edit it.moves, help)) }
 }
 
 pub fn start_over(map: MapNumber) {

@@ -97,7 +97,7 @@ view Restoration(game: Game) {
     <p class="alert success restored">
       <span>"You restored {game.land.name(marsh)}."</span>
       if session.airborne is none {
-        <button class="small" on.click={session.undo_restoration()}>"Undo"</button>
+        <button class="small" on.click={session.undo(:restoration)}>"Undo"</button>
       }
     </p>
   } else if session.airborne is none {

@@ -4,7 +4,7 @@ import ./call_samples {
   was_uneventful,
 }
 import ./forecast { Shortfall, forecast }
-import ./game { Game, Move }
+import ./game { Game, Help, Move, take_back }
 import ./journey { Date }
 import ./land { PlaceId, coast, nest }
 import ./players { moves_for }
@@ -54,7 +54,37 @@ test "a stop can go first or last, or be the only one" {
 test "a call takes the place of the season's change" {
   game = autumn(last_route: [coast, c, f, b, a, nest])
   expect plan_of(game).change == :cut(f) and game.calls() == [e, t]
-  expect plan_of(game.after([:call(e)])).path == [nest, a, e, b, f, c, coast]
+  var moves: List<Move> = [:call(e)]
+  expect plan_of(game.after(moves)).path == [nest, a, e, b, f, c, coast]
+  take_back(edit moves, :call)
+  expect plan_of(game.after(moves)).change == :cut(f)
+}
+
+test "a call and a restoration both stand, in either order, and each is taken back alone" {
+  start = autumn()
+  var moves: List<Move> = each([:restore(m), :call(e)], [:call(e), :restore(m)])
+  by_e: List<PlaceId> = [nest, a, e, b, c, coast]
+  expect start.after(moves).land.food(m) == :rich and plan_of(start.after(moves)).path == by_e
+
+  take_back(edit moves, :restoration)
+  expect start.after(moves).land.food(m) == :dry and plan_of(start.after(moves)).path == by_e
+
+  moves.push(:restore(m))
+  take_back(edit moves, :call)
+  var game = start.after(moves)
+  expect game.land.food(m) == :rich and plan_of(game).path == due_south
+  expect game.play(:call(f))
+}
+
+test "Undo takes back what two tabs did at once this season, and nothing from an earlier one" {
+  earlier: List<Move> = [:fly_to(coast), :call(e), :restore(m), :migrate]
+  (help, left): (Help, List<Move>) =
+    each((:call, [:restore(a), :restore(b)]), (:restoration, [:call(f), :call(t)]))
+  var moves = earlier + [:call(f), :restore(a), :call(t), :restore(b)]
+  take_back(edit moves, help)
+  expect moves == earlier + left
+  take_back(edit moves, help)
+  expect moves == earlier + left
 }
 
 test "they can be called to a stop that any one of them remembers, but not to one that none does" {

@@ -23,15 +23,38 @@ pub const last_autumn = Date { year: 10, season: :autumn }
 pub type Move = fly_to(PlaceId) | restore(PlaceId) | call(PlaceId) | migrate
 pub Move is Json
 
-// Two tabs can each save a restoration at once. Only the first is played, so both have to go.
-pub fn take_back_restoration(edit moves: List<Move>) {
-  claim moves.last() is not some(:restore(_))
+// What the player can do for a wild flock once a season, and take back until it flies.
+pub type Help = restoration | call
+
+table Move.help(self) -> Help? {
+  :restore(_)            => :restoration
+  :call(_)               => :call
+  :fly_to(_) or :migrate => none
+}
+
+// Two tabs can each save the same kind of help at once. Only the first is played, so both have to
+// go.
+pub fn take_back(edit moves: List<Move>, help: Help) {
+  claim every i, move in moves {
+    move.help() != help or (any later in moves[i..] { later is :fly_to(_) | :migrate })
+  }
 
   // A flight is never taken back, and nor is anything that came before one.
-  claim moves.size <= old moves.size and moves == (old moves)[..moves.size]
-  claim every move in (old moves)[moves.size..] { move is :restore(_) }
+  claim every i, move in old moves {
+    if move is :fly_to(_) | :migrate { i < moves.size and moves[..i + 1] == (old moves)[..i + 1] }
+  }
 
-  while moves.last() is some(:restore(_)) { _ = moves.pop() }
+  // Nothing is added, and taking back one kind of help leaves the other.
+  claim moves.size <= old moves.size
+  claim match help {
+    :restoration => moves.filter(move => move is not :restore(_))
+      == (old moves).filter(move => move is not :restore(_))
+    :call =>
+      moves.filter(move => move is not :call(_)) == (old moves).filter(move => move is not :call(_))
+  }
+
+  season = (moves.find_last_where(move => move.help() is none) else -1) + 1
+  moves = moves[..season] + moves[season..].filter(move => move.help() != help)
 }
 
 pub type Stage = practice(School) | leading(Escort) | wild(Plan) | over
