@@ -7,13 +7,14 @@ import ./rules/plan { Plan }
 import ./rules/storm { Storm }
 import ./words { listed, place_names }
 
-// What they'd do if they flew this spring's plan southward, with today's memories.
+// What they'd do if they flew this spring's plan southward, with today's memories. The storm is
+// centered on their own plan, so only a call can take that clear of it.
 pub fn foretelling(storm: Storm, spring: Plan, flock: [Crane], land: Land) -> Text {
   prospect = match reroute(spring.path.reversed(), storm, flock, land).1 {
     :round(from, [], to) => "They know a way round it, {straight(from, to, land)}."
     :round(_, via, _) => "They know a way round it, by {place_names(via, land)}."
     :through => "They know no way round it."
-    :clear => panic("a storm is centered on spring's plan")
+    :clear => "The way that you've called them keeps clear of it."
   }
 
   "A storm will come in autumn, where the map shows it. {prospect}"
@@ -31,8 +32,9 @@ pub fn response(plan: Plan, course: [PlaceId], flock: [Crane], land: Land) -> Te
     }
   }
 
-  // A stop that they only thought of adding this season has never been mentioned.
-  skipped = detour.usual.filter(stop => not course.has(stop) and plan.change.added() != stop)
+  // A stop that they only thought of adding this season has never been mentioned, as a call has.
+  unmentioned = if plan.change is :call(_, _) { none } else { plan.change.added() }
+  skipped = detour.usual.filter(stop => not course.has(stop) and unmentioned != stop)
   if not skipped.is_empty() {
     text.add(" They'll skip {place_names(skipped, land)} because of it.")
   }

@@ -62,6 +62,8 @@ pub view SeasonAhead(game: Game, plan: Plan) {
 // A storm can undo either half of the season's change, so this tells only what's left of it.
 fn intent(plan: Plan, land: Land) -> Text {
   aim = match plan.change {
+    :call(stop, _) if plan.path.has(stop) => "go back to {land.name(stop)}"
+    :call(stop, _) => "go back to {land.name(stop)}, but the storm is in the way"
     :swap(stop, other) if plan.path.has(other) and not plan.path.has(stop) =>
       "try {land.name(other)} in place of {land.name(stop)}"
     :cut(stop) | :swap(stop, _) if not plan.path.has(stop) => "cut the corner at {land.name(stop)}"

@@ -143,6 +143,8 @@ test "the leader isn't said to gain a stop that the storm rules out, or lose one
     ([nest, a, b, c, coast], :swap(e, a), "add a stop at A"),
     ([nest, a, b, c, coast], :swap(g, a), "try A in place of G"),
     ([nest, a, e, f, c, coast], :repeat, "retrace its last journey"),
+    ([nest, a, e, b, c, coast], :call(e, 1), "go back to E"),
+    ([nest, a, m, b, c, coast], :call(m, 1), "go back to M, but the storm is in the way"),
   )
 
   land = storm_land()
