@@ -80,7 +80,7 @@ pub live offers: List<Offer> = match @current.stage {
   else => []
 }
 
-// The places that the player can pick now.
+// The places that the player can pick on the map now.
 pub live choices: List<PlaceId> = match @current.stage {
   :practice(school) => school.choices(@current.land)
   :leading(escort) => escort.choices(@current.land)
@@ -92,10 +92,17 @@ pub var pointed: PlaceId? = none
 
 pub fn point_at(place: PlaceId?) { @pointed = place }
 
+// A marsh can be offered both for a call and to restore, so a call is pointed at apart.
+pub var pointed_call: PlaceId? = none
+
+pub fn point_at_call(stop: PlaceId?) { @pointed_call = stop }
+
 pub fn choose(place: PlaceId) {
   if not @choices.has(place) { return }
   play(if @current.stage is :wild(_) { :restore(place) } else { :fly_to(place) })
 }
+
+pub fn call(stop: PlaceId) { play(:call(stop)) }
 
 pub fn migrate() { play(:migrate) }
 
@@ -123,6 +130,7 @@ fn play(move: Move) {
   if @playback is not none or settle.running or not may_save() { return }
   earlier = copy @latest
   @pointed = none
+  @pointed_call = none
   @save.change(it => it.moves.push(move))
 
   flight = flight_of(move, earlier, @latest) else return
@@ -166,4 +174,5 @@ pub fn skip_flight() {
 fn touch_down() {
   @playback = none
   @pointed = none
+  @pointed_call = none
 }

@@ -112,7 +112,7 @@ view Marker(id: PlaceId, place: Place, is_unknown: Bool = false) {
     class.unknown={is_unknown}
     class.choosable={@is_choice}
     class.open={@is_choice and not @is_out_of_the_way}
-    class.pointed={@is_choice and session.pointed == id}
+    class.pointed={(@is_choice and session.pointed == id) or session.pointed_call == id}
     transform={moved_to(place.at)}
     data-tip="{place.name}: {describe(place)}{if is_unknown { ", unknown to the flock" } else { "" }}"
     on.click={pick()}

@@ -1,10 +1,10 @@
-// A place that can be picked from the journal, as it can on the map.
+// The places that can be picked from the journal.
 import ../map/symbols { InlineSymbol }
-import ../rules/land { PlaceId }
+import ../rules/land { Place, PlaceId }
 import ../session
 import ../words { describe }
 
-// The children say what picking it would do.
+// A place that can be picked on the map too. The children say what picking it would do.
 pub view Choice(id: PlaceId, verb: Str, children: view()) {
   live place = session.current.land.places[id]
 
@@ -19,8 +19,30 @@ pub view Choice(id: PlaceId, verb: Str, children: view()) {
     on.focus={session.point_at(id)}
     on.blur={session.point_at(none)}
   >
-    <InlineSymbol kind={@place.kind} food={@place.food}/>
-    <span class="name"><b>{@place.name}</b> " " <small>{describe(@place)}</small></span>
+    <Label place={@place}/>
     <span class="effect" id="effect-{id}">children()</span>
   </button>
+}
+
+// An old stop that the flock can be called back to.
+pub view Call(id: PlaceId) {
+  live place = session.current.land.places[id]
+
+  <button
+    class="plain choice"
+    class.pointed={session.pointed_call == id}
+    aria-label="Call them back to {@place.name}"
+    on.click={session.call(id)}
+    on.pointerenter={session.point_at_call(id)}
+    on.pointerleave={session.point_at_call(none)}
+    on.focus={session.point_at_call(id)}
+    on.blur={session.point_at_call(none)}
+  >
+    <Label place={@place}/>
+  </button>
+}
+
+view Label(place: Place) {
+  <InlineSymbol kind={place.kind} food={place.food}/>
+  <span class="name"><b>{place.name}</b> " " <small>{describe(place)}</small></span>
 }

@@ -1,4 +1,4 @@
-.restored { display: flex; align-items: center; justify-content: space-between; min-height: 3.2rem; padding-block: .4rem }
+.restored, .called { display: flex; align-items: center; justify-content: space-between; min-height: 3.2rem; padding-block: .4rem }
 .dispute { padding-inline-start: .7rem; border-inline-start: 3px solid var(--rule); font-style: italic }
 .omen { padding-inline-start: .7rem; border-inline-start: 3px solid var(--storm) }
 .later { display: block; color: var(--storm) }

@@ -9,7 +9,7 @@ import ../rules/land { Land }
 import ../rules/plan { Plan }
 import ../session
 import ../words { km, place_names }
-import ./choice { Choice }
+import ./choice { Call, Choice }
 
 pub view SeasonAhead(game: Game, plan: Plan) {
   live outlook = forecast(plan, game.flock, game.land)
@@ -45,6 +45,7 @@ pub view SeasonAhead(game: Game, plan: Plan) {
     </p>
   }
   <Restoration game={game}/>
+  <Calls game={game} plan={plan} key={game.date}/>
   <footer class="launch">
     <button class="primary" disabled={session.airborne is not none} on.click={session.migrate()}>
       <Icon name={icons.bird}/>
@@ -138,4 +139,26 @@ view Offers(offers: [Offer], game: Game) {
       </Choice>
     }
   </div>
+}
+
+view Calls(game: Game, plan: Plan) {
+  live stops = game.calls()
+
+  if plan.change.called() is some(stop) {
+    <p class="alert success called">
+      <span>"You called them back to {game.land.name(stop)}."</span>
+      if session.airborne is none {
+        <button class="small" aria-label="Undo the call" on.click={session.undo(:call)}>
+          "Undo"
+        </button>
+      }
+    </p>
+  } else if session.airborne is none and not @stops.is_empty() {
+    <details class="calls">
+      <summary>"Call them back to an old stop"</summary>
+      <div class="choices">
+        for stop in @stops { <Call id={stop}/> }
+      </div>
+    </details>
+  }
 }

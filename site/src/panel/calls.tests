@@ -1,0 +1,119 @@
+import json
+import test_tabs { BrowserTab, css, open_tab, wait }
+import ../helpers { open_after, open_game, read_all }
+import ../rules/players { moves_for }
+import ../session { Save }
+
+with test_tabs
+
+const list = "Call them back to an old stop"
+const moon_mere = 4
+const fox_bog = 30
+
+// By the autumn of year 5, Ada has cut six of your stops, and means to cut Bittern Fen next.
+fn open_year_five() -> BrowserTab { open_after(8, tend: true) }
+
+fn notices(tab: BrowserTab) -> List<Text> { read_all(tab, ".restored span, .called span") }
+
+fn their_way(tab: BrowserTab) -> Text? { tab.attribute(css(".route-expected"), "points") }
+
+test "the list is folded, and a call replaces the leader's own change until it's undone" {
+  set_time_limit(120s)
+  tab = open_year_five()
+  uncalled = their_way(tab)
+  expect read_all(tab, ".calls b") == []
+  tab.click(list)
+  expect read_all(tab, ".calls .name") == [
+    "Crow Oak landmark", "Moon Mere thin marsh", "Pilgrim Oak landmark", "Teal Fen thin marsh",
+    "Thistle Oak landmark", "Sedge Pools thin marsh",
+  ]
+
+  tab.click("Call them back to Crow Oak")
+  expect read_all(tab, ".intent") == ["Ada leads, and means to go back to Crow Oak."]
+  expect their_way(tab) != uncalled and not tab.is_visible(list)
+  tab.click("Undo the call")
+  expect read_all(tab, ".intent") == ["Ada leads, and means to cut the corner at Bittern Fen."]
+  expect their_way(tab) == uncalled and tab.is_visible(list)
+}
+
+test "a call and a restoration both outlast a reload, and each has its own Undo until they fly" {
+  set_time_limit(120s)
+  (restored, called) = ("You restored Moon Mere.", "You called them back to Moon Mere.")
+  tab = open_year_five()
+  tab.click(list)
+
+  // The marsh is on the list, but a click on the map restores it.
+  tab.click(css("#place-{moon_mere}"))
+  expect notices(tab) == [restored]
+  tab.click("Call them back to Moon Mere")
+  way = their_way(tab)
+  tab.reload()
+  expect notices(tab) == [restored, called] and their_way(tab) == way
+
+  tab.click(css(".restored button"))
+  expect notices(tab) == [called] and tab.count(css("#place-{moon_mere} .food-thin")) == 1
+  expect their_way(tab) == way
+  tab.click(css("#place-{moon_mere}"))
+  tab.click("Undo the call")
+  expect notices(tab) == [restored] and tab.count(css("#place-{moon_mere} .food-rich")) == 1
+
+  tab.click(list)
+  tab.click("Call them back to Crow Oak")
+  tab.click("Watch them fly south")
+  expect notices(tab).size == 2 and tab.count(css(".restored button, .called button")) == 0
+  tab.click("Skip")
+  expect notices(tab) == [] and tab.is_visible(list) and read_all(tab, ".calls b") == []
+}
+
+test "pointing at a call picks out its place on the map, but not the offer to restore it" {
+  set_time_limit(120s)
+  tab = open_year_five()
+  tab.click("Other marshes")
+  tab.click(list)
+  tab.focus("Call them back to Moon Mere")
+  expect read_all(tab, ".choice.pointed b") == ["Moon Mere"]
+    and tab.count(css(".calls .pointed")) == 1
+  expect tab.count(css("#place-{moon_mere}.pointed")) == 1
+  tab.press("enter")
+  expect notices(tab) == ["You called them back to Moon Mere."]
+  expect tab.count(css(".pointed")) == 0
+}
+
+// Each tab saves its move before it has heard of the other's.
+test "if two tabs call at once, only the first counts, and one Undo takes it back in both" {
+  tab = open_game(moves_for(17, journeys: 8) + [:call(moon_mere), :restore(fox_bog), :call(26)])
+  other = open_tab("/")
+  expect notices(other) == ["You restored Fox Bog.", "You called them back to Moon Mere."]
+  tab.click("Undo the call")
+  for shown in [tab, other] { expect notices(shown) == ["You restored Fox Bog."] }
+}
+
+test "a double click on a call, or on its Undo, does just that, whatever moves under the pointer" {
+  set_time_limit(120s)
+  moves = moves_for(17, journeys: 8) + [:restore(fox_bog)]
+  tab = open_game(moves)
+  (width, height) = each((1280, 800), (390, 800))
+  tab.resize(width, height)
+  for (name, stop) in [("Crow Oak", 26), ("Moon Mere", moon_mere), ("Sedge Pools", 19)] {
+    tab.click(list)
+    wait(1s)
+    tab.double_click("Call them back to {name}")
+    wait(1s)
+    expect tab.stored(:local, "cranes") == json.encode(Save(moves: moves + [:call(stop)]))
+    tab.double_click("Undo the call")
+    wait(1s)
+    expect tab.stored(:local, "cranes") == json.encode(Save(moves: moves))
+  }
+}
+
+test "there's no list during practice, while you lead, or after the end" {
+  moves = moves_for(17)
+  expect not open_game(each(moves[..0], moves[..7], moves[..])).is_visible(list)
+}
+
+test "in the first spring, the list has just the stops that the leader missed" {
+  expect not open_after(1).is_visible(list)
+  tab = open_game(moves_for(2, journeys: 1), seed: 2)
+  tab.click(list)
+  expect read_all(tab, ".calls b") == ["Crow Slough"]
+}
