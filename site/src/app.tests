@@ -24,6 +24,7 @@ test "a click on a place that's out of reach says why, and the guide opens and c
     css("dialog"),
     "Each is foretold in spring, and reaches 200 km from its center.",
   )
+  expect tab.has_text(css("dialog"), "You can call them back. Once a season")
   tab.click("Back to the cranes")
   expect tab.count(css("dialog")) == 0
 }

@@ -28,6 +28,11 @@ pub view Guide() {
       "They do so once a journey at most, and it's how to show them a straighter way."
     </p>
     <p>
+      <b>"You can call them back. "</b>
+      "Once a season, as well as restoring a marsh, you can send them by one of your old stops, so long as one of them still remembers it. "
+      "That takes the place of the leader's own change, and lasts for one journey. Afterwards they may keep the stop, or cut it again."
+    </p>
+    <p>
       <b>"Storms blow in the autumns of years 5, 7 and 9. "</b>
       "Each is foretold in spring, and reaches {storm_km.to_fixed(0)} km from its center. "
       "The flock goes round if it can do so by one or two places that someone remembers, so use the spring to show them a marsh to one side. "
