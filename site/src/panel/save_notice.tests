@@ -19,6 +19,15 @@ const from_the_first_edition =
 
 const from_before_storms = `{"edition":2,"seed":44,"moves":[{"fly_to":2}]}`
 
+// The game wrote this in the spring of year 6, just before there were calls.
+const from_before_calls =
+  `{"edition":3,"seed":17,"moves":[{"fly_to":2},{"fly_to":2},{"fly_to":2},{"fly_to":3},`
+    + `{"fly_to":3},{"fly_to":2},{"fly_to":26},{"fly_to":8},{"fly_to":4},{"fly_to":6},{"fly_to":16},`
+    + `{"fly_to":17},{"fly_to":13},{"fly_to":20},{"fly_to":11},{"fly_to":19},{"fly_to":15},`
+    + `{"fly_to":1},{"restore":17},"migrate",{"restore":19},"migrate",{"restore":13},"migrate",`
+    + `{"restore":2},"migrate",{"restore":16},"migrate",{"restore":2},"migrate",{"restore":15},`
+    + `"migrate",{"restore":16},"migrate",{"restore":30}]}`
+
 const from_a_later_edition = `{"edition":1000,"seed":44,"moves":[{"fly_to":2},"hibernate"]}`
 
 // Saves that can't be played, each with what the page says of it.
@@ -54,6 +63,53 @@ test "with nothing stored, the game opens on map 17 with no notice" {
   tab = open_tab("/")
   expect_practice(tab, 1, 17)
   expect tab.stored(:local, "cranes") is none
+}
+
+// What's expected here was read from the page that wrote the save.
+test "a save from before there were calls opens with no notice, and the same flock and atlas" {
+  set_time_limit(120s)
+  tab = open_with(from_before_calls)
+  expect read_all(tab, ".save-notice, .standing, .journal h2, .restored span")
+    == ["Year 6 of 10 · 29 cranes", "Spring, year 6", "You restored Fox Bog."]
+
+  tab.click("Atlas")
+  expect read_all(tab, ".plate .length") == [
+    "1,829 km", "1,829 km", "1,719 km", "1,638 km", "1,610 km", "1,468 km", "1,312 km", "1,290 km",
+    "1,094 km",
+  ]
+
+  tab.click("Flock")
+  expect read_all(tab, "tbody tr") == [
+    "Ada leader 5 102 16",
+    "Finn 5 102 16",
+    "Bram 5 100 17",
+    "Cleo 5 100 16",
+    "Dash 5 100 16",
+    "Greta 5 100 16",
+    "Effie 5 99 16",
+    "Hugo 5 99 16",
+    "Iris 3 44 12",
+    "Juno 3 44 13",
+    "Kit 3 44 12",
+    "Lumi 3 44 13",
+    "Milo 3 44 13",
+    "Nell 2 23 10",
+    "Otis 2 23 12",
+    "Pip 2 23 10",
+    "Quill 2 23 10",
+    "Rue 2 23 10",
+    "Sol 1 6 6",
+    "Tove 1 6 6",
+    "Uma 1 6 6",
+    "Vesper 1 6 6",
+    "Wynn 1 6 6",
+    "Xan 1 6 6",
+    "Yara 1 6 6",
+    "Zeph 1 6 6",
+    "Arlo 1 6 6",
+    "Bea 1 6 6",
+    "Cosmo 1 6 6",
+  ]
 }
 
 test "a save that can't be read stays until a new flock is accepted" {
@@ -110,7 +166,7 @@ test "another tab's unplayable save ends a flight, and takes away the dialog tha
 
 test "no control writes over an unplayable save that this tab hasn't heard of" {
   set_time_limit(120s)
-  led = moves_for(17, journeys: 1)
+  (led, later) = (moves_for(17, journeys: 1), moves_for(17, journeys: 3))
   presses: List<(List<Move>, List<Text>)> = [
     ([], ["Fly to Hollow Fen"]),
     ([], [css("#place-2")]),
@@ -118,6 +174,8 @@ test "no control writes over an unplayable save that this tab hasn't heard of" {
     (led, ["Restore Fox Bog"]),
     (led, ["Watch them fly north"]),
     (led + [:restore(17)], ["Undo"]),
+    (later, ["Call them back to an old stop", "Call them back to Pilgrim Oak"]),
+    (later + [:call(6)], ["Undo the call"]),
   ]
 
   (text, heading) = unplayable[each(0..unplayable.size)]

@@ -4,7 +4,7 @@ import codec
 import sha256 { sha256 }
 import ./game { Game, Move, edition }
 import ./hopes { Hope }
-import ./players { careless_moves, moves_for }
+import ./players { calling_moves, careless_moves, moves_for }
 
 // If the test below fails after a change to the rules, raise `edition` in game.stet, and add a row
 // with the new fingerprint. Leave the old rows as they are, since players have saves that rely on
@@ -58,6 +58,13 @@ test "saved games play out as they did when this edition was made, or else the e
   set_time_limit(120s)
   expect fingerprints.map(row => row.0) == List.filled_by(edition, i => i + 1)
   expect fingerprint(99, Hope.all) == fingerprints[edition - 1].1
+}
+
+// Calls came partway through edition 3. A new edition needs a new fingerprint here too.
+test "saved games with calls play out as they did, or else the edition must be raised" {
+  set_time_limit(120s)
+  games = List.filled_by(50, i => history(i + 1, calling_moves(i + 1), 99, Hope.all))
+  expect (edition, codec.hex(sha256(games.join(""))[..8])) == (3, "d524116dd60073b5")
 }
 
 // This fingerprint was taken under edition 2, which had no storms, and five hopes.

@@ -71,3 +71,17 @@ pub fn careless_moves(seed: Int) -> List<Move> {
     moves.push(move)
   }
 }
+
+// The moves of a player who tends the land, and in most seasons calls the flock back to
+// a stop that's picked at random.
+pub fn calling_moves(seed: Int) -> List<Move> {
+  var game = Game(seed), rng = random.new(seed), moves = List<Move>()
+  while next_move(game, true) is some(usual) {
+    stop = if rng.below(2) == 0 { rng.choice(game.calls()) } else { none }
+    move = if stop is some(place) { Move.call(place) } else { usual }
+    if not game.play(move) { panic("a move was refused") }
+    moves.push(move)
+  }
+
+  moves
+}
