@@ -10,7 +10,7 @@ import ./plain { after_each_journey, expect_line, in_km, in_words, is_known, sho
 with test_tabs
 
 // The page's forecast is checked against the journey that's then flown.
-fn course_flown(game: Game) -> List<PlaceId> {
+pub fn course_flown(game: Game) -> List<PlaceId> {
   game.after([:migrate]).journeys[game.journeys.size].course
 }
 
@@ -27,9 +27,11 @@ fn hungry_legs(course: [PlaceId], game: Game) -> List<(PlaceId, Int)> {
   found
 }
 
-fn hungry_km(course: [PlaceId], game: Game) -> Int { hungry_legs(course, game).sum(leg => leg.1) }
+pub fn hungry_km(course: [PlaceId], game: Game) -> Int {
+  hungry_legs(course, game).sum(leg => leg.1)
+}
 
-fn senior(birds: [Crane]) -> Crane {
+pub fn senior(birds: [Crane]) -> Crane {
   birds.sorted_by(crane => (-crane.experience, crane.band.id))[0]
 }
 
