@@ -175,11 +175,24 @@ takes back a flight.
 **Only tested.** The weather between journeys, that Undo frees the season's restoration, and that the
 page's buttons make these moves, one for each click or double click.
 
+### There's one call a season at most, and it never costs the restoration
+
+**Proved.** A call succeeds just when the cranes are waiting to fly alone, none has been made that season,
+and the stop is one of yours that isn't on the leader's last route and that a living bird remembers. Before
+any storm is considered, the plan is then that route, reversed, with your stop at the earliest position
+that adds the fewest km. A call changes neither the land, the restorations nor the storm, and a restoration
+doesn't change the plan. Each new season starts with no call. Undo takes out this season's calls or its
+restorations, and leaves every other move. All that's proved above of plans and storms holds after a call.
+
+**Only tested.** The km that a stop adds to a leg, which the claim shares with the code. The order of the
+list, which Undo each button makes, and all that the journal, the map and the offers show after a call.
+That a game with no calls plays out as it did before there were any.
+
 ### A saved game comes back as it was left, or the page says why it can't
 
-**Only tested.** All of it. site/src/rules/edition.tests plays 450 whole games, and fails if they stop
-playing out as they did when this edition was made. Then raise `edition` in game.stet, and add its
-fingerprint to that test. A change that alters none of those games would get past it.
+**Only tested.** All of it. site/src/rules/edition.tests plays 450 whole games without calls and 50 with
+them, and fails if they stop playing out as they did. Then raise `edition` in game.stet, and add its
+fingerprints to that file. A change that alters none of those games would get past it.
 
 A browser has no lock on its storage, so a save that another tab writes within a few milliseconds of
 your move can still be lost.
@@ -215,6 +228,10 @@ routes with answers that they work out for themselves. They don't check the scen
   tempted aside. The warning goes by the course that they'll really set, so then there's none.
 - In spring, the offer for a marsh in the coming storm also says what it would do for that spring's
   journey. In autumn, such marshes are offered after the others that would make no difference.
+- A stop that a storm will make them skip can still be called, and that spends the call until it's undone.
+  The leader then "means to go back to it, but the storm is in the way". A stop that they keep is reached
+  by the usual rule for a way round, however long that makes the journey.
+- The km that a called stop adds are the whole km that the game shows for each leg, so ties are by those.
 - A bird's own map shows this year's storm too. The atlas shows only the storm of the journey that's
   open, and the map at the game's end shows none.
 - Nobody dies on the journey that you lead, and every chick flies its last leg.

@@ -8,7 +8,7 @@ import ./family
 import ./journey { Date, Journey, accounts_for, first_autumn }
 import ./land { Food, Land, PlaceId, coast, nest }
 import ./migration
-import ./plan { Plan, called_to, has_no_home_midway, old_stops, plan }
+import ./plan { Plan, called_to, goes_back_to, has_no_home_midway, is_old_stop, old_stops, plan }
 import ./school { School }
 import ./storm { Storm, foretell, is_storm_year }
 import ./survey
@@ -46,11 +46,11 @@ pub fn take_back(edit moves: List<Move>, help: Help) {
 
   // Nothing is added, and taking back one kind of help leaves the other.
   claim moves.size <= old moves.size
-  claim match help {
-    :restoration => moves.filter(move => move is not :restore(_))
-      == (old moves).filter(move => move is not :restore(_))
-    :call =>
-      moves.filter(move => move is not :call(_)) == (old moves).filter(move => move is not :call(_))
+  claim moves.filter(move => move.help() != help) == (old moves).filter(move => move.help() != help)
+  claim every move in old moves {
+    moves.has(move)
+      or (help == :call and move is :call(_))
+      or (help == :restoration and move is :restore(_))
   }
 
   season = (moves.find_last_where(move => move.help() is none) else -1) + 1
@@ -232,6 +232,31 @@ pub fn Game.play(edit self, move: Move) -> Bool {
     not @restorations.has(@date)
   }
 
+  // There's one call a season at most, to a stop of the player's that they've cut but remember.
+  claim if move is :call(stop) {
+    result
+      == (old @stage is :wild(next)
+        and next.change is not :call(_, _)
+        and (old @journeys).first() is some(led)
+        and is_old_stop(stop, led.course, old @flock))
+  }
+
+  claim if result and move is :call(stop) { @stage is :wild(next) and next.change.called() == stop }
+
+  // A call never uses up or takes back the restoration, and a restoration leaves the plan alone.
+  claim if move is :call(_) {
+    identical(@restorations, old @restorations)
+      and identical(@land, old @land)
+      and identical(@journeys, old @journeys)
+  }
+
+  claim if move is :restore(_) { identical(@stage, old @stage) }
+
+  // A call lasts for one journey, and nothing else makes one.
+  claim if result and move is :fly_to(_) | :migrate and @stage is :wild(next) {
+    @journeys.size > old @journeys.size and next.change is not :call(_, _)
+  }
+
   // Until a journey ends, time stands still, and only a restoration changes the land.
   claim if @journeys.size == old @journeys.size {
     @date == old @date
@@ -296,6 +321,17 @@ fn Game.restore(edit self, place: PlaceId) -> Bool {
 }
 
 fn Game.call(edit self, stop: PlaceId) -> Bool {
+  claim result or identical(self, old self)
+  claim identical(@land, old @land) and identical(@restorations, old @restorations)
+  claim identical(@flock, old @flock) and @ever_hatched == old @ever_hatched
+  claim identical(@journeys, old @journeys) and @date == old @date and identical(@storm, old @storm)
+
+  // The new plan is the leader's last route, with that stop put in where it adds the least.
+  claim if result {
+    @stage is :wild(next)
+      and goes_back_to(stop, next.usual(), @flock, @land, @date.season.from, @date.season.to)
+  }
+
   :wild(next) = @stage else return false
   if not @calls().has(stop) { return false }
 
@@ -323,6 +359,7 @@ fn Game.finish(edit self, take journey: Journey) {
   claim identical(@journeys, old @journeys + [journey])
   claim if @stage is :wild(_) and @date.year == old @date.year { identical(@storm, old @storm) }
   claim identical(@restorations, old @restorations) and @ever_hatched >= old @ever_hatched
+  claim if @stage is :wild(next) { next.change is not :call(_, _) }
 
   // Between journeys, the count changes only by the hatchings and deaths that are in the news.
   claim @flock.size == journey.tally().arrived + @news.hatched.size - @news.died_old.size

@@ -53,7 +53,7 @@ pub fn plan(flock: [Crane], land: Land, from: PlaceId, to: PlaceId, may_change: 
   }
 
   claim if result is some(made) { may_change or made.change == :repeat }
-  claim if result is some(made) { made.detour is none }
+  claim if result is some(made) { made.detour is none and made.change is not :call(_, _) }
 
   if not is_remembered(flock, from) or not is_remembered(flock, to) { return none }
   elder = try leader(flock)
@@ -65,12 +65,34 @@ pub fn plan(flock: [Crane], land: Land, from: PlaceId, to: PlaceId, may_change: 
 // The stops of the journey that the player led that the flock can be called back to. One that they
 // have all forgotten is gone, since they plan only through what they remember.
 pub fn old_stops(led: [PlaceId], flock: [Crane]) -> List<PlaceId> {
+  claim every stop: PlaceId { result.has(stop) == is_old_stop(stop, led, flock) }
+
   elder = leader(flock) else return []
   stopovers(led).filter(stop => not elder.route.has(stop) and is_remembered(flock, stop))
 }
 
+pub spec fn is_old_stop(stop: PlaceId, led: [PlaceId], flock: [Crane]) -> Bool {
+  led.has(stop)
+    and stop != nest
+    and stop != coast
+    and (any crane in flock { crane.memory.has(stop) })
+    and leader(flock) is some(elder)
+    and not elder.route.has(stop)
+}
+
 // The plan whose one change is to go back to this stop.
 pub fn called_to(stop: PlaceId, flock: [Crane], land: Land, from: PlaceId, to: PlaceId) -> Plan {
+  proved require is_remembered(flock, stop) and stop != nest and stop != coast
+  proved require is_remembered(flock, from) and is_remembered(flock, to)
+  claim result.path.size >= 2 and result.path.first() == from and result.path.last() == to
+  claim every place in result.path {
+    any crane in flock { crane.memory.has(place) }
+  }
+
+  claim result.follows_leader_of(flock, from, to) and has_no_home_midway(result.path)
+  claim result.detour is none and result.change.called() == stop
+  claim goes_back_to(stop, result.path, flock, land, from, to)
+
   elder = leader(flock) else panic("there's no bird to call")
   tradition = way_back(elder)
   change = Change.call(stop, handiest_leg([from] + tradition + [to], stop, land))
@@ -79,10 +101,43 @@ pub fn called_to(stop: PlaceId, flock: [Crane], land: Land, from: PlaceId, to: P
 
 // The leg that a stop adds the fewest kilometers to, and the earliest of equals.
 fn handiest_leg(path: [PlaceId], stop: PlaceId, land: Land) -> Size {
-  added =
-    legs(path).map(((from, to)) => land.km(from, stop) + land.km(stop, to) - land.km(from, to))
+  claim result < path.size - 1 and is_handiest(result, path, stop, land)
+
+  added = legs(path).map(((from, to)) => km_added(stop, from, to, land))
   least = added.min() else panic("a path has at least one leg")
   added.find(least) else panic("the least is one of them")
+}
+
+fn km_added(stop: PlaceId, from: PlaceId, to: PlaceId, land: Land) -> Int {
+  land.km(from, stop) + land.km(stop, to) - land.km(from, to)
+}
+
+// Whether a path is the leader's last route, reversed, with this stop put in where it's handiest.
+pub spec fn goes_back_to(
+  stop: PlaceId,
+  path: [PlaceId],
+  flock: [Crane],
+  land: Land,
+  from: PlaceId,
+  to: PlaceId,
+) -> Bool {
+  opaque
+
+  elder = leader(flock) else return false
+  way = [from] + way_back(elder) + [to]
+  any leg in 0..way.size - 1 {
+    path == way[..leg + 1] + [stop] + way[leg + 1..] and is_handiest(leg, way, stop, land)
+  }
+}
+
+// Whether the stop would add more to every earlier leg, and no less to any later one.
+spec fn is_handiest(leg: Int, path: [PlaceId], stop: PlaceId, land: Land) -> Bool {
+  require 0 <= leg < path.size - 1
+
+  added = range_list(0, path.size - 1).map(i => km_added(stop, path[i], path[i + 1], land))
+  every other, km in added {
+    if other < leg { added[leg] < km } else { added[leg] <= km }
+  }
 }
 
 // Whether it retraces the route of the most experienced of these birds, apart from its one change
@@ -152,6 +207,8 @@ fn best_change(stops: [PlaceId], flock: [Crane], land: Land, from: PlaceId, to: 
     is_remembered(flock, place) and place != nest and place != coast
   }
 
+  claim result is not :call(_, _)
+
   // Every route is weighed by what the flock believes, and not by the real food.
   claim before effort(_, _, foods) {
     every place, food in foods { food == (belief(flock, place)?.food else Food.dry) }
@@ -178,11 +235,13 @@ fn is_thinkable(change: Change, flock: [Crane]) -> Bool {
   is_remembered(flock, change.added() else return true)
 }
 
-// Every change that could be made. Repeating comes first, so that it wins a tie.
+// Every change that they could make by themselves. Repeating comes first, so that it wins a tie.
 fn changes(stops: [PlaceId], places: [PlaceId], to: PlaceId) -> List<Change> {
   claim every change in result {
     if change.added() is some(place) { places.has(place) }
   }
+
+  claim every change in result { change is not :call(_, _) }
 
   var found: List<Change> = [:repeat]
   for stop in stops { found.push(:cut(stop)) }
