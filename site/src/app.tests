@@ -45,11 +45,11 @@ test "in a window of any size, Tab never goes to a choice that's covered" {
   tab = open_after(7)
   (width, height) = each((1280, 800), (1000, 500), (390, 800))
   tab.resize(width, height)
-  tab.press_in("Other marshes", "enter")
+  for list in ["Other marshes", "Call them back to an old stop"] { tab.press_in(list, "enter") }
   wait(1s)
   for (start, key) in [(css(".journal"), "tab"), (css(".launch .primary"), "shift+tab")] {
     tab.focus(start)
-    for _ in 0..=tab.count(css(".choice")) {
+    for _ in 0..tab.count(css(".choice, summary")) {
       tab.press(key)
       focused = tab.bounding_box(css(".choice:focus, summary:focus"))
       expect not tab.bounding_boxes(css(".chart, .launch")).any(cover => cover.overlaps(focused))
