@@ -35,8 +35,11 @@ table Move.help(self) -> Help? {
 // Two tabs can each save the same kind of help at once. Only the first is played, so both have to
 // go.
 pub fn take_back(edit moves: List<Move>, help: Help) {
+  // None of that kind is left since the last flight.
   claim every i, move in moves {
-    move.help() != help or (any later in moves[i..] { later is :fly_to(_) | :migrate })
+    if (help, move) is (:restoration, :restore(_)) | (:call, :call(_)) {
+      any later in moves[i..] { later is :fly_to(_) | :migrate }
+    }
   }
 
   // A flight is never taken back, and nor is anything that came before one.
