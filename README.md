@@ -98,17 +98,20 @@ The rules are in site/src/rules, which has no vars or views. The state is in ses
 notebook.stet, and the views are in map/ and panel/. Most of what follows is claimed on `Game` or
 `Game.play`, so it holds after any moves on any map.
 
+The **plan** is the list of stops that the flock means to make. Their **course** is that plan, with any
+marsh that they'll spot from the air and drop in on. If birds are lost, they may fly only part of it.
+
 ### A flock plans only through places that a member remembers
 
 **Proved.** Every place on the game's next plan is remembered by a living bird. A flock on its own
-always has a plan, until the game ends. The course that it sets is that plan, with at most one
-unplanned stop, which is a rich marsh. A bird strays from the others only if it's a chick or a
-yearling, isn't the leader, and no storm is blowing.
+always has a plan, until the game ends. Its course has at most one unplanned stop, which is a rich
+marsh. A bird strays from the others only if it's a chick or a yearling, isn't the leader, and no storm
+is blowing.
 
-On the way, the flock never begins a leg unless a bird that's still traveling remembers the home that
-it's bound for, and the leg's end too if that was planned. It keeps the course's order, and leaves out
-no planned stop that one of those birds remembered at takeoff. It makes the unplanned stop only from
-the leg that passes it. A bird is stranded, or dies lost, only if it had never been to that home.
+On the way, only the birds that are still traveling count. They go on only while one of them remembers
+the home that they're bound for, and they head for a planned stop just when one of them remembers it.
+They keep the course's order, and make the unplanned stop only from the leg that passes it. A bird is
+stranded, or dies lost, only if it had never been to that home.
 
 **Only tested.** That the plan is a good one, or ever cuts a corner. That the unplanned marsh is in
 sight and is news to the flock, and that they do drop in when they fly its leg. That hunger and
@@ -138,25 +141,32 @@ a bird has left.
 ### Every departing crane is accounted for
 
 **Proved.** A finished journey has one trip for each bird that set out, and the numbers that arrived,
-stayed behind and died add up to them. A bird stays behind only at a marsh that has food, dies lost
-only where it couldn't stay, is caught only on dry ground, and never gives up or starves on a leg that
-it has the energy for. The next flock is the very birds that arrived, with their memories unchanged,
-less those whose lifespans ran out that winter, and plus that summer's chicks. No two birds share an
-id, and none that has left comes back. The track that's worked out for a journey without you is the
-route of one of its birds.
+stayed behind and died add up to them. The next flock is the very birds that arrived, with their
+memories unchanged, less those that died of old age that winter, and plus that summer's chicks. No two
+birds share an id, and none that has left comes back. The route that's recorded for a journey without you
+is one that a bird really flew.
+
+A bird stays behind only at a marsh that has food, dies lost only where it couldn't stay, and falls to
+a bobcat only on dry ground. It never gives up or starves on a leg that it has the energy for. That's
+proved of the bird's own leg, and a stray's may be longer than the flock's. So a young bird can starve
+when no hunger was forecast, and the report may not say that it strayed (REVIEWS.md).
 
 **Only tested.** That the report names each bird that was lost and each stop that was left out, that
-the atlas draws the track of the bird that got furthest, and which birds breed, if any.
+the atlas draws the route of the bird that got furthest, and which birds breed, if any.
 
 ### No crane lands in a storm, and a flock that knows a way round never plans to fly through
 
 **Proved.** There's a storm just in years 5, 7 and 9. It stays where it was foretold, and blows only on
-the autumn journey. Between the homes, no bird lands at a place that touches it. A bird dies of it only
-on a leg that touches it, and both legs of an unplanned landing are clear.
+the autumn journey. On that journey, no bird makes a stop that touches it. A bird dies of it only on a
+leg that touches it, and the legs to and from an unplanned marsh are clear.
 
 A plan that's clear of the storm stands. Otherwise, if they know a way round, no leg of the plan touches
 the storm, and the plan is the two parts that are kept, with at most two places between them. If they
 know none, it lacks just the stops that touch the storm.
+
+"A way round" means only the kind under [Storms](#storms), so they may fly through though they remember
+some other clear way. And a clear plan doesn't promise a safe flight. If the birds that know the way
+round are lost, the rest can fly into the storm.
 
 **Only tested.** Where the storm is centered, that the homes are never in it, and the geometry that says
 whether a place or a leg touches it, which the claims share with the code. That the way round is the
@@ -169,24 +179,30 @@ out as they did in edition 2 until the autumn of year 5.
 **Proved.** Restoring a marsh succeeds just when the cranes are waiting to fly alone and none has
 been restored on that date. It makes that marsh rich, and no other food changes until a journey ends.
 Each spring and autumn has exactly one journey, and each new season starts with its restoration
-unspent. The game ends just when the nineteenth journey is over or the last bird has gone. Undo never
-takes back a flight.
+unspent. The game ends just when the nineteenth journey is over or the last bird has gone.
 
-**Only tested.** The weather between journeys, that Undo frees the season's restoration, and that the
-page's buttons make these moves, one for each click or double click.
+**Only tested.** The weather between journeys.
 
 ### There's one call a season at most, and it never costs the restoration
 
 **Proved.** A call succeeds just when the cranes are waiting to fly alone, none has been made that season,
 and the stop is one of yours that isn't on the leader's last route and that a living bird remembers. Before
 any storm is considered, the plan is then that route, reversed, with your stop at the earliest position
-that adds the fewest km. A call changes neither the land, the restorations nor the storm, and a restoration
-doesn't change the plan. Each new season starts with no call. Undo takes out this season's calls or its
-restorations, and leaves every other move. All that's proved above of plans and storms holds after a call.
+that adds the fewest km. A call changes neither the land, the restorations nor the storm. A restoration
+doesn't change the plan, though it may change the course. Each new season starts with no call. All that's
+proved above of plans and storms holds after a call.
 
-**Only tested.** The km that a stop adds to a leg, which the claim shares with the code. The order of the
-list, which Undo each button makes, and all that the journal, the map and the offers show after a call.
-That a game with no calls plays out as it did before there were any.
+**Only tested.** The km that a stop adds to a leg, which the claim shares with the code. That the stops
+recorded as yours are the ones that you led them to, and the order of the list. That a game with no calls
+plays out as it did before there were any.
+
+### Undo takes back a call or a restoration, and never a flight
+
+**Proved.** Undo removes this season's call, or its restoration, from the list of saved moves. It leaves
+every other move.
+
+**Only tested.** That replaying the shorter list gives the game as it would have been, so that you can
+call or restore again.
 
 ### A saved game comes back as it was left, or the page says why it can't
 
@@ -202,12 +218,13 @@ your move can still be lost.
 What's said above about balking and hunger is proved of the functions that fly one leg, `fly_or_ride`
 and `fly_leg`. That no other code puts a bird in the van or ends its trip is only tested.
 
-The proofs don't say that a call ends, or that it can't panic. Indexes and sums are checked as the
-page runs, and whole games are played at random to try them.
+The proofs don't say that the page can't hang or panic. Indexes and sums are checked as it runs, and
+whole games are played at random to try them.
 
-Everything that's drawn is only tested, as are the forecast, the hopes, and that a map can be
-crossed. The tests in site/src/readback follow whole games, and compare the page's figures, names and
-routes with answers that they work out for themselves. They don't check the scenery or the styles.
+It's only tested that each button makes the right move, once for each click or double click. So is
+everything that's drawn or written on the page, and so are the forecast, the hopes, and that a map can
+be crossed. The tests in site/src/readback follow whole games, and compare the page's figures, names
+and routes with answers that they work out for themselves. They don't check the scenery or the styles.
 
 ## Choices where the brief is silent
 
