@@ -62,9 +62,12 @@ test "moves that make no sense are passed over" {
   expect tab.is_visible("Practice flight 2 of 5")
 }
 
-test "clicking at random breaks nothing" {
+test "clicking at random breaks nothing, and stores nothing that a killed browser could lose" {
   set_time_limit(120s)
-  open_after(each(0, 5)).run_random_steps(30)
+  tab = open_after(each(0, 5))
+  on_disk = tab.stored_keys(:local).map(key => tab.stored(:local, key))
+  tab.run_random_steps(30)
+  expect tab.stored_keys(:local).map(key => tab.stored(:local, key)) == on_disk
 }
 
 test "the circling birds never cover the name of their home" {
