@@ -6,6 +6,7 @@ fly alone, cutting your corners and teaching their chicks, until no bird in the 
 
     stet run --watch    # serves the page, and needs Node 22.15 or later
     stet test           # runs the tests, some of them in Chromium
+    stet test --scripts # also kills a real Chromium, to see that the game comes back
     stet prove          # proves the claims
 
 It's written in Stet, as HTML and SVG. Stet's pages are experimental, and this one has only been
@@ -91,6 +92,20 @@ one, since a game without them plays out as it did.
 - If a save can't be read, the page says that, and offers a new flock.
 - Either stays in the browser, untouched, until you accept, even if another tab wrote it while you were
   playing. With no save at all, the game opens on map 17.
+- A move that's two seconds old survives a killed browser. The page may then show an earlier point in the
+  game for a moment as it opens.
+- The save is in Stet's storage area `:unsent`. A game that the page once saved in `:local`, which is
+  `cranes` in localStorage, opens for as long as there's none in `:unsent`.
+
+These can still be lost, and the page can't tell you:
+
+- The last two seconds of moves before the browser is killed, and more if the device itself crashes or loses power.
+- A move that's made after a kill, in the moment before the latest game has come back.
+- One of two moves that two tabs make within a few milliseconds, since a browser has no lock on its storage.
+- Moves in a tab that's still running the page that saved in `:local`, once this page has saved. Reload that tab.
+- The whole game, if the browser clears the site's data, as it does when a private window closes.
+
+If storage is full or blocked, the page says that it couldn't save, and those moves last only until it's closed.
 
 ## The rules that it keeps
 
@@ -210,8 +225,8 @@ call or restore again.
 them, and fails if they stop playing out as they did. Then raise `edition` in game.stet, and add its
 fingerprints to that file. A change that alters none of those games would get past it.
 
-A browser has no lock on its storage, so a save that another tab writes within a few milliseconds of
-your move can still be lost.
+test/killed_browser.mjs kills Chromium two seconds after a move. [Saved games](#saved-games) lists what can
+still be lost.
 
 ### Where the proofs stop
 

@@ -10,8 +10,7 @@ import { tmpdir } from "node:os"
 import { extname, join } from "node:path"
 import { setTimeout as sleep } from "node:timers/promises"
 
-const { SITE, PORT, CHROME, CHROME_PATH } = process.env
-const address = `http://127.0.0.1:${PORT}/`
+const { SITE, CHROME, CHROME_PATH } = process.env
 const types = { ".html": "text/html", ".js": "text/javascript", ".css": "text/css", ".svg": "image/svg+xml" }
 
 const stops = [2, 2, 2, 3, 3, 2, 26, 8, 4, 6, 16, 17, 13, 20, 11, 19, 15, 1]
@@ -25,8 +24,10 @@ const server = createServer((request, response) => {
   } catch {
     response.writeHead(404).end()
   }
-}).listen(PORT, "127.0.0.1")
+}).listen(0, "127.0.0.1")
 
+await once(server, "listening")
+const address = `http://127.0.0.1:${server.address().port}/`
 const profile = mkdtempSync(join(tmpdir(), "cranes-"))
 
 // Opens the page, and takes the steps. Then the browser is killed, unless they've closed it.

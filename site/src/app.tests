@@ -65,9 +65,8 @@ test "moves that make no sense are passed over" {
 test "clicking at random breaks nothing, and stores nothing that a killed browser could lose" {
   set_time_limit(120s)
   tab = open_after(each(0, 5))
-  on_disk = tab.stored_keys(:local).map(key => tab.stored(:local, key))
   tab.run_random_steps(30)
-  expect tab.stored_keys(:local).map(key => tab.stored(:local, key)) == on_disk
+  expect tab.stored_keys(:local) == []
 }
 
 test "the circling birds never cover the name of their home" {

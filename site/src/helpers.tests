@@ -8,7 +8,7 @@ import ./session { MapNumber, Save }
 pub fn open_game(moves: [Move], seed: MapNumber = 17) -> BrowserTab {
   tab = open_tab("/")
   tab.set_frame_rate(5)
-  tab.store(:local, "cranes", json.encode(Save(seed, moves)))
+  tab.store(:unsent, "cranes", json.encode(Save(seed, moves)))
   tab.reload()
   tab
 }

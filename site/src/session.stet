@@ -32,7 +32,18 @@ fn read_save(text: Str) -> Save? {
 
 const save_key = "cranes"
 
-live save = storage.slot(save_key, Save(), from_text: read_save, on.outside_change: skip_flight())
+// The page used to save in `:local`, where a killed browser loses moves. A game that's there stands
+// in until there's one in `:unsent`. It isn't copied over as the page opens, since after a kill
+// that would replace the later game, which takes a moment to come back.
+live older_save = storage.slot(save_key, Save(), from_text: read_save)
+
+live save = storage.slot(
+  save_key,
+  @older_save.value,
+  from_text: read_save,
+  area: :unsent,
+  on.outside_change: skip_flight(),
+)
 
 // Why what's stored can't be played. While there's a reason, only `accept_new_flock` writes to it.
 pub type Trouble = unreadable | other_rules(map: MapNumber)
@@ -44,12 +55,14 @@ live other_tabs = storage.watch(save_key, on.outside_change: look_again())
 // This doesn't ask the slot, which stops looking at what's stored while it has moves that it
 // couldn't save.
 fn stored_trouble() -> Trouble? {
-  found = read_save(try Storage.get(:local, save_key)) else return :unreadable
+  text = Storage.get(:unsent, save_key) else try Storage.get(:local, save_key)
+  found = read_save(text) else return :unreadable
   if found.edition == edition { none } else { :other_rules(found.seed) }
 }
 
 // A tab that was frozen may not have heard what another has stored.
 fn look_again() {
+  @older_save.read_again()
   @save.read_again()
   @trouble = stored_trouble()
 }
@@ -123,6 +136,7 @@ pub fn accept_new_flock(offered_for: Trouble) {
 
   // The old text goes first, so that the new flock can be played even if it can't be saved.
   _ = Storage.set(:local, save_key, none)
+  _ = Storage.set(:unsent, save_key, none)
   start_over(if offered_for is :other_rules(map) { map } else { first_map })
 }
 

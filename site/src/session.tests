@@ -8,7 +8,7 @@ import ./rules/players { moves_for }
 with test_tabs
 
 fn saved_moves(tab: BrowserTab) -> Int {
-  json.decode<Save>(tab.stored(:local, "cranes") else panic("nothing is saved")).moves.size
+  json.decode<Save>(tab.stored(:unsent, "cranes") else panic("nothing is saved")).moves.size
 }
 
 test "a double click on any control makes one move, and a click after it makes another" {
@@ -27,7 +27,7 @@ test "a double click on any control makes one move, and a click after it makes a
   ]
 
   for (moves, control) in controls {
-    tab.store(:local, "cranes", json.encode(Save(moves: moves)))
+    tab.store(:unsent, "cranes", json.encode(Save(moves: moves)))
     tab.double_click(control)
     wait(15s)
     expect saved_moves(tab) == moves.size + 1

@@ -99,10 +99,10 @@ test "a double click on a call, or on its Undo, does just that, whatever moves u
     wait(1s)
     tab.double_click("Call them back to {name}")
     wait(1s)
-    expect tab.stored(:local, "cranes") == json.encode(Save(moves: moves + [:call(stop)]))
+    expect tab.stored(:unsent, "cranes") == json.encode(Save(moves: moves + [:call(stop)]))
     tab.double_click("Undo the call")
     wait(1s)
-    expect tab.stored(:local, "cranes") == json.encode(Save(moves: moves))
+    expect tab.stored(:unsent, "cranes") == json.encode(Save(moves: moves))
   }
 }
 

@@ -1,5 +1,5 @@
 import json
-import test_tabs { BrowserTab, css, open_blank_tab, open_tab, wait }
+import test_tabs { BrowserTab, TabStorageArea, css, open_tab, wait }
 import ../helpers { fly, open_after, open_game, read_all }
 import ../rules/game { Game, Move }
 import ../rules/players { moves_for }
@@ -37,17 +37,21 @@ const unplayable: List<(Text, Text)> = [
   (from_a_later_edition, other_rules),
 ]
 
-fn open_with(text: Str) -> BrowserTab {
-  tab = open_blank_tab()
-  tab.store(:local, "cranes", text)
-  tab.visit("/")
+// The page used to save in `:local`.
+const areas: List<TabStorageArea> = [:local, :unsent]
+
+fn open_with(text: Str, area: TabStorageArea) -> BrowserTab {
+  tab = open_tab("/")
+  tab.store(area, "cranes", text, is_heard: false)
+  tab.reload()
   tab
 }
 
-fn expect_notice(tab: BrowserTab, heading: Str, stored: Str) {
+fn expect_notice(tab: BrowserTab, heading: Str, stored: Str, area: TabStorageArea = :unsent) {
   expect read_all(tab, "h2") == [heading] and tab.count(css("main button")) == 1
   expect tab.count(css(".chart, .roost, .standing, dialog")) == 0
-  expect tab.stored(:local, "cranes") == stored
+  expect tab.stored(area, "cranes") == stored
+  expect areas.count(it => tab.stored(it, "cranes") is not none) == 1
 }
 
 fn expect_practice(tab: BrowserTab, flight: Int, map: Int) {
@@ -62,13 +66,13 @@ fn expect_practice(tab: BrowserTab, flight: Int, map: Int) {
 test "with nothing stored, the game opens on map 17 with no notice" {
   tab = open_tab("/")
   expect_practice(tab, 1, 17)
-  expect tab.stored(:local, "cranes") is none
+  expect areas.all(area => tab.stored(area, "cranes") is none)
 }
 
 // What's expected here was read from the page that wrote the save.
 test "a save from before there were calls opens with no notice, and the same flock and atlas" {
   set_time_limit(120s)
-  tab = open_with(from_before_calls)
+  tab = open_with(from_before_calls, :local)
   expect read_all(tab, ".save-notice, .standing, .journal h2, .restored span")
     == ["Year 6 of 10 · 29 cranes", "Spring, year 6", "You restored Fox Bog."]
 
@@ -112,12 +116,45 @@ test "a save from before there were calls opens with no notice, and the same flo
   ]
 }
 
-test "a save that can't be read stays until a new flock is accepted" {
-  text = each("[broken", "nonsense", "")
-  tab = open_with(text)
-  expect_notice(tab, cannot_be_read, text)
+test "a game that was saved in `:local` goes on from there, and is gone once it's replaced" {
+  set_time_limit(120s)
+  tab = open_with(from_before_calls, :local)
+  for control in ["Watch them fly north", "Skip"] { tab.click(control) }
   tab.reload()
-  expect_notice(tab, cannot_be_read, text)
+  expect read_all(tab, ".journal h2") == ["Autumn, year 6"]
+  tab.click("Atlas")
+  expect tab.count(css(".plate")) == 10
+
+  tab.click("New flock")
+  tab.type("Map number", "17")
+  tab.click("Hatch the eggs")
+  tab.reload()
+  expect_practice(tab, 1, 17)
+}
+
+test "what a kill took comes back in place of an older save, which wasn't written over it" {
+  tab = open_with(each(from_before_calls, from_before_storms, "[broken"), :local)
+  wait(5s)
+  expect tab.stored(:unsent, "cranes") is none
+  tab.store(:unsent, "cranes", json.encode(Save(4, [:fly_to(2)])))
+  expect_practice(tab, 2, 4)
+}
+
+test "the first move goes on from what an older page has saved since this one opened" {
+  tab = open_with(json.encode(Save(17, [])), :local)
+  tab.store(:local, "cranes", json.encode(Save(17, [:fly_to(3)])), is_heard: each(true, false))
+  fly(tab, ["Hollow Fen"])
+  expect tab.stored(:unsent, "cranes") == json.encode(Save(17, [:fly_to(3), :fly_to(2)]))
+}
+
+test "a save that can't be read stays until a new flock is accepted" {
+  set_time_limit(120s)
+  text = each("[broken", "nonsense", "")
+  area = areas[each(0..areas.size)]
+  tab = open_with(text, area)
+  expect_notice(tab, cannot_be_read, text, area: area)
+  tab.reload()
+  expect_notice(tab, cannot_be_read, text, area: area)
   tab.click("Raise a new flock")
   expect_practice(tab, 1, 17)
   tab.reload()
@@ -125,11 +162,13 @@ test "a save that can't be read stays until a new flock is accepted" {
 }
 
 test "a save from another edition stays until a new flock on the same map is accepted" {
+  set_time_limit(120s)
   text = each(from_the_first_edition, from_before_storms, from_a_later_edition)
-  tab = open_with(text)
-  expect_notice(tab, other_rules, text)
+  area = areas[each(0..areas.size)]
+  tab = open_with(text, area)
+  expect_notice(tab, other_rules, text, area: area)
   tab.reload()
-  expect_notice(tab, other_rules, text)
+  expect_notice(tab, other_rules, text, area: area)
   tab.click("Raise a new flock on map 44")
   expect_practice(tab, 1, 44)
   wait(1s)
@@ -140,10 +179,10 @@ test "a save from another edition stays until a new flock on the same map is acc
 
 test "a double click on the offer doesn't go on to make the new flock's first move" {
   set_time_limit(120s)
-  tab = open_with(from_a_later_edition)
+  tab = open_with(from_a_later_edition, :unsent)
   for (width, height) in [(1280, 800), (1000, 500), (700, 1000), (390, 800), (390, 1100)] {
     tab.resize(width, height)
-    tab.store(:local, "cranes", from_a_later_edition)
+    tab.store(:unsent, "cranes", from_a_later_edition)
     wait(1s)
     tab.double_click("Raise a new flock on map 44")
     wait(5s)
@@ -156,7 +195,7 @@ test "another tab's unplayable save ends a flight, and takes away the dialog tha
   tab = open_after(1)
   tab.click("Watch them fly north")
   tab.click("New flock")
-  tab.store(:local, "cranes", text)
+  tab.store(:unsent, "cranes", text)
   expect_notice(tab, heading, text)
   wait(15s)
   expect_notice(tab, heading, text)
@@ -181,8 +220,8 @@ test "no control writes over an unplayable save that this tab hasn't heard of" {
   (text, heading) = unplayable[each(0..unplayable.size)]
   tab = open_game([])
   for (moves, controls) in presses {
-    tab.store(:local, "cranes", json.encode(Save(moves: moves)))
-    tab.store(:local, "cranes", text, is_heard: false)
+    tab.store(:unsent, "cranes", json.encode(Save(moves: moves)))
+    tab.store(:unsent, "cranes", text, is_heard: false)
     for control in controls { tab.click(control) }
     wait(1s)
     expect_notice(tab, heading, text)
@@ -190,23 +229,27 @@ test "no control writes over an unplayable save that this tab hasn't heard of" {
 }
 
 test "an offer that's out of date doesn't replace the game that another tab has begun" {
-  tab = open_with("[broken")
+  tab = open_with("[broken", areas[each(0..areas.size)])
   begun = json.encode(Save(4, [:fly_to(2)]))
-  tab.store(:local, "cranes", begun, is_heard: false)
+  tab.store(:unsent, "cranes", begun, is_heard: false)
   tab.click("Raise a new flock")
   expect_practice(tab, 2, 4)
-  expect tab.stored(:local, "cranes") == begun
+  expect tab.stored(:unsent, "cranes") == begun
 }
 
 test "accepting in one tab opens the new flock in both" {
-  first = open_with("[broken")
+  first = open_with("[broken", areas[each(0..areas.size)])
   second = open_tab("/")
   second.click("Raise a new flock")
   for tab in [first, second] { expect_practice(tab, 1, 17) }
 }
 
 test "a new flock can be played when it can't be saved" {
-  tab = open_with(each("[broken", from_a_later_edition.replace("44", "17")))
+  set_time_limit(120s)
+  tab = open_with(
+    each("[broken", from_a_later_edition.replace("44", "17")),
+    areas[each(0..areas.size)],
+  )
   tab.set_storage_full(true)
   tab.click(css(".save-notice button"))
   wait(1s)
@@ -221,7 +264,7 @@ test "moves that couldn't be saved aren't written later over another tab's unpla
   fly(tab, ["Hollow Fen"])
   tab.set_storage_full(false)
   is_heard = each(true, false)
-  tab.store(:local, "cranes", text, is_heard: is_heard)
+  tab.store(:unsent, "cranes", text, is_heard: is_heard)
   if not is_heard { fly(tab, ["Hollow Fen"]) }
   wait(2m)
   expect_notice(tab, heading, text)

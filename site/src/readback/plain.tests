@@ -28,7 +28,7 @@ pub fn after_each_journey(seed: MapNumber) -> List<(Save, Game)> {
 }
 
 // The page takes this for another tab's move.
-pub fn show(tab: BrowserTab, save: Save) { tab.store(:local, "cranes", json.encode(save)) }
+pub fn show(tab: BrowserTab, save: Save) { tab.store(:unsent, "cranes", json.encode(save)) }
 
 pub fn in_km(distance: Int) -> Text { "{distance.with_commas()} km" }
 
