@@ -1,0 +1,34 @@
+// Starting over can't be taken back, so it has to be meant.
+import test_tabs { css, wait }
+import ../helpers { open_after, read_all }
+import ../rules/game { Game }
+
+with test_tabs
+
+test "pressing Enter or Space again and again on a button that starts over erases nothing" {
+  set_time_limit(120s)
+  (journeys, button, heading) =
+    each((1, "New flock", "Spring, year 2"), (19, "Raise another flock", "They know the way"))
+
+  tab = open_after(journeys, tend: true)
+  for (key, times) in [("enter", 2), ("enter", 5), ("space", 5)] {
+    tab.focus(button)
+    for _ in 0..times {
+      tab.press(key)
+      wait(150ms)
+    }
+
+    tab.reload()
+    expect read_all(tab, ".journal h2") == [heading]
+  }
+}
+
+test "typing a map number and pressing Enter starts a new flock there" {
+  tab = open_after(1)
+  tab.press_in("New flock", "enter")
+  tab.type("Map number", "44")
+  tab.press("enter")
+  expect tab.count(css("dialog")) == 0
+  expect read_all(tab, ".journal h2") == ["Practice flight 1 of 5"]
+  expect read_all(tab, ".place text") == Game(44).land.places.map(place => place.name)
+}
