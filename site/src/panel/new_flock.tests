@@ -1,7 +1,11 @@
 // Starting over can't be taken back, so it has to be meant.
+import json
+import random
 import test_tabs { css, wait }
-import ../helpers { open_after, read_all }
+import ../helpers { open_after, open_game, read_all }
 import ../rules/game { Game }
+import ../rules/players { moves_for }
+import ../session { Save }
 
 with test_tabs
 
@@ -20,6 +24,25 @@ test "pressing Enter or Space again and again on a button that starts over erase
 
     tab.reload()
     expect read_all(tab, ".journal h2") == [heading]
+  }
+}
+
+test "from wherever Tab reaches, no run of Enter and Space loses a flight that was made" {
+  set_time_limit(120s)
+  moves = moves_for(17, journeys: each(1, 19))
+  tab = open_game(moves)
+  var rng = random.new(moves.size)
+  for tabs in 1..=16 {
+    for _ in 0..tabs { tab.press("tab") }
+    for _ in 0..8 {
+      tab.press(["enter", "space"][rng.below(2)])
+      wait([0ms, 150ms, 1s][rng.below(3)])
+      save = json.decode<Save>(tab.stored(:unsent, "cranes") else panic("nothing is saved"))
+      expect save.seed == 17 and save.moves.size >= moves.size and save.moves[..moves.size] == moves
+    }
+
+    tab.store(:unsent, "cranes", json.encode(Save(moves: moves)))
+    tab.reload()
   }
 }
 
