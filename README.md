@@ -92,6 +92,8 @@ one, since a game without them plays out as it did.
 - If a save can't be read, the page says that, and offers a new flock.
 - Either stays in the browser, untouched, until you accept, even if another tab wrote it while you were
   playing. With no save at all, the game opens on map 17.
+- The dialog for a new flock opens with the focus on Cancel, so Enter and Space alone never erase a game.
+  Click "Hatch the eggs", or type a map number and press Enter.
 - A move that's two seconds old survives a killed browser. The page may then show an earlier point in the
   game for a moment as it opens.
 - The save is in Stet's storage area `:unsent`. A game that the page once saved in `:local`, which is

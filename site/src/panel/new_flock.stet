@@ -21,7 +21,8 @@ pub view NewFlock() {
         "Any number from 1 to 9999. A friend who types the same one gets the same country."
       </p>
       <footer>
-        <button type="button" on.click={notebook.close()}>"Cancel"</button>
+        // The key that opened this may be pressed again, so it has to land on something harmless.
+        <button type="button" autofocus on.click={notebook.close()}>"Cancel"</button>
         <button class="primary" disabled={@seed is none}>"Hatch the eggs"</button>
       </footer>
     </form>
