@@ -27,6 +27,11 @@ pick a bird to see the map as it remembers it. The game is saved in the browser 
 The key under the map lists the lines and areas that are drawn just now. On a phone, the names on the
 route are written large until you zoom in, and any small names in their way are hidden.
 
+In any window of at least 320 px each way, the flying birds and Skip stay in view until they land, unless
+you scroll or have zoomed the map. In a narrow window the map floats over the journal for that long, as it
+does for a flight behind the ultralight. Its zoom buttons fade, and on a small map they're hidden unless
+you've zoomed in.
+
 ### Calls
 
 Before each journey without you, the journal has a folded list of the stops of the journey that you led

@@ -46,6 +46,33 @@ html { scroll-padding-bottom: 4.5rem }
   html { scroll-padding-top: calc(100vw + 2 * var(--key-height)) }
 }
 
+/* In any other narrow window, it floats over the journal while they fly, small enough to leave room
+   for Skip, and veils what's beside it. A blank of its usual size keeps the journal from moving. */
+@media (max-width: 56rem) and (min-aspect-ratio: 3 / 5) {
+  .desk.watching::before { content: ""; aspect-ratio: 1; margin-bottom: var(--key-height) }
+
+  .desk.watching > :first-child {
+    position: fixed;
+    inset: .6rem 0 auto;
+    z-index: 5;
+    width: min(100% - 1.2rem, 40rem, 100dvh - 4.5rem - var(--key-height));
+    margin-inline: auto;
+    box-shadow: 0 0 0 100vw color-mix(in srgb, var(--paper) 90%, transparent);
+    clip-path: inset(-.6rem -100vw);
+  }
+}
+
+@media (max-width: 56rem) {
+  .desk.watching .launch { position: fixed; inset: auto 0 0; z-index: 6; padding-inline: max(.6rem, 50% - 20rem) }
+}
+
+/* Birds can pass under these, and on a small map they reach as far as Winter Bay. */
+.watching .zoomable-buttons:not(:hover, :focus-within) { opacity: .4 }
+
+@container (max-width: 28rem) {
+  .watching .zoomable:has(.distant) .zoomable-buttons { visibility: hidden }
+}
+
 .notebook, .page { display: flex; flex-direction: column; flex: 1; align-self: stretch; gap: .7rem }
 .notebook > header { display: flex; align-items: center; gap: .2rem }
 .notebook :is(h1, h2, h3, p, ul, ol, dl) { margin: 0 }

@@ -18,7 +18,7 @@ view Page() {
 }
 
 view Desk() {
-  <main class="desk light">
+  <main class="desk light" class.watching={session.airborne is not none}>
     <Chart game={session.current}/>
     <div class="notebook">
       <Masthead game={session.current}/>

@@ -3,6 +3,7 @@ import ../rules/crane { Crane }
 import ../rules/game { Game, Move }
 import ../rules/geometry { Point }
 import ../rules/land { Land, PlaceId, coast, nest }
+import ../rules/survey { map_size }
 import ../rules/trip { Fate }
 
 // A bird's stops keep pace with the flight's, though they may differ from them or end sooner.
@@ -90,4 +91,13 @@ pub fn Pose.in_formation(self, slot: Size) -> Pose {
   rank = F64((position + 1) / 2)
   sideways = Point { x: -@heading.y, y: @heading.x } * (if position % 2 == 0 { 1.0 } else { -1.0 })
   Pose { ..self, at: @at - @heading * (rank * 19.0 + F64(vee) * 42.0) + sideways * (rank * 14.0) }
+}
+
+// How far a bird's picture reaches from its middle, whichever way it faces.
+const bird_reach = 28.0
+
+// Near the map's edge, the back of a formation closes up so that no bird is cut off.
+pub fn Pose.on_the_map(self) -> Pose {
+  (least, most) = (bird_reach, map_size - bird_reach)
+  Pose { ..self, at: Point { x: @at.x.clamp(least, most), y: @at.y.clamp(least, most) } }
 }

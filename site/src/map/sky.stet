@@ -41,7 +41,9 @@ view Follower(flyer: Flyer, slot: Size, land: Land) {
   live last = flyer.stops.size - 1
 
   if flyer.fate == :arrived or session.progress < F64(@last) {
-    <g transform={placed(pose(flyer.stops, session.progress, land).in_formation(slot))}>
+    <g
+      transform={placed(pose(flyer.stops, session.progress, land).in_formation(slot).on_the_map())}
+    >
       <Bird id={flyer.id} is_chick={flyer.is_chick}/>
     </g>
   } else {
