@@ -1,5 +1,7 @@
 import test_tabs { becomes_true, css, wait }
 import ../helpers { open_after, open_game, read_all }
+import ../rules/game { Game, Move }
+import ../rules/land { PlaceId }
 import ../rules/players { moves_for }
 
 with test_tabs
@@ -39,6 +41,63 @@ test "a journey's outcome isn't given away while the birds are in the air" {
     "Strayed on the way: Otis to Teal Fen then Elk Flats.",
     "Sol, Tove, Uma, Vesper, Wynn, Xan, Yara, Zeph, Arlo, Bea and Cosmo hatched this summer.",
     "Lark Mere is now dry.",
+  ]
+}
+
+// Quill had the energy for the flock's leg to Gallows Slough.
+test "a bird that starves while straying is named as a stray, and the atlas has no stop there" {
+  set_time_limit(120s)
+  (thistle_oak, copper_pools, sorrel_flats) = (11, 13, 17)
+  tab = open_game(
+    moves_for(17, journeys: 1) + [
+      :migrate,
+      :restore(copper_pools),
+      :migrate,
+      :migrate,
+      :call(thistle_oak),
+      :migrate,
+      :migrate,
+      :restore(sorrel_flats),
+    ]
+  )
+
+  expect read_all(tab, ".journal h2, .hunger-warning") == ["Autumn, year 4"]
+  for control in ["Watch them fly south", "Skip"] { tab.click(control) }
+  for section in ["Journal", "Atlas"] {
+    tab.click(section)
+    expect read_all(tab, ".roll span") == ["15 set out", "14 arrived", "1 died"]
+    expect read_all(tab, ".report li")[..2] == [
+      "Quill died of hunger after leaving Teal Fen.",
+      "Strayed on the way: Quill toward Rush Bog.",
+    ]
+  }
+
+  stops = read_all(tab, ".weave li:has(.current.visited) span")
+  expect stops.has("Teal Fen") and not stops.has("Rush Bog")
+}
+
+fn on_map_83(name: Str) -> PlaceId {
+  Game(83).land.places.find_where(place => place.name == name) else panic("there's no such place")
+}
+
+test "a bird that gives up while straying is named with the strays that got there" {
+  set_time_limit(120s)
+  led = [
+    "Snipe Fen", "Snipe Fen", "Snipe Fen", "Rush Mill", "Rush Mill", "Snipe Fen", "Badger Fen",
+    "Kettle Church", "Pilgrim Flats", "Lark Mere", "Willow Oak", "Tinker's Fen", "Bishop's Oak",
+    "Copper Flats", "Winter Bay",
+  ]
+
+  var moves = led.map(name => Move.fly_to(on_map_83(name)))
+  for name in ["Pilgrim Flats", "Snipe Fen", "Pilgrim Flats", "Badger Fen", "Badger Fen"] {
+    moves.extend([:restore(on_map_83(name)), :migrate])
+  }
+
+  tab = open_game(moves, seed: 83)
+  expect read_all(tab, ".roll i") == ["Spring, year 4"]
+  expect read_all(tab, ".report li")[..2] == [
+    "Juno gave up the journey, and stayed at Lark Mere.",
+    "Strayed on the way: Iris to Fiddler's Bog, Juno toward Mallow Bog and Kit to Fiddler's Bog.",
   ]
 }
 
