@@ -62,6 +62,9 @@ one of them, and a bird that has died or stayed behind isn't.
 - The report names each stop that was left out, with the lost birds that knew it, or says that no bird
   that was left knew the way. The flight, the atlas and the hopes follow the way that was really flown.
   Leaving out a stop with the rest isn't straying, or missing it.
+- A bird that dies or gives up while straying is named among the strays, as straying "toward" the marsh
+  that it was making for. It learns nothing of that marsh, and the atlas has no stop there. One that's lost
+  on the flock's own leg, or on its way back to the flock, didn't stray on that leg.
 
 ### Storms
 
@@ -169,12 +172,12 @@ birds share an id, and none that has left comes back. The route that's recorded 
 is one that a bird really flew.
 
 A bird stays behind only at a marsh that has food, dies lost only where it couldn't stay, and falls to
-a bobcat only on dry ground. It never gives up or starves on a leg that it has the energy for. That's
-proved of the bird's own leg, and a stray's may be longer than the flock's. So a young bird can starve
-when no hunger was forecast, and the report may not say that it strayed (REVIEWS.md).
+a bobcat only on dry ground. Whenever one gives up or starves, its trip records the place that it was making
+for, which it hadn't the energy to reach. That's the flock's next stop or, for a stray, a marsh off the course.
+A stray's leg may be longer than the flock's, so a young bird can starve when no hunger was forecast.
 
-**Only tested.** That the report names each bird that was lost and each stop that was left out, that
-the atlas draws the route of the bird that got furthest, and which birds breed, if any.
+**Only tested.** That the report names each bird that was lost, each stop that was left out, and every stray
+and no other. That the atlas draws the route of the bird that got furthest, and which birds breed, if any.
 
 ### No crane lands in a storm, and a flock that knows a way round never plans to fly through
 
@@ -237,8 +240,9 @@ still be lost.
 
 ### Where the proofs stop
 
-What's said above about balking and hunger is proved of the functions that fly one leg, `fly_or_ride`
-and `fly_leg`. That no other code puts a bird in the van or ends its trip is only tested.
+What's said above about balking, and about what a hungry bird learns, is proved of the functions that fly
+one leg, `fly_or_ride` and `fly_leg`. So is that the place recorded for a hungry bird is the one that it set off
+for. That no other code puts a bird in the van or ends its trip is only tested.
 
 The proofs don't say that the page can't hang or panic. Indexes and sums are checked as it runs, and
 whole games are played at random to try them.

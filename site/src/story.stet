@@ -44,7 +44,7 @@ pub fn forgotten(journey: Journey, land: Land) -> List<Text> {
   lines
 }
 
-// Names the birds that didn't make the same stops as the rest.
+// Names the birds that didn't make the same stops as the rest, or were lost on the way to another.
 pub fn wanderings(journey: Journey, land: Land) -> List<Text> {
   if journey.plan is none {
     riders = journey.arrivals().filter(crane => crane.route != journey.course)
@@ -53,8 +53,16 @@ pub fn wanderings(journey: Journey, land: Land) -> List<Text> {
 
   strays = journey.trips.filter_map(trip => {
     refuges = trip.crane.route.filter(stop => not journey.course.has(stop))
-    if refuges.is_empty() { return none }
-    "{trip.crane.name()} to {refuges.map(stop => "{land.name(stop)}").join(" then ")}"
+    var ways = List<Text>()
+    if not refuges.is_empty() {
+      ways.push("to {refuges.map(stop => "{land.name(stop)}").join(" then ")}")
+    }
+
+    if trip.short_of is some(marsh) and not journey.course.has(marsh) {
+      ways.push("toward {land.name(marsh)}")
+    }
+
+    if ways.is_empty() { none } else { "{trip.crane.name()} {ways.join(" then ")}" }
   })
 
   if strays.is_empty() { [] } else { ["Strayed on the way: {listed(strays)}."] }

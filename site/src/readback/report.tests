@@ -82,17 +82,23 @@ fn gaps_in_memory(journey: Journey, land: Land) -> List<Text> {
 
 fn detours(journey: Journey, land: Land) -> List<Text> {
   var riders = List<Crane>(), strays = List<Text>()
-  for bird in journey.trips.map(trip => trip.crane) {
+  for trip in journey.trips {
+    bird = trip.crane
     var refuges = List<Text>()
     for night, stop in bird.route {
       if stop != journey.way[night] { refuges.push(land.name(stop)) }
+    }
+
+    preposition = if refuges.is_empty() { "" } else { "to " }
+    if trip.short_of is some(stop) and stop != journey.way[bird.route.size] {
+      refuges.push("toward {land.name(stop)}")
     }
 
     if refuges.is_empty() { continue }
     if journey.plan is none {
       riders.push(bird)
     } else {
-      strays.push("{bird.name()} to {refuges.join(" then ")}")
+      strays.push("{bird.name()} {preposition}{refuges.join(" then ")}")
     }
   }
 

@@ -7,7 +7,12 @@ import ./trip { Trip, set_out }
 fn trip_of(is_founder: Bool, arrives: Bool) -> Trip {
   band = Band { id: 0, hatch_year: 1, lifespan: 9, parent: if is_founder { none } else { some(1) } }
   var made = set_out(hatch(band), small_land(), nest, coast)
-  if arrives { made.land_at(coast, 600, small_land()) } else { made.end_early(:exhausted) }
+  if arrives {
+    made.land_at(coast, 600, small_land())
+  } else {
+    made.end_early(:exhausted, short_of: coast)
+  }
+
   made
 }
 
@@ -48,7 +53,7 @@ test "660 km is within a tenth of 600, and 662 isn't" {
 test "the sixth hope needs every bird that set out in the autumn of year 9 to arrive" {
   var stays = set_out(wild().departed, small_land(), nest, coast)
   stays.land_at(pond, 150, small_land())
-  stays.end_early(:settled)
+  stays.end_early(:settled, short_of: coast)
   (last_bird, met_on): (Trip, Date?) =
     each((wild(), Date { year: 9, season: :autumn }), (stays, none))
 

@@ -67,6 +67,10 @@ pub fn migrate(flock: [Crane], plan: Plan, land: Land, date: Date, edit rng: Rng
 
   spec aloft = trips
   strand(edit trips, land)
+  prove every i, trip in trips {
+    trip.keeps_to(way, path, land, false) == aloft[i].keeps_to(way, path, land, false)
+  }
+
   prove every leg in 1..way.size {
     every place: PlaceId { was_known(place, leg, trips) == was_known(place, leg, aloft) }
   }
@@ -165,6 +169,7 @@ fn strand(edit trips: List<Trip>, land: Land) {
     identical(trip.departed, earlier.departed)
       and identical(trip.crane, earlier.crane)
       and trip.goal == earlier.goal
+      and trip.short_of == earlier.short_of
       and trip.fate
         == if earlier.fate != :flying {
           earlier.fate
@@ -354,9 +359,10 @@ fn fly_leg(edit trip: Trip, to: PlaceId, land: Land, edit rng: Rng) {
   proved require trip.fate == :flying
   claim trip.ends_plausibly(land)
 
-  // A bird that gives up or starves on this leg learns nothing of where it was going.
+  // A bird that gives up or starves on this leg learns nothing of where it was going, though its
+  // trip records that.
   claim if trip.fate is :settled | :exhausted {
-    identical(trip.crane, old trip.crane)
+    identical(trip.crane, old trip.crane) and trip.short_of == to
   } else {
     trip.crane.has_stopped_at(to, old trip.crane, land)
   }
@@ -368,7 +374,8 @@ fn fly_leg(edit trip: Trip, to: PlaceId, land: Land, edit rng: Rng) {
 
   km = land.km(trip.last_stop(), to)
   if rng.chance(hunger_risk(km - trip.reserve)) {
-    trip.end_early(if can_stay(trip, land) and rng.chance(0.5) { :settled } else { :exhausted })
+    fate: Fate = if can_stay(trip, land) and rng.chance(0.5) { :settled } else { :exhausted }
+    trip.end_early(fate, short_of: to)
     return
   }
 

@@ -53,6 +53,20 @@ test "hunger ends some trips, and those birds learn nothing further on" {
   }
 }
 
+// They leave the pond with 360 km of energy. The fen is 256 km away, and the pan is 420.
+test "a stray that hunger stops falls short of its refuge, and the rest of the flock's stop" {
+  var land = small_land()
+  land.places[pan].at = land.at(fen) + Point { x: 57.0, y: 153.0 }
+  land.places[fen].food = :dry
+  birds = List.filled_by(4000, id => veteran(id, by_the_marshes.path, land))
+  var rng = random.new(1)
+  trips = migrate(birds, by_the_marshes, land, Date { year: 1, season: :autumn }, edit rng).trips
+  hungry = trips.filter(trip => trip.fate is :settled | :exhausted)
+  expect Set.of(hungry.map(trip => (trip.last_stop(), trip.short_of else nest))).keys().sorted()
+    == [(pond, pan), (fen, coast), (pan, coast)]
+  expect hungry.all(trip => trip.crane.remembers(pan) == (trip.last_stop() == pan))
+}
+
 test "a hungry bird can't stay behind at the home that it left, or on dry ground" {
   var land = small_land()
   land.places[fen].food = :dry

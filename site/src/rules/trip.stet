@@ -15,7 +15,10 @@ pub type Trip {
   // How much further it can fly without eating, in kilometers.
   pub readonly reserve: Int,
   pub readonly fate: Fate,
+  // The place that it was making for, if hunger stopped it on the way.
+  pub readonly short_of: PlaceId? = none,
 }
+  claim (@short_of is not none) == (@fate is :settled | :exhausted)
   claim @crane.band == @departed.band
   // It learns the stops that it really makes and no others, and it forgets nothing.
   claim every place: PlaceId {
@@ -48,7 +51,7 @@ pub spec fn Trip.set_off_on(self, leg: Int) -> Bool {
 }
 
 // Whether the bird made one stop each night, for as long as it lasted. That's the flock's stop, or
-// for a stray, a marsh off the course in its place.
+// for a stray, a marsh off the course in its place. So is any stop that it fell short of.
 pub spec fn Trip.keeps_to(
   self,
   way: [PlaceId],
@@ -64,11 +67,16 @@ pub spec fn Trip.keeps_to(
     })
     and (@fate is :settled | :exhausted | :downed | :caught or route.size == way.size)
     and (@fate is not :settled | :exhausted | :downed or route.size < way.size)
+    and (if @short_of is some(stop) {
+      way.get(route.size) == stop or (may_stray and land.is_marsh(stop) and not course.has(stop))
+    })
 }
 
 // A bird stays behind only at a marsh that has food, so never at a home, and dies lost only where
-// it couldn't have stayed. A bobcat only catches it on dry ground.
+// it couldn't have stayed. A bobcat only catches it on dry ground, and hunger only stops it short
+// of a place that it hadn't the energy to reach.
 pub spec fn Trip.ends_plausibly(self, land: Land) -> Bool {
+  if @short_of is some(place) and @reserve >= land.km(@last_stop(), place) { return false }
   match @fate {
     :settled | :stranded => land.is_marsh(@last_stop()) and land.food(@last_stop()) != :dry
     :lost => not land.is_marsh(@last_stop()) or land.food(@last_stop()) == :dry
@@ -96,9 +104,11 @@ pub fn Trip.ride_in_van(edit self) {
   @reserve = max(@reserve, @departed.endurance() / 2)
 }
 
-pub fn Trip.end_early(edit self, fate: Fate) {
+pub fn Trip.end_early(edit self, fate: Fate, short_of: PlaceId? = none) {
   proved require fate is not :flying | :arrived
-  claim identical(self, Trip { ..old self, fate })
+  proved require (short_of is not none) == (fate is :settled | :exhausted)
+  claim identical(self, Trip { ..old self, fate, short_of })
 
   @fate = fate
+  @short_of = short_of
 }
