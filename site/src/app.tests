@@ -25,6 +25,7 @@ test "a click on a place that's out of reach says why, and the guide opens and c
     "Each is foretold in spring, and reaches 200 km from its center.",
   )
   expect tab.has_text(css("dialog"), "You can call them back. Once a season")
+  expect tab.has_text(css("dialog"), "They leave and rejoin their plan only at those places")
   tab.click("Back to the cranes")
   expect tab.count(css("dialog")) == 0
 }

@@ -117,3 +117,35 @@ test "in the first spring, the list has just the stops that the leader missed" {
   tab.click(list)
   expect read_all(tab, ".calls b") == ["Crow Slough"]
 }
+
+test "when a call costs them their way round, the journal names the places that one would join" {
+  set_time_limit(120s)
+  (hollow_fen, pilgrim_oak, copper_pools) = (2, 6, 13)
+  (lark_mere, sorrel_flats, sedge_pools) = (16, 17, 19)
+  var moves = moves_for(17, journeys: 1)
+  for marsh in [sorrel_flats, sedge_pools, copper_pools, moon_mere, lark_mere, hollow_fen] {
+    if marsh == copper_pools { moves.push(:call(pilgrim_oak)) }
+    moves.extend([:restore(marsh), :migrate])
+  }
+
+  tab = open_game(moves + [:restore(sedge_pools)])
+  coming = "A storm will come in autumn, where the map shows it."
+  expect read_all(tab, ".omen")
+    == ["{coming} They know a way round it, by Salt Slough and Rush Bog."]
+  for control in [list, "Call them back to Thistle Oak"] { tab.click(control) }
+  expect read_all(tab, ".omen") == ["{coming} They know no way round from Lark Mere to Teal Fen."]
+
+  for control in ["Watch them fly north", "Skip"] { tab.click(control) }
+  wait(1s)
+  tab.click(css("#place-{lark_mere}"))
+  expect read_all(tab, ".journal h2, .restored span")
+    == ["Autumn, year 5", "You restored Lark Mere."]
+  expect read_all(tab, ".storm-warning") == [
+    "They know no way round from Lark Mere to Teal Fen, and will fly through the storm from Lark Mere to Teal Fen. Each bird has one chance in three of dying on that leg.",
+  ]
+
+  for control in ["Watch them fly south", "Skip"] { tab.click(control) }
+  expect read_all(tab, ".roll span") == ["29 set out", "15 arrived", "1 stayed behind", "13 died"]
+  downed = read_all(tab, ".report li").filter(line => line.contains("died in the storm"))
+  expect downed.sum(line => line.replace(" and ", ", ").split_text(", ").list().size) == 11
+}
