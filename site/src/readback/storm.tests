@@ -2,7 +2,8 @@ import test_tabs { css, open_tab, wait }
 import ../helpers { open_after, read_all }
 import ../rules/game { Game }
 import ../rules/land { Land, PlaceId }
-import ../session { MapNumber }
+import ../rules/players { calling_moves }
+import ../session { MapNumber, Save }
 import ./plain { after_each_journey, in_words, show }
 
 with test_tabs
@@ -114,4 +115,39 @@ test "autumn's journal and offers agree with the journey that's then flown" {
   }
 
   expect ["round it by", "straight from", "no way round"].all(words => all_said.contains(words))
+}
+
+test "whenever they know no way round, the journal names where one would leave and rejoin their plan" {
+  set_time_limit(120s)
+  tab = open_tab("/")
+  var in_spring = 0, unlike_the_leg_flown = 0
+  for seed in 1..=8 {
+    var save = Save(MapNumber(seed)), game = Game(seed)
+    for move in calling_moves(seed) {
+      save.moves.push(move)
+      _ = game.play(move)
+      (some(storm), :wild(plan)) = (game.storm, game.stage) else continue
+      show(tab, save)
+      said = read_all(tab, ".omen, .storm-warning").join(" ")
+      (_, some(rest)) = said.cut_text("no way round") else continue
+
+      (land, is_spring) = (game.land, game.date.season == :spring)
+      southward = if is_spring { plan.path.reversed() } else { plan.usual() }
+      var ends = List<Text>()
+      for i in 1..southward.size {
+        if land.leg(southward[i - 1], southward[i]).distance_to(storm.center) > 200.0 { continue }
+        ends.extend([land.name(southward[i - 1]), land.name(southward[i])])
+      }
+
+      gap = " from {ends[0]} to {ends[ends.size - 1]}"
+      expect rest.starts_with(if is_spring { "{gap}." } else { "{gap}, and will fly through" })
+      if is_spring {
+        in_spring += 1
+      } else if not rest.contains("through the storm{gap}.") {
+        unlike_the_leg_flown += 1
+      }
+    }
+  }
+
+  expect in_spring > 0 and unlike_the_leg_flown > 0
 }
