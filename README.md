@@ -38,7 +38,7 @@ Before each journey without you, the journal has a folded list of the stops of t
 that aren't on the leader's last route, in the order that you flew them. With none, there's no list.
 
 - **A stop that no living bird remembers isn't offered,** since a flock plans only through places that
-  a member remembers. The ticket for calls didn't make that exception, but the brief's rule outranks it.
+  a member remembers.
 - A call takes the place of the season's one change. The plan is the leader's last route, reversed, with
   your stop put in where it adds the fewest km, and at the earliest of equal positions.
 - You have one call a season, before or after restoring a marsh. Each has its own Undo until they fly.
@@ -77,7 +77,10 @@ or a leg touches it if it comes within 200 km of the center, or exactly that.
   of the first such leg, and from the end of the last. A **way round** joins those parts through at most
   two places that a member remembers and that are in neither part, so that no leg touches. It takes the
   easiest, by its beliefs, on top of the season's one change.
-- With no way round, it drops the stops that touch the storm, and flies through.
+- With no way round, it drops the stops that touch the storm, and flies through. Whenever the journal
+  says that they know none, it names the two places that one would have to join, in the order of the
+  autumn's flight. The guide says that they leave and rejoin their plan only at those.
+- A way round is taken however long it is. Spring's isn't a promise, and a call or a lost bird can cost them one.
 - A bird that sets off on a leg that touches the storm has one chance in three of dying in it, before
   hunger is tried. The rules for lost birds still apply, even if they take the rest into the storm.
 - No bird strays on a storm's journey, and a rich marsh tempts them only if the legs to and from it are
@@ -187,7 +190,8 @@ leg that touches it, and the legs to and from an unplanned marsh are clear.
 
 A plan that's clear of the storm stands. Otherwise, if they know a way round, no leg of the plan touches
 the storm, and the plan is the two parts that are kept, with at most two places between them. If they
-know none, it lacks just the stops that touch the storm.
+know none, it lacks just the stops that touch the storm, and the two places that are worked out for the
+journal are the ends of the parts that a way round would have to join.
 
 "A way round" means only the kind under [Storms](#storms), so they may fly through though they remember
 some other clear way. And a clear plan doesn't promise a safe flight. If the birds that know the way

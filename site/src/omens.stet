@@ -11,9 +11,9 @@ import ./words { listed, place_names }
 // centered on their own plan, so only a call can take that clear of it.
 pub fn foretelling(storm: Storm, spring: Plan, flock: [Crane], land: Land) -> Text {
   prospect = match reroute(spring.path.reversed(), storm, flock, land).1 {
-    :round(from, [], to) => "They know a way round it, {straight(from, to, land)}."
+    :round(from, [], to) => "They know a way round it, straight {span(from, to, land)}."
     :round(_, via, _) => "They know a way round it, by {place_names(via, land)}."
-    :through => "They know no way round it."
+    :through(from, to) => "They know no way round {span(from, to, land)}."
     :clear => "The way that you've called them keeps clear of it."
   }
 
@@ -25,9 +25,9 @@ pub fn response(plan: Plan, course: [PlaceId], flock: [Crane], land: Land) -> Te
   detour = try plan.detour
   var text = "The storm has come."
   match detour.passage {
-    :round(from, [], to) => text.add(" They'll go round it, {straight(from, to, land)}.")
+    :round(from, [], to) => text.add(" They'll go round it, straight {span(from, to, land)}.")
     :round(_, via, _) => text.add(" They'll go round it by {vouched_for(via, flock, land)}.")
-    :clear | :through => if warning(plan, course, land) is none {
+    :clear | :through(_, _) => if warning(plan, course, land) is none {
       text.add(" Their course keeps clear of it.")
     }
   }
@@ -43,15 +43,17 @@ pub fn response(plan: Plan, course: [PlaceId], flock: [Crane], land: Land) -> Te
 }
 
 pub fn warning(plan: Plan, course: [PlaceId], land: Land) -> Text? {
-  hit = (try plan.storm()).legs_hit(course, land)
+  detour = try plan.detour
+  hit = detour.storm.legs_hit(course, land)
   if hit.is_empty() { return none }
-  spans = hit.map(((from, to)) => "from {land.name(from)} to {land.name(to)}")
-  "They know no way round, and will fly through the storm {listed(spans)}. "
+  :through(start, end) = detour.passage else panic("a course that was clear touches the storm")
+  spans = hit.map(((from, to)) => span(from, to, land))
+  "They know no way round {span(start, end, land)}, and will fly through the storm {listed(spans)}. "
     + "Each bird has one chance in three of dying on {if hit.size == 1 { "that leg" } else { "each of those legs" }}."
 }
 
-fn straight(from: PlaceId, to: PlaceId, land: Land) -> Text {
-  "straight from {land.name(from)} to {land.name(to)}"
+fn span(from: PlaceId, to: PlaceId, land: Land) -> Text {
+  "from {land.name(from)} to {land.name(to)}"
 }
 
 // Names the places, each with the most experienced bird that remembers it.

@@ -16,7 +16,7 @@ test "spring's journal gives the way round from north to south, or says that the
   land = storm_land()
   (northward, finns_places, prospect): (List<PlaceId>, List<PlaceId>, Text) = each(
     ([coast, c, b, a, nest], [f, e], "They know a way round it, by E and F."),
-    ([coast, c, b, a, nest], [e], "They know no way round it."),
+    ([coast, c, b, a, nest], [e], "They know no way round from A to C."),
     ([coast, f, b, e, nest], [f, e], "They know a way round it, straight from E to F."),
   )
 
@@ -54,7 +54,7 @@ test "the warning names every leg that touches the storm, and no stop that was o
   )
     == [
       "The storm has come.",
-      "They know no way round, and will fly through the storm from A to P and from P to C. Each bird has one chance in three of dying on each of those legs.",
+      "They know no way round from A to C, and will fly through the storm from A to P and from P to C. Each bird has one chance in three of dying on each of those legs.",
     ]
 }
 

@@ -150,7 +150,7 @@ test "with no way round they're warned, and the report names those that the stor
   expect plan_of(year.autumn).path == straight_through
   expect year.journal() == [
     "The storm has come. They'll skip B because of it.",
-    "They know no way round, and will fly through the storm from A to C. Each bird has one chance in three of dying on that leg.",
+    "They know no way round from A to C, and will fly through the storm from A to C. Each bird has one chance in three of dying on that leg.",
   ]
 
   expect year.journey().tally() == Tally { departed: 10, arrived: 7, settled: 0, died: 3 }

@@ -35,7 +35,9 @@ pub view Guide() {
     <p>
       <b>"Storms blow in the autumns of years 5, 7 and 9. "</b>
       "Each is foretold in spring, and reaches {storm_km.to_fixed(0)} km from its center. "
-      "The flock goes round if it can do so by one or two places that someone remembers, so use the spring to show them a marsh to one side. "
+      "A way round joins the start of the first leg that touches the storm to the end of the last. "
+      "They leave and rejoin their plan only at those places, and the journal names the two if they know no way between them. "
+      "The flock goes round if it can keep clear by at most two places that someone remembers and that aren't on the rest of the plan, so use the spring to show them a marsh to one side. "
       "Otherwise they skip the stops in the storm and fly through, and each bird has one chance in three of dying on a leg that touches it. "
       "No bird strays on that journey, and no marsh tempts them into the storm."
     </p>

@@ -121,7 +121,7 @@ test "whenever they know no way round, the journal names where one would leave a
   set_time_limit(120s)
   tab = open_tab("/")
   var in_spring = 0, unlike_the_leg_flown = 0
-  for seed in 1..=8 {
+  for seed in [1, 2, 3, 4, 5, 6, 7, 8, 12, 22] {
     var save = Save(MapNumber(seed)), game = Game(seed)
     for move in calling_moves(seed) {
       save.moves.push(move)

@@ -5,8 +5,12 @@ import ./land { Land, PlaceId, coast, legs, nest }
 import ./plan { Plan, believed_food, has_no_home_midway, round_trip_effort }
 import ./storm { Storm }
 
-// A way round leaves the usual path at `from`, and rejoins it at `to`.
-pub type Passage = clear | round(from: PlaceId, via: List<PlaceId>, to: PlaceId) | through
+// A way round leaves the usual path at `from`, and rejoins it at `to`. They fly `through` if they
+// know none between those two.
+pub type Passage =
+  | clear
+  | round(from: PlaceId, via: List<PlaceId>, to: PlaceId)
+  | through(from: PlaceId, to: PlaceId)
 
 pub data Detour { storm: Storm, usual: List<PlaceId>, passage: Passage }
 
@@ -34,6 +38,20 @@ pub fn reroute(
   claim every place in result.0 { usual.has(place) or is_remembered(flock, place) }
   claim heeds(result.0, usual, storm, flock, land)
 
+  // They're said to know no way round only between the ends of the gap, which they can't join.
+  claim if result.1 is :through(start, end) {
+    any from in 0..usual.size {
+      any to in from + 1..usual.size {
+        (usual[from], usual[to]) == (start, end)
+          and is_gap(usual, from, to, storm, land)
+          and not can_join(start, end, usual[..from + 1], usual[to..], storm, flock, land)
+      }
+    }
+  }
+
+  // Any other plan keeps clear of the storm.
+  claim result.1 is :through(_, _) or storm.misses(result.0, land)
+
   is_hit = legs(usual).map(((from, to)) => storm.touches(from, to, land))
   (some(first), some(last)) =
     (is_hit.find_where(it => it), is_hit.find_last_where(it => it)) else return (usual, :clear)
@@ -52,7 +70,7 @@ pub fn reroute(
   prove ways.is_empty()
   prove not can_join(usual[first], usual[last + 1], head, tail, storm, flock, land)
   proof has_one_gap(usual, first, last + 1, storm, land)
-  (without_stormy_stops(usual, storm, land), :through)
+  (without_stormy_stops(usual, storm, land), :through(usual[first], usual[last + 1]))
 }
 
 fn spare_places(head: [PlaceId], tail: [PlaceId], flock: [Crane], land: Land) -> List<PlaceId> {

@@ -50,8 +50,8 @@ test "the easiest way is chosen by what the most experienced witness believes" {
 }
 
 test "with no way round, they drop the stops in the storm and keep the rest" {
-  expect rerouted(due_south, [e]) == ([nest, a, c, coast], :through)
-  expect rerouted([nest, a, b, e, m, c, coast], []) == ([nest, a, e, c, coast], :through)
+  expect rerouted(due_south, [e]) == ([nest, a, c, coast], :through(a, c))
+  expect rerouted([nest, a, b, e, m, c, coast], []) == ([nest, a, e, c, coast], :through(a, c))
 }
 
 test "a leg that passes exactly 200 km from the center is no way round" {
@@ -106,7 +106,8 @@ test "on any land, they take the easiest way round that there is, or else fly th
   foods = land.places.map(place => place.food)
   ways = plain_ways(usual, usual + known, land)
   if ways.is_empty() {
-    expect passage == :through
+    hit = legs(usual).filter(((from, to)) => not is_clear([from, to], land))
+    expect passage == :through(hit[0].0, hit[hit.size - 1].1)
     expect path == usual.filter(stop => land.at(stop).distance_to(over_b.center) > 200.0)
   } else {
     expect passage is :round(_, _, _) and ways.has(path)
