@@ -118,7 +118,7 @@ These can still be lost, and the page can't tell you:
 - Moves in a tab that's still running the page that saved in `:local`, once this page has saved. Reload that tab.
 - The whole game, if the browser clears the site's data, as it does when a private window closes.
 
-If storage is full or blocked, the page says that it couldn't save, and those moves last only until it's closed.
+If storage is full or blocked, the page says that it couldn't save, and you can play on unsaved.
 
 ## The rules that it keeps
 
@@ -246,14 +246,17 @@ still be lost.
 
 What's said above about balking, and about what a hungry bird learns, is proved of the functions that fly
 one leg, `fly_or_ride` and `fly_leg`. So is that the place recorded for a hungry bird is the one that it set off
-for. That no other code puts a bird in the van or ends its trip is only tested.
+for. That no other code puts a bird in the van or ends its trip is only tested. The two places that a way round
+would have to join are proved of `reroute`, and it's only tested that the journal names those.
 
 The proofs don't say that the page can't hang or panic. Indexes and sums are checked as it runs, and
 whole games are played at random to try them.
 
 It's only tested that each button makes the right move, once for each click or double click. So is
-everything that's drawn or written on the page, and so are the forecast, the hopes, and that a map can
-be crossed. The tests in site/src/readback follow whole games, and compare the page's figures, names
+everything that's drawn or written on the page, and so are the forecast, the hopes, that a map can be
+crossed, that a flight stays in view, and that Enter and Space erase nothing.
+
+The tests in site/src/readback follow whole games, and compare the page's figures, names
 and routes with answers that they work out for themselves. They don't check the scenery or the styles.
 
 ## Choices where the brief is silent

@@ -1,5 +1,8 @@
 # Reviews
 
+Each review is of the commit that it names, and README.md says what holds today. To load one of their saves
+now, use a browser profile that hasn't played, since a later save comes before `cranes` in localStorage.
+
 ## 2027-01-08, of 8b3c3e5
 
 Two small bugs, both in what the journal tells the player. No panic or miscounted crane was found.

@@ -87,6 +87,17 @@ test "they stay in view if the window changes while they fly, and Skip can be pr
   expect not is_flying(tab)
 }
 
+test "they're in view from the very foot of the page, when the map's key is at its longest" {
+  set_time_limit(120s)
+  (width, height) = awkward_windows[each(0..awkward_windows.size)]
+  tab = open_after(8)
+  window = resize(tab, width, height)
+  expect tab.count(css(".legend li")) == 5
+  tab.scroll_by("Watch them fly south", 0.0, 5000.0)
+  tab.tap("Watch them fly south")
+  expect_in_view(tab, window)
+}
+
 test "a flight behind the ultralight is in view too, and leaves the journal where it was" {
   set_time_limit(120s)
   (width, height) = each((320, 320), (375, 553), (844, 340))

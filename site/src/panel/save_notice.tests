@@ -255,6 +255,7 @@ test "a new flock can be played when it can't be saved" {
   wait(1s)
   fly(tab, ["Hollow Fen", "Hollow Fen"])
   expect_practice(tab, 3, 17)
+  expect tab.has_text(css("body"), "couldn't be saved")
 }
 
 test "moves that couldn't be saved aren't written later over another tab's unplayable save" {
