@@ -1,5 +1,6 @@
 import test_tabs { css, open_tab, wait }
-import ./helpers { open_after, open_game }
+import ./helpers { marker, open_after, open_game, read_all }
+import ./map_17 { led_game, sorrel_flats }
 import ./rules/game { Game }
 
 with test_tabs
@@ -28,6 +29,22 @@ test "a click on a place that's out of reach says why, and the guide opens and c
   expect tab.has_text(css("dialog"), "They leave and rejoin their plan only at those places")
   tab.click("Back to the cranes")
   expect tab.count(css("dialog")) == 0
+}
+
+test "a click on the map does nothing, and says nothing, unless the journal is open" {
+  set_time_limit(120s)
+  tab = open_game(led_game)
+  saved = tab.stored(:unsent, "cranes")
+  for section in ["Atlas", "Flock"] {
+    tab.click(section)
+    tab.click(marker(sorrel_flats))
+    expect read_all(tab, ".toast") == [] and tab.stored(:unsent, "cranes") == saved
+  }
+
+  // There the first click restores it, and the second is refused.
+  tab.click("Journal")
+  for _ in 0..2 { tab.click(marker(sorrel_flats)) }
+  expect tab.has_text(css(".toast"), "Sorrel Flats is as rich as a marsh can be.")
 }
 
 test "every section fits a phone" {

@@ -2,6 +2,7 @@
 import json
 import test_tabs { BrowserTab, css, open_tab, wait }
 import ./rules/game { Move }
+import ./rules/land { PlaceId }
 import ./rules/players { moves_for }
 import ./session { MapNumber, Save }
 
@@ -22,12 +23,10 @@ pub fn fly(tab: BrowserTab, places: [Str]) {
 
 pub fn read_all(tab: BrowserTab, selector: Str) -> List<Text> { tab.texts(css(selector)) }
 
-// Three picnics at Hollow Fen and two circuits of Cinder Mill.
-pub const summer: List<Move> = [:fly_to(2), :fly_to(2), :fly_to(2), :fly_to(3), :fly_to(3)]
+// A place on the map, to click.
+pub fn marker(place: PlaceId) -> Text { css("#place-{place}") }
 
-// Opens the game of a simple player, who led the flock by Hollow Fen, Crow Oak, Bittern Fen, Moon
-// Mere, Pilgrim Oak, Lark Mere, Sorrel Flats, Copper Pools, Teal Fen, Thistle Oak, Sedge Pools and
-// Gallows Slough.
+// Opens map 17 after this many journeys, of which the first is the led game's.
 pub fn open_after(journeys: Int, tend: Bool = false) -> BrowserTab {
   open_game(moves_for(17, journeys: journeys, tend: tend))
 }

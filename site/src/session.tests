@@ -2,7 +2,8 @@
 // must never be lost.
 import json
 import test_tabs { BrowserTab, css, open_blank_tab, wait }
-import ./helpers { open_after, open_game, summer }
+import ./helpers { open_after, open_game }
+import ./map_17 { summer }
 import ./rules/players { moves_for }
 
 with test_tabs

@@ -1,7 +1,8 @@
 // A flight can't be played again, so all of it has to be in view.
 import random
 import test_tabs { BoundingBox, BrowserTab, css, role, wait }
-import ../helpers { open_after, open_game, summer }
+import ../helpers { open_after, open_game }
+import ../map_17 { summer }
 import ../rules/game { Move }
 import ../rules/players { moves_for }
 

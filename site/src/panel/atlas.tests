@@ -1,5 +1,6 @@
-import test_tabs { css }
+import test_tabs { css, wait }
 import ../helpers { open_after, open_game, read_all }
+import ../map_17 { led_game }
 import ../rules/players { careless_moves, moves_for }
 
 with test_tabs
@@ -25,6 +26,25 @@ test "each plate gives its length, and opens that journey on the map" {
   tab.click("Autumn, year 1")
   expect read_all(tab, ".comparison") == ["You led them 1,829 km, and taught them 12 stops."]
   expect tab.count(css(".route-flown")) == 0 and tab.count(css(".route-yours")) == 1
+}
+
+test "opening the atlas ends a flight, and it always opens at the latest journey" {
+  tab = open_game(led_game + [:migrate])
+  tab.click("Watch them fly south")
+  wait(1s)
+  expect tab.count(css(".trail")) == 1
+  tab.click("Atlas")
+  open_plate = ".plate[aria-pressed=true] small:not(.length)"
+  expect tab.count(css(".trail")) == 0 and read_all(tab, open_plate) == ["Autumn 2"]
+  expect read_all(tab, ".comparison")
+    == ["They flew 1,719 km, 110 km less than you, and kept 11 of your 12 stops."]
+
+  tab.click("Autumn, year 1")
+  expect read_all(tab, open_plate) == ["Autumn 1"]
+  tab.click("Journal")
+  expect read_all(tab, ".journal h2") == ["Spring, year 3"]
+  tab.click("Atlas")
+  expect read_all(tab, open_plate) == ["Autumn 2"]
 }
 
 test "a dropped stop's thread ends, and a stop that the cranes found isn't counted as yours" {

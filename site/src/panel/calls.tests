@@ -1,14 +1,13 @@
 import json
 import test_tabs { BrowserTab, css, open_tab, wait }
 import ../helpers { open_after, open_game, read_all }
+import ../map_17 { fox_bog, moon_mere }
 import ../rules/players { moves_for }
 import ../session { Save }
 
 with test_tabs
 
 const list = "Call them back to an old stop"
-const moon_mere = 4
-const fox_bog = 30
 
 // By the autumn of year 5, Ada has cut six of your stops, and means to cut Bittern Fen next.
 fn open_year_five() -> BrowserTab { open_after(8, tend: true) }
@@ -77,6 +76,32 @@ test "pointing at a call picks out its place on the map, but not the offer to re
   tab.press("enter")
   expect notices(tab) == ["You called them back to Moon Mere."]
   expect tab.count(css(".pointed")) == 0
+}
+
+test "pointing at the offer to restore a marsh picks out its place, but not the call to it" {
+  set_time_limit(120s)
+  tab = open_after(8)
+  for folded in ["Other marshes", list] { tab.press_in(folded, "enter") }
+  stops = read_all(tab, ".calls b")
+  expect stops.size == 6 and stops.has("Moon Mere")
+  tab.focus("Restore Moon Mere")
+  expect read_all(tab, ".choice.pointed b, .place.pointed text") == ["Moon Mere", "Moon Mere"]
+  expect tab.count(css(".calls .pointed")) == 0
+  tab.press("enter")
+  expect notices(tab) == ["You restored Moon Mere."] and read_all(tab, ".calls b") == stops
+}
+
+test "the focus can pick out a call while the pointer picks out an offer" {
+  set_time_limit(120s)
+  tab = open_year_five()
+  for folded in ["Other marshes", list] { tab.press_in(folded, "enter") }
+  wait(1s)
+  tab.focus("Call them back to Crow Oak")
+  tab.hover("Restore Moon Mere")
+  expect read_all(tab, ".place.pointed text") == ["Moon Mere", "Crow Oak"]
+  expect read_all(tab, ".choice.pointed b") == ["Moon Mere", "Crow Oak"]
+  tab.hover(list)
+  expect read_all(tab, ".choice.pointed b, .place.pointed text") == ["Crow Oak", "Crow Oak"]
 }
 
 // Each tab saves its move before it has heard of the other's.

@@ -55,3 +55,18 @@ test "typing a map number and pressing Enter starts a new flock there" {
   expect read_all(tab, ".journal h2") == ["Practice flight 1 of 5"]
   expect read_all(tab, ".place text") == Game(44).land.places.map(place => place.name)
 }
+
+test "the last map is 9999, and Enter starts nothing beyond it" {
+  tab = open_after(1)
+  tab.click("New flock")
+  tab.type("Map number", "10000")
+  expect tab.is_disabled("Hatch the eggs")
+  tab.press("enter")
+  expect tab.count(css("dialog")) == 1 and tab.has_text(css(".journal h2"), "Spring, year 2")
+
+  tab.type("Map number", "9999")
+  tab.press("enter")
+  tab.reload()
+  expect read_all(tab, ".journal h2") == ["Practice flight 1 of 5"]
+  expect read_all(tab, ".choice b") == ["Heron Fen", "Lantern Mill"]
+}

@@ -1,7 +1,7 @@
 import test_tabs { becomes_true, css, wait }
 import ../helpers { open_after, open_game, read_all }
-import ../rules/game { Game, Move }
-import ../rules/land { PlaceId }
+import ../map_17 { place_named }
+import ../rules/game { Move }
 import ../rules/players { moves_for }
 
 with test_tabs
@@ -76,10 +76,6 @@ test "a bird that starves while straying is named as a stray, and the atlas has 
   expect stops.has("Teal Fen") and not stops.has("Rush Bog")
 }
 
-fn on_map_83(name: Str) -> PlaceId {
-  Game(83).land.places.find_where(place => place.name == name) else panic("there's no such place")
-}
-
 test "a bird that gives up while straying is named with the strays that got there" {
   set_time_limit(120s)
   led = [
@@ -88,9 +84,9 @@ test "a bird that gives up while straying is named with the strays that got ther
     "Copper Flats", "Winter Bay",
   ]
 
-  var moves = led.map(name => Move.fly_to(on_map_83(name)))
+  var moves = led.map(name => Move.fly_to(place_named(name, 83)))
   for name in ["Pilgrim Flats", "Snipe Fen", "Pilgrim Flats", "Badger Fen", "Badger Fen"] {
-    moves.extend([:restore(on_map_83(name)), :migrate])
+    moves.extend([:restore(place_named(name, 83)), :migrate])
   }
 
   tab = open_game(moves, seed: 83)
@@ -98,6 +94,24 @@ test "a bird that gives up while straying is named with the strays that got ther
   expect read_all(tab, ".report li")[..2] == [
     "Juno gave up the journey, and stayed at Lark Mere.",
     "Strayed on the way: Iris to Fiddler's Bog, Juno toward Mallow Bog and Kit to Fiddler's Bog.",
+  ]
+}
+
+test "a stray that gives up is named with each marsh that it reached, and the one that it didn't" {
+  set_time_limit(120s)
+  led = [
+    "Copper Fen", "Copper Fen", "Copper Fen", "Bittern Mill", "Bittern Mill", "Bittern Mill",
+    "Drover's Mere", "Amber Bog", "Alder Pools", "Kettle Bog", "Lone Flats", "Fox Mill",
+    "Salt Slough", "Cinder Pools", "Elk Flats", "Heron Fen", "Winter Bay",
+  ]
+
+  tab = open_game(led.map(name => Move.fly_to(place_named(name, 114))), seed: 114)
+  tab.click("Watch them fly north")
+  wait(15s)
+  expect read_all(tab, ".roll span") == ["8 set out", "7 arrived", "1 stayed behind"]
+  expect read_all(tab, ".report li")[..2] == [
+    "Finn gave up the journey, and stayed at Rush Flats.",
+    "Strayed on the way: Cleo to Hollow Pools and Finn to Crow Slough then Rush Flats then toward Badger Mere.",
   ]
 }
 

@@ -1,5 +1,6 @@
 import test_tabs { css }
-import ../helpers { fly, open_after, open_game, read_all, summer }
+import ../helpers { fly, open_after, open_game, read_all }
+import ../map_17 { summer }
 
 with test_tabs
 

@@ -161,6 +161,17 @@ test "a save that can't be read stays until a new flock is accepted" {
   expect_practice(tab, 1, 17)
 }
 
+test "an older game doesn't stand in for a save that can't be read, and goes when that does" {
+  tab = open_with(json.encode(Save(4, [:fly_to(2)])), :local)
+  tab.store(:unsent, "cranes", "[broken", is_heard: false)
+  tab.reload()
+  expect read_all(tab, "h2") == [cannot_be_read] and tab.count(css(".chart")) == 0
+  tab.click("Raise a new flock")
+  tab.reload()
+  expect_practice(tab, 1, 17)
+  expect tab.stored_keys(:local) == []
+}
+
 test "a save from another edition stays until a new flock on the same map is accepted" {
   set_time_limit(120s)
   text = each(from_the_first_edition, from_before_storms, from_a_later_edition)
