@@ -3,7 +3,7 @@ import ./rules/land { coast, nest }
 import ./rules/migration { course }
 import ./rules/plan { Change }
 import ./rules/samples { veteran }
-import ./rules/storm_samples { a, adults, b, c, due_south, e, f, m, over_b, p, storm_land }
+import ./rules/lettered { a, b, c, due_south, e, f, flock_with_scout, lettered_land, m, over_b, p }
 
 // All that the journal says of the storm in autumn, when this is the usual way.
 fn said(usual: [PlaceId], birds: [Crane], land: Land, change: Change = :repeat) -> List<Text> {
@@ -13,7 +13,7 @@ fn said(usual: [PlaceId], birds: [Crane], land: Land, change: Change = :repeat) 
 }
 
 test "spring's journal gives the way round from north to south, or says that there's none" {
-  land = storm_land()
+  land = lettered_land()
   (northward, finns_places, prospect): (List<PlaceId>, List<PlaceId>, Text) = each(
     ([coast, c, b, a, nest], [f, e], "They know a way round it, by E and F."),
     ([coast, c, b, a, nest], [e], "They know no way round from A to C."),
@@ -21,13 +21,13 @@ test "spring's journal gives the way round from north to south, or says that the
   )
 
   for_spring = Plan { path: northward, leader: 0, change: :repeat }
-  birds = adults(8, finns_places, land)
+  birds = flock_with_scout(finns_places, land)
   expect foretelling(over_b, for_spring, birds, land)
     == "A storm will come in autumn, where the map shows it. {prospect}"
 }
 
 test "each place on the way round is given with the most experienced bird that remembers it" {
-  land = storm_land()
+  land = lettered_land()
   birds = [veteran(0, [e, f], land), veteran(1, [f, c, b], land), veteran(2, due_south, land)]
   expect said(due_south, birds, land) == [
     "The storm has come. They'll go round it by E, which Ada remembers, and F, which Bram remembers. They'll skip B because of it.",
@@ -35,7 +35,7 @@ test "each place on the way round is given with the most experienced bird that r
 }
 
 test "a way round may have no stops, and a plan may need no way round" {
-  land = storm_land()
+  land = lettered_land()
   birds = [veteran(0, [nest, e, b, f, coast], land)]
   expect said([nest, e, b, f, coast], birds, land) == [
     "The storm has come. They'll go round it, straight from E to F. They'll skip B because of it.",
@@ -45,7 +45,7 @@ test "a way round may have no stops, and a plan may need no way round" {
 }
 
 test "the warning names every leg that touches the storm, and no stop that was only thought of" {
-  land = storm_land()
+  land = lettered_land()
   expect said(
     [nest, a, p, m, c, coast],
     [veteran(0, [a, p, m, c, coast], land)],
@@ -59,7 +59,7 @@ test "the warning names every leg that touches the storm, and no stop that was o
 }
 
 test "there's no warning if a rich marsh will tempt them off the leg that touches the storm" {
-  var land = storm_land()
+  var land = lettered_land()
   for marsh in [e, f] { land.places[marsh].at.x = 310.0 }
   birds = [veteran(0, [nest, a, e, f, c, coast], land)]
   expect said([nest, e, f, coast], birds, land)[1].contains("through the storm from E to F.")

@@ -1,13 +1,11 @@
-// Calls the flock back in year 5, on the land in call_samples.tests.
+// Calls the flock back in year 5, on the land in lettered.tests.
 import ./omens
-import ./rules/call_samples {
-  a, adults, b, c, due_south, e, f, plan_of, season_after, spring, t, was_uneventful,
-}
 import ./rules/forecast { forecast }
 import ./rules/game { Game }
 import ./rules/journey { Date }
 import ./rules/land { coast, nest }
-import ./rules/storm_samples { over_b }
+import ./rules/lettered { a, b, c, due_south, e, f, flock_you_led, over_b, t }
+import ./rules/staging { autumn, plan_of, season_after, spring, was_uneventful }
 
 fn foretelling(game: Game) -> Text {
   omens.foretelling(game.storm else panic("there's no storm"), plan_of(game), game.flock, game.land)
@@ -21,7 +19,7 @@ fn response(game: Game) -> Text? {
 // The storm is centered on B, and they've just flown north by C, B and A.
 fn stormy_autumn() -> Game {
   year_four = Date { year: 4, season: :autumn }
-  season_after(year_four, due_south, adults(), it => was_uneventful(it.after([:migrate])))
+  season_after(year_four, due_south, flock_you_led(), it => was_uneventful(it.after([:migrate])))
     .after([:migrate])
 }
 

@@ -1,49 +1,21 @@
-// Plays year 5 on the land in storm_samples.tests, from the end of year 4 to the start of year 6.
+// Plays year 5 on the land in lettered.tests, from the end of year 4 to the start of year 6.
 import ./omens
-import ./rules/crane { Band, Crane, hatch }
+import ./rules/crane { Crane }
 import ./rules/forecast { forecast, offers }
 import ./rules/game { Game, staged }
 import ./rules/journey { Date, Journey, Tally }
 import ./rules/land { Land, PlaceId, coast, nest }
-import ./rules/plan { Plan }
-import ./rules/storm_samples { a, b, c, due_south, e, f, finn, g, h, m, over_b, p, storm_land }
+import ./rules/lettered {
+  a, ada, b, c, due_south, e, f, finn, flock_with_scout, g, h, lettered_land, m, over_b, p,
+}
+import ./rules/staging { plan_of, throw_dice_until }
 import ./rules/trip { Fate }
 import ./story
 
 const round_the_west: List<PlaceId> = [nest, a, e, f, c, coast]
 const straight_through: List<PlaceId> = [nest, a, c, coast]
 
-// Ada leads, having flown the usual way more often than the rest.
-fn eight_adults(
-  finn_saw: [PlaceId],
-  land: Land,
-  ada_saw: [PlaceId] = [],
-  as_ada_saw: Land = storm_land(),
-) -> List<Crane> {
-  List.filled_by(8, id => {
-    var bird = hatch(Band { id, hatch_year: 1, lifespan: 9 })
-    if id == 0 {
-      for stop in ada_saw { bird.visit(stop, as_ada_saw.food(stop)) }
-    }
-
-    if id == finn {
-      for stop in finn_saw { bird.visit(stop, land.food(stop)) }
-    }
-
-    for _ in 0..(if id == 0 { 3 } else { 2 }) {
-      for stop in due_south { bird.visit(stop, land.food(stop)) }
-    }
-
-    bird
-  })
-}
-
 data Year { spring: Game, autumn: Game, next_spring: Game }
-
-fn plan_of(game: Game) -> Plan {
-  :wild(plan) = game.stage else panic("there's no plan")
-  plan
-}
 
 fn Year.journey(self) -> Journey { @next_spring.journeys[8] }
 
@@ -66,30 +38,32 @@ fn Year.journal(self) -> List<Text> {
   )
 }
 
-// Throws the dice again and again, until no bird is lost before autumn, the plans go by A, B and C
-// with no unplanned landing, and the year turns out as it's wanted.
+// No bird is lost before autumn, the plans go by A, B and C with no unplanned landing, and the year
+// turns out as it's wanted.
 fn year_five(birds: [Crane], land: Land, is_wanted: fn(Year) -> Bool) -> Year {
-  for seed in 0..20_000 {
+  throw_dice_until(seed => {
     year_four = staged(seed, Date { year: 4, season: :autumn }, due_south, birds, land)
     expect year_four.storm is none
     spring = year_four.after([:migrate])
     autumn = spring.after([:migrate])
-    if autumn.flock.size - autumn.news.hatched.size != birds.size { continue }
+    if autumn.flock.size - autumn.news.hatched.size != birds.size { return none }
     if autumn.journeys[7].way != due_south.reversed() or plan_of(autumn).usual() != due_south {
-      continue
+      return none
     }
 
-    if autumn.journeys[6].way != due_south { continue }
+    if autumn.journeys[6].way != due_south { return none }
     year = Year { spring, autumn, next_spring: autumn.after([:migrate]) }
-    if year.journey().course == plan_of(autumn).path and is_wanted(year) { return year }
-  }
-
-  panic("that never happened")
+    if year.journey().course == plan_of(autumn).path and is_wanted(year) {
+      some(year)
+    } else {
+      none
+    }
+  })
 }
 
 fn quiet_year() -> Year {
-  land = storm_land()
-  year_five(eight_adults([e, f], land), land, year => {
+  land = lettered_land()
+  year_five(flock_with_scout([e, f], land), land, year => {
     year.losses().is_empty()
       and not year.autumn.news.hatched.is_empty()
       and year.autumn.land.food(m) == :dry
@@ -126,24 +100,22 @@ test "they go round by what Finn remembers, and the detour outlives the storm" {
 }
 
 test "the leader's word on the marshes decides the way round, though Finn knows better" {
-  var land = storm_land(), hearsay = storm_land()
+  var land = lettered_land(), hearsay = lettered_land()
   for marsh in [e, f] {
     (land.places[marsh].food, hearsay.places[marsh].food) = (:rich, :dry)
   }
 
   for marsh in [g, h] { hearsay.places[marsh].food = :rich }
-  year = year_five(
-    eight_adults([e, f], land, ada_saw: [e, f, g, h], as_ada_saw: hearsay),
-    land,
-    _ => true,
-  )
+  var birds = flock_with_scout([e, f], land)
+  for marsh in [e, f, g, h] { birds[ada].visit(marsh, hearsay.food(marsh)) }
+  year = year_five(birds, land, _ => true)
   expect plan_of(year.autumn).path == [nest, a, g, h, c, coast]
   expect year.journal()[0].contains("by G and H, which Ada remembers.")
 }
 
 test "with no way round they're warned, and the report names those that the storm took" {
-  land = storm_land()
-  year = year_five(eight_adults([e], land), land, it => {
+  land = lettered_land()
+  year = year_five(flock_with_scout([e], land), land, it => {
     it.autumn.flock.size == 10 and it.losses().map(loss => loss.1) == [:downed, :downed, :downed]
   })
 
@@ -165,8 +137,8 @@ test "if Finn is lost, the rest leave out what only Finn knew, and meet the stor
   (fate, way, left_out): (Fate, List<PlaceId>, List<Text>) =
     each((:caught, straight_through, ["E", "F"]), (:exhausted, [nest, a, e, c, coast], ["F"]))
 
-  var land = storm_land()
-  birds = eight_adults([e, f], land)
+  var land = lettered_land()
+  birds = flock_with_scout([e, f], land)
   land.places[a].food = :dry
 
   // An adult can't be hungry before E unless the homes are further off.
@@ -198,7 +170,7 @@ test "a marsh in the storm can be restored but not landed at, and one that's cle
 
 test "a kilometer decides whether E and F are a way round" {
   (east, path) = each((300.0, straight_through), (299.0, round_the_west))
-  var land = storm_land()
+  var land = lettered_land()
   for marsh in [e, f] { land.places[marsh].at.x = east }
-  expect plan_of(year_five(eight_adults([e, f], land), land, _ => true).autumn).path == path
+  expect plan_of(year_five(flock_with_scout([e, f], land), land, _ => true).autumn).path == path
 }

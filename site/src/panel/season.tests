@@ -4,7 +4,7 @@ import ../rules/detour { heed }
 import ../rules/land { PlaceId, coast, nest }
 import ../rules/plan { Change }
 import ../rules/players { moves_for }
-import ../rules/storm_samples { a, adults, b, c, e, f, g, m, over_b, storm_land }
+import ../rules/lettered { a, b, c, e, f, flock_with_scout, g, lettered_land, m, over_b }
 
 with test_tabs
 
@@ -147,7 +147,7 @@ test "the leader isn't said to gain a stop that the storm rules out, or lose one
     ([nest, a, m, b, c, coast], :call(m, 1), "go back to M, but the storm is in the way"),
   )
 
-  land = storm_land()
-  plan = heed(over_b, Plan { path: usual, leader: 0, change }, adults(8, [e, f], land), land)
+  land = lettered_land()
+  plan = heed(over_b, Plan { path: usual, leader: 0, change }, flock_with_scout([e, f], land), land)
   expect intent(plan, land) == "Ada leads, and means to {aim}."
 }

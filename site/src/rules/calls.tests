@@ -1,14 +1,12 @@
-// Calls the flock back to old stops, on the land in call_samples.tests.
-import ./call_samples {
-  a, adults, autumn, b, c, call_land, due_south, e, f, m, plan_of, season_after, spring, t,
-  was_uneventful,
-}
+// Calls the flock back to old stops, on the land in lettered.tests.
 import ./forecast { Shortfall, forecast }
 import ./game { Game, Help, Move, take_back }
 import ./journey { Date }
 import ./land { PlaceId, coast, nest }
+import ./lettered { a, b, c, due_south, e, f, flock_you_led, m, t, tended_land }
 import ./players { moves_for }
 import ./samples { veteran }
+import ./staging { autumn, plan_of, season_after, spring, was_uneventful }
 import ./tradition { inherited }
 
 test "the stops that they've cut are offered in the order that you flew them, and only one is called" {
@@ -21,9 +19,12 @@ test "the stops that they've cut are offered in the order that you flew them, an
 }
 
 test "a call shows the stop to their chicks, and lasts for one journey" {
-  game = season_after(Date { year: 3, season: :spring }, due_south.reversed(), adults(), it => {
-    was_uneventful(it.after([:call(e), :migrate]))
-  })
+  game = season_after(
+    Date { year: 3, season: :spring },
+    due_south.reversed(),
+    flock_you_led(),
+    it => { was_uneventful(it.after([:call(e), :migrate])) },
+  )
 
   next = game.after([:call(e), :migrate])
   flown = next.journeys[4]
@@ -88,7 +89,7 @@ test "Undo takes back what two tabs did at once this season, and nothing from an
 }
 
 test "they can be called to a stop that any one of them remembers, but not to one that none does" {
-  birds = [veteran(0, due_south, call_land()), veteran(1, [f], call_land())]
+  birds = [veteran(0, due_south, tended_land()), veteran(1, [f], tended_land())]
   var game = autumn(birds: birds)
   expect game.calls() == [f] and not game.play(:call(e)) and not game.play(:call(t))
   expect game.play(:call(f)) and plan_of(game).leader == 0

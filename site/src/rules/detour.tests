@@ -2,13 +2,13 @@ import random
 import ./geometry { Point }
 import ./land { Food, coast, nest }
 import ./samples { veteran }
-import ./storm_samples { a, b, c, due_south, e, f, g, h, m, over_b, p, storm_land }
+import ./lettered { a, b, c, due_south, e, f, g, h, lettered_land, m, over_b, p }
 
 // The leader knows the usual way, and a second bird knows these places.
 fn rerouted(
   usual: [PlaceId],
   known: [PlaceId],
-  land: Land = storm_land(),
+  land: Land = lettered_land(),
 ) -> (List<PlaceId>, Passage) {
   reroute(usual, over_b, [veteran(0, usual, land), veteran(1, known, land)], land)
 }
@@ -23,7 +23,7 @@ test "they go round by places that any one bird remembers" {
 }
 
 test "a way round may need just one place, or none" {
-  var land = storm_land()
+  var land = lettered_land()
   land.places[p].at.x = 100.0
   expect rerouted(due_south, [p], land: land) == ([nest, a, p, c, coast], :round(a, [p], c))
   expect rerouted([nest, e, m, f, coast], []) == ([nest, e, f, coast], :round(e, [], f))
@@ -36,7 +36,7 @@ test "a clear stop between two legs that touch is given up, unless it's part of 
 }
 
 test "the easiest way is chosen by what the most experienced witness believes" {
-  var (hearsay, land) = (storm_land(), storm_land())
+  var (hearsay, land) = (lettered_land(), lettered_land())
   for marsh in [e, f] {
     (hearsay.places[marsh].food, land.places[marsh].food) = (:dry, :rich)
   }
@@ -55,7 +55,7 @@ test "with no way round, they drop the stops in the storm and keep the rest" {
 }
 
 test "a leg that passes exactly 200 km from the center is no way round" {
-  var land = storm_land()
+  var land = lettered_land()
   for marsh in [e, f] { land.places[marsh].at.x = 300.0 }
   expect rerouted(due_south, [e, f], land: land).0 == [nest, a, c, coast]
   for marsh in [e, f] { land.places[marsh].at.x = 299.0 }
@@ -63,7 +63,7 @@ test "a leg that passes exactly 200 km from the center is no way round" {
 }
 
 test "three places are too many for a way round" {
-  var land = storm_land()
+  var land = lettered_land()
   for marsh in [e, f] { land.places[marsh].at.x = 320.0 }
   expect over_b.legs_hit([nest, a, e, p, f, c, coast], land) == []
   expect rerouted(due_south, [e, p, f], land: land).0 == [nest, a, c, coast]
@@ -89,7 +89,7 @@ fn plain_ways(usual: [PlaceId], known: [PlaceId], land: Land) -> List<List<Place
 }
 
 test "on any land, they take the easiest way round that there is, or else fly through" (seed: u32) {
-  var land = storm_land(), rng = random.new(seed)
+  var land = lettered_land(), rng = random.new(seed)
   for marsh in land.marshes() {
     land.places[marsh].at = Point { x: 100.0 + 800.0 * rng.float(), y: 100.0 + 800.0 * rng.float() }
     land.places[marsh].food = Food.all[rng.below(4)]

@@ -1,7 +1,7 @@
 import ./detour { heed }
 import ./land { coast, nest }
 import ./samples { fen, pan, pond, small_land, veteran }
-import ./storm_samples { a, adults, c, due_south, e, f, m, over_b, p, storm_land }
+import ./lettered { a, c, due_south, e, f, flock_with_scout, lettered_land, m, over_b, p }
 
 test "the marsh that would end the flock's hunger is offered first" {
   var land = small_land()
@@ -21,9 +21,9 @@ test "the marsh that would end the flock's hunger is offered first" {
 
 // Each bird leaves A with 400 km in it, flies 242 to E, finds nothing, and has 300 to go to F.
 test "the forecast and the offers follow the way round, and a marsh in the storm comes last" {
-  var land = storm_land()
+  var land = lettered_land()
   land.places[e].food = :dry
-  birds = adults(8, [e, f], land)
+  birds = flock_with_scout([e, f], land)
   plan = heed(over_b, Plan { path: due_south, leader: 0, change: :repeat }, birds, land)
   expect forecast(plan, birds, land).course == [nest, a, e, f, c, coast]
   expect forecast(plan, birds, land).shortfalls

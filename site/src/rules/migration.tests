@@ -4,7 +4,7 @@ import ./geometry { Point }
 import ./journey { Tally }
 import ./land { Food, coast, nest }
 import ./samples { fen, long_way, mill, oak, pan, pond, small_land, veteran }
-import ./storm_samples { a, adults, b, c, due_south, e, f, m, over_b, p, storm_land }
+import ./lettered { a, b, c, due_south, e, f, flock_with_scout, lettered_land, m, over_b, p }
 import ./trip { Fate }
 
 const by_the_marshes = Plan { path: [nest, pond, fen, coast], leader: 0, change: :repeat }
@@ -218,8 +218,8 @@ fn in_the_storm(birds: [Crane], land: Land, year: Int = 5) -> Journey {
 
 // From A to C is 500 km, and these birds have 400 in them, so hunger stops one in eight.
 test "a storm takes one in three of those that fly through it, and hunger is tried on the rest" {
-  land = storm_land()
-  trips = in_the_storm(adults(6000, [], land), land).trips
+  land = lettered_land()
+  trips = in_the_storm(flock_with_scout([], land, count: 6000), land).trips
   downed = trips.filter(trip => trip.fate == :downed)
   expect 1900 < downed.size < 2100
   expect 440 < trips.count(trip => trip.fate is :settled | :exhausted) < 560
@@ -227,29 +227,34 @@ test "a storm takes one in three of those that fly through it, and hunger is tri
 }
 
 test "a bird that dies in the storm learns nothing of where it was going" {
-  land = storm_land()
+  land = lettered_land()
   birds = List.filled_by(30, id => veteran(id, if id < 10 { due_south } else { [] }, land))
   chicks = in_the_storm(birds, land).trips[10..].filter(trip => trip.fate == :downed)
   expect not chicks.is_empty() and chicks.all(trip => trip.crane.memory.keys() == [nest, a])
 }
 
 test "on a way round, the storm harms none, and no chick strays" {
-  var land = storm_land()
+  var land = lettered_land()
   for marsh in [e, f] { land.places[marsh].food = :rich }
-  journey = in_the_storm(adults(300, [e, f], land), land, year: 1)
+  journey = in_the_storm(flock_with_scout([e, f], land, count: 300), land, year: 1)
   expect journey.tally().arrived == 300
   expect journey.trips.all(trip => trip.crane.route == [nest, a, e, f, c, coast])
 
   // In fair weather, some would.
   var rng = random.new(1)
   fair = Plan { ..straight, path: journey.course }
-  expect migrate(adults(300, [e, f], land), fair, land, journey.date, edit rng).trips
-    .any(trip => trip.crane.route != journey.course)
+  expect migrate(
+    flock_with_scout([e, f], land, count: 300),
+    fair,
+    land,
+    journey.date,
+    edit rng,
+  ).trips.any(trip => trip.crane.route != journey.course)
 }
 
 test "a rich marsh tempts them only if the legs to and from it are both clear" {
-  var land = storm_land()
-  birds = adults(8, [e, f], land)
+  var land = lettered_land()
+  birds = flock_with_scout([e, f], land)
   plan = heed(over_b, Plan { ..straight, path: due_south }, birds, land)
   land.places[m].food = :rich
   expect course(Plan { ..plan, detour: none }, birds, land).has(m)

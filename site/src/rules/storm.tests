@@ -1,7 +1,7 @@
-import ./storm_samples { a, b, c, due_south, e, f, g, h, m, over_b, p, storm_land }
+import ./lettered { a, b, c, due_south, e, f, g, h, lettered_land, m, over_b, p, t }
 
 test "a storm is centered where spring's plan first reaches the line midway between the homes" {
-  land = storm_land()
+  land = lettered_land()
   expect foretell(due_south.reversed(), land) == over_b
   expect foretell([coast, nest], land) == over_b
 
@@ -13,8 +13,8 @@ test "a storm is centered where spring's plan first reaches the line midway betw
 }
 
 test "a place touches the storm at exactly 200 km, and not beyond" {
-  var land = storm_land()
-  expect land.ids().filter(id => over_b.covers(id, land)) == [b, m]
+  var land = lettered_land()
+  expect land.ids().filter(id => over_b.covers(id, land)) == [b, m, t]
   land.places[e].at = Point { x: 380.0, y: 340.0 }
   expect over_b.covers(e, land) and over_b.touches(nest, e, land) and over_b.touches(e, nest, land)
   land.places[e].at.y = 339.9
@@ -22,7 +22,7 @@ test "a place touches the storm at exactly 200 km, and not beyond" {
 }
 
 test "a leg touches the storm if any part of it does, but not if it stops short" {
-  land = storm_land()
+  land = lettered_land()
   expect over_b.legs_hit([nest, a, e, f, c, coast], land) == []
   expect over_b.legs_hit([nest, a, e, c, coast], land) == [(e, c)]
   expect over_b.legs_hit(due_south, land) == [(a, b), (b, c)]
@@ -30,7 +30,7 @@ test "a leg touches the storm if any part of it does, but not if it stops short"
 
 // The point (380, 340) is 200 km from the center, and each of these legs is the tangent there.
 test "a slanting leg that just grazes the storm touches it, whichever way it's flown" {
-  var land = storm_land()
+  var land = lettered_land()
   (before, after) = (F64(each(1..20)), F64(each(1..20)))
   land.places[e].at = Point { x: 380.0 + 4.0 * before, y: 340.0 - 3.0 * before }
   land.places[f].at = Point { x: 380.0 - 4.0 * after, y: 340.0 + 3.0 * after }
