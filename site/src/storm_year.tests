@@ -10,7 +10,7 @@ import ./rules/lettered {
 }
 import ./rules/staging { plan_of, throw_dice_until }
 import ./rules/trip { Fate }
-import ./story
+import ./story { latest_report }
 
 const round_the_west: List<PlaceId> = [nest, a, e, f, c, coast]
 const straight_through: List<PlaceId> = [nest, a, c, coast]
@@ -23,11 +23,6 @@ fn Year.losses(self) -> List<(Size, Fate, PlaceId)> {
   @journey().trips
     .filter(trip => trip.fate != :arrived)
     .map(trip => (trip.crane.band.id, trip.fate, trip.last_stop()))
-}
-
-fn Year.report(self) -> List<Text> {
-  (journey, land) = (@journey(), @autumn.land)
-  story.losses(journey, land) + story.forgotten(journey, land) + story.wanderings(journey, land)
 }
 
 fn Year.journal(self) -> List<Text> {
@@ -90,7 +85,7 @@ test "they go round by what Finn remembers, and the detour outlives the storm" {
   ]
   expect year.journey().plan?.storm() == over_b and year.journey().track() == round_the_west
   expect year.autumn.land.length(year.journey().track()) == 1084
-  expect year.report() == []
+  expect latest_report(year.next_spring) == []
   expect year.next_spring.flock[8..].all(chick => chick.memory.keys() == round_the_west)
 
   next = plan_of(year.next_spring)
@@ -128,7 +123,7 @@ test "with no way round they're warned, and the report names those that the stor
   expect year.journey().tally() == Tally { departed: 10, arrived: 7, settled: 0, died: 3 }
   dead = year.journey().trips.filter(trip => trip.fate != :arrived).map(trip => trip.crane)
   expect dead.all(bird => bird.route == [nest, a])
-  expect year.report() == [
+  expect latest_report(year.next_spring) == [
     "{dead[0].name()}, {dead[1].name()} and {dead[2].name()} died in the storm after leaving A.",
   ]
 }
