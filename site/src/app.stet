@@ -10,6 +10,7 @@ import ./panel/journal { Journal }
 import ./panel/new_flock { NewFlock }
 import ./panel/roster { Roster }
 import ./panel/save_notice { SaveNotice }
+import ./playback
 import ./rules/game { Game, last_autumn }
 import ./session
 
@@ -18,7 +19,7 @@ view Page() {
 }
 
 view Desk() {
-  <main class="desk light" class.watching={session.airborne is not none}>
+  <main class="desk light" class.watching={playback.airborne is not none}>
     <Chart game={session.current}/>
     <div class="notebook">
       <Masthead game={session.current}/>

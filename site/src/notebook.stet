@@ -1,4 +1,5 @@
 // Which page of the notebook is open, and what's picked out on it. The map follows along.
+import ./playback
 import ./rules/crane { Crane }
 import ./rules/flock { leader }
 import ./rules/storm { Storm }
@@ -32,7 +33,7 @@ pub live storm: Storm? = if @section == :atlas {
 }
 
 pub fn turn_to(next: Section) {
-  session.skip_flight()
+  playback.skip()
   @section = next
   @picked_journey = none
   @picked_bird = none

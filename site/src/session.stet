@@ -1,7 +1,9 @@
 // The game in progress, which is kept in the browser as a seed and a list of moves.
 import json { Json }
 import storage
-import ./map/flight { Flight, flight_of }
+import ./map/flight { flight_of }
+import ./playback
+import ./pointer
 import ./rules/forecast { Offer }
 import ./rules/game { Game, Help, Move, edition, take_back }
 import ./rules/land { PlaceId }
@@ -42,7 +44,7 @@ live save = storage.slot(
   @older_save.value,
   from_text: read_save,
   area: :unsent,
-  on.outside_change: skip_flight(),
+  on.outside_change: playback.skip(),
 )
 
 // Why what's stored can't be played. While there's a reason, only `accept_new_flock` writes to it.
@@ -78,14 +80,8 @@ pub live opening = Game(@seed)
 
 live latest = @opening.after(@save.value.moves)
 
-// A move is saved at once, but the page shows the game as it was until the birds have landed.
-data Playback { earlier: Game, flight: Flight }
-
-var playback: Playback? = none
-pub var progress = 0.0
-
-pub live current: Game = @playback?.earlier else @latest
-pub live airborne: Flight? = @playback?.flight
+// The game that the page shows, which waits for the birds to land.
+pub live current: Game = playback.earlier else @latest
 
 pub live offers: List<Offer> = match @current.stage {
   :wild(plan) if not @current.restorations.has(@current.date) =>
@@ -99,16 +95,6 @@ pub live choices: List<PlaceId> = match @current.stage {
   :leading(escort) => escort.choices(@current.land)
   else => @offers.map(offer => offer.place)
 }
-
-// The choice that's under the pointer or has the focus, which the map picks out.
-pub var pointed: PlaceId? = none
-
-pub fn point_at(place: PlaceId?) { @pointed = place }
-
-// A marsh can be offered both for a call and to restore, so a call is pointed at apart.
-pub var pointed_call: PlaceId? = none
-
-pub fn point_at_call(stop: PlaceId?) { @pointed_call = stop }
 
 pub fn choose(place: PlaceId) {
   if not @choices.has(place) { return }
@@ -124,7 +110,7 @@ pub fn undo(help: Help) {
 }
 
 pub fn start_over(map: MapNumber) {
-  skip_flight()
+  playback.skip()
   if may_save() { @save.set(Save(map)) }
 }
 
@@ -141,52 +127,11 @@ pub fn accept_new_flock(offered_for: Trouble) {
 }
 
 fn play(move: Move) {
-  if @playback is not none or settle.running or not may_save() { return }
+  if playback.is_busy() or not may_save() { return }
   earlier = copy @latest
-  @pointed = none
-  @pointed_call = none
+  pointer.clear()
   @save.change(it => it.moves.push(move))
 
   flight = flight_of(move, earlier, @latest) else return
-  if Window.matches_media("(prefers-reduced-motion: reduce)") {
-    settle()
-  } else {
-    show(Playback { earlier, flight })
-  }
-}
-
-// With no flight to watch, the second half of a double click would make the next move too.
-action settle() {
-  restart if running
-
-  await sleep(500ms)
-}
-
-action show(shown: Playback) {
-  restart if running
-
-  @playback = shown
-  @progress = 0.0
-  var last_frame = await Window.next_frame()
-  while @progress < shown.flight.end() {
-    now = await Window.next_frame()
-
-    // A hidden tab gets no frames, so a long gap counts as a short one.
-    seconds = min(now - last_frame, 250.0) / 1000.0
-    @progress += seconds * shown.flight.legs_per_second(@progress, shown.earlier.land)
-    last_frame = now
-  }
-
-  touch_down()
-}
-
-pub fn skip_flight() {
-  show.stop()
-  touch_down()
-}
-
-fn touch_down() {
-  @playback = none
-  @pointed = none
-  @pointed_call = none
+  playback.start(flight, earlier)
 }

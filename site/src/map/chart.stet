@@ -2,6 +2,8 @@
 import extra/zoomable { Zoom, Zoomable }
 import widgets/toasts
 import ../notebook
+import ../playback
+import ../pointer
 import ../refusals { refusal }
 import ../rules/crane { Crane }
 import ../rules/flock { is_remembered }
@@ -18,7 +20,7 @@ import ./scenery { Scenery }
 import ./sky { Sky }
 import ./symbols { Symbol }
 
-live takes_clicks = notebook.section == :journal and session.airborne is none
+live takes_clicks = notebook.section == :journal and playback.airborne is none
 
 // The route that the map is about just now.
 live route: List<PlaceId> = match (notebook.section, session.current.stage) {
@@ -112,12 +114,14 @@ view Marker(id: PlaceId, place: Place, is_unknown: Bool = false) {
     class.unknown={is_unknown}
     class.choosable={@is_choice}
     class.open={@is_choice and not @is_out_of_the_way}
-    class.pointed={(@is_choice and session.pointed == id) or session.pointed_call == id}
+    class.pointed={
+      (@is_choice and pointer.place_to(:choose) == id) or pointer.place_to(:call) == id
+    }
     transform={moved_to(place.at)}
     data-tip="{place.name}: {describe(place)}{if is_unknown { ", unknown to the flock" } else { "" }}"
     on.click={pick()}
-    on.pointerenter={if @is_choice { session.point_at(id) }}
-    on.pointerleave={session.point_at(none)}
+    on.pointerenter={if @is_choice { pointer.point_at(id, :choose) }}
+    on.pointerleave={pointer.leave(:choose)}
   >
     <circle class="halo" cy="-6" r="29"/>
     <Symbol kind={place.kind} food={place.food}/>

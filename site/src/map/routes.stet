@@ -1,10 +1,10 @@
 // The lines that are drawn over the map.
+import ../pointer
 import ../rules/forecast { Forecast, forecast }
 import ../rules/game { Game }
 import ../rules/land { Land, PlaceId, nest }
 import ../rules/migration { sight_km }
 import ../rules/storm { Storm, storm_km }
-import ../session
 import ./paths { moved_to, through, xy }
 
 pub type Ink = yours | proposed | faded | expected | flown | worn
@@ -75,5 +75,7 @@ view Expected(outlook: Forecast, land: Land) {
 
 view Reach(from: PlaceId, range: Int, land: Land) {
   <circle class="reach" transform={moved_to(land.at(from))} r={range}/>
-  if session.pointed is some(to) { <Route path={[from, to]} land={land} ink={:proposed}/> }
+  if pointer.place_to(:choose) is some(to) {
+    <Route path={[from, to]} land={land} ink={:proposed}/>
+  }
 }

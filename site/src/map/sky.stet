@@ -1,13 +1,13 @@
 // Everything that moves over the map. It's a layer of its own, so the ground isn't repainted.
+import ../playback
 import ../rules/game { Game }
 import ../rules/land { Land, nest }
-import ../session
 import ./flight { Flight, Flyer, Pose, leg_at, pose }
 import ./paths { moved_to, through, xy }
 
 pub view Sky(game: Game) {
   <svg class="sky" viewBox="0 0 1000 1000" aria-hidden="true">
-    if session.airborne is some(flight) {
+    if playback.airborne is some(flight) {
       <Formation flight={flight} land={game.land}/>
     } else {
       <Circling game={game}/>
@@ -20,8 +20,8 @@ fn placed(at: Pose) -> Text {
 }
 
 view Formation(flight: Flight, land: Land) {
-  live front = pose(flight.course, session.progress, land)
-  live leg = leg_at(session.progress, flight.course)
+  live front = pose(flight.course, playback.progress, land)
+  live leg = leg_at(playback.progress, flight.course)
 
   <polyline
     class="trail"
@@ -40,9 +40,9 @@ view Formation(flight: Flight, land: Land) {
 view Follower(flyer: Flyer, slot: Size, land: Land) {
   live last = flyer.stops.size - 1
 
-  if flyer.fate == :arrived or session.progress < F64(@last) {
+  if flyer.fate == :arrived or playback.progress < F64(@last) {
     <g
-      transform={placed(pose(flyer.stops, session.progress, land).in_formation(slot).on_the_map())}
+      transform={placed(pose(flyer.stops, playback.progress, land).in_formation(slot).on_the_map())}
     >
       <Bird id={flyer.id} is_chick={flyer.is_chick}/>
     </g>

@@ -1,5 +1,6 @@
 // The places that can be picked from the journal.
 import ../map/symbols { InlineSymbol }
+import ../pointer
 import ../rules/land { Place, PlaceId }
 import ../session
 import ../words { describe }
@@ -10,14 +11,14 @@ pub view Choice(id: PlaceId, verb: Str, children: view()) {
 
   <button
     class="plain choice"
-    class.pointed={session.pointed == id}
+    class.pointed={pointer.place_to(:choose) == id}
     aria-label="{verb} {@place.name}"
     aria-describedby="effect-{id}"
     on.click={session.choose(id)}
-    on.pointerenter={session.point_at(id)}
-    on.pointerleave={session.point_at(none)}
-    on.focus={session.point_at(id)}
-    on.blur={session.point_at(none)}
+    on.pointerenter={pointer.point_at(id, :choose)}
+    on.pointerleave={pointer.leave(:choose)}
+    on.focus={pointer.point_at(id, :choose)}
+    on.blur={pointer.leave(:choose)}
   >
     <Label place={@place}/>
     <span class="effect" id="effect-{id}">children()</span>
@@ -30,13 +31,13 @@ pub view Call(id: PlaceId) {
 
   <button
     class="plain choice"
-    class.pointed={session.pointed_call == id}
+    class.pointed={pointer.place_to(:call) == id}
     aria-label="Call them back to {@place.name}"
     on.click={session.call(id)}
-    on.pointerenter={session.point_at_call(id)}
-    on.pointerleave={session.point_at_call(none)}
-    on.focus={session.point_at_call(id)}
-    on.blur={session.point_at_call(none)}
+    on.pointerenter={pointer.point_at(id, :call)}
+    on.pointerleave={pointer.leave(:call)}
+    on.focus={pointer.point_at(id, :call)}
+    on.blur={pointer.leave(:call)}
   >
     <Label place={@place}/>
   </button>

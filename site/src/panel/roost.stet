@@ -1,8 +1,8 @@
 // A picture of the whole flock, standing in the shallows. There's one figure for each living bird.
+import ../playback
 import ../rules/crane { Crane }
 import ../rules/game { Game }
 import ../rules/land { coast }
-import ../session
 
 const birds_in_a_row = 10
 
@@ -12,7 +12,7 @@ pub view Roost(game: Game) {
   <svg
     class="roost"
     class.bay={game.whereabouts() == coast}
-    class.away={session.airborne is not none}
+    class.away={playback.airborne is not none}
     viewBox="0 0 520 116"
     role="img"
     aria-label="{@birds.size.with_noun("crane", "cranes")} standing in a marsh"

@@ -1,6 +1,7 @@
 // The journal's page for a season in which the cranes will travel alone.
 import icons { Icon }
 import ../omens
+import ../playback
 import ../rules/crane { name_of }
 import ../rules/flock { leader, sharpest_dispute }
 import ../rules/forecast { Offer, forecast }
@@ -47,12 +48,12 @@ pub view SeasonAhead(game: Game, plan: Plan) {
   <Restoration game={game}/>
   <Calls game={game} plan={plan} key={game.date}/>
   <footer class="launch">
-    <button class="primary" disabled={session.airborne is not none} on.click={session.migrate()}>
+    <button class="primary" disabled={playback.airborne is not none} on.click={session.migrate()}>
       <Icon name={icons.bird}/>
       "Watch them fly {game.date.season.heading}"
     </button>
-    if session.airborne is not none {
-      <button autofocus on.click={session.skip_flight()}>"Skip"</button>
+    if playback.airborne is not none {
+      <button autofocus on.click={playback.skip()}>"Skip"</button>
     } else {
       // This keeps Skip's place, so that a late click on it doesn't start the next journey.
       <button disabled>"Skip"</button>
@@ -99,11 +100,11 @@ view Restoration(game: Game) {
   if game.restorations.get(game.date) is some(marsh) {
     <p class="alert success restored">
       <span>"You restored {game.land.name(marsh)}."</span>
-      if session.airborne is none {
+      if playback.airborne is none {
         <button class="small" on.click={session.undo(:restoration)}>"Undo"</button>
       }
     </p>
-  } else if session.airborne is none {
+  } else if playback.airborne is none {
     <h3>"Restore one marsh, here or on the map"</h3>
     <Offers offers={session.offers[..@shown]} game={game}/>
     <details>
@@ -147,13 +148,13 @@ view Calls(game: Game, plan: Plan) {
   if plan.change.called() is some(stop) {
     <p class="alert success called">
       <span>"You called them back to {game.land.name(stop)}."</span>
-      if session.airborne is none {
+      if playback.airborne is none {
         <button class="small" aria-label="Undo the call" on.click={session.undo(:call)}>
           "Undo"
         </button>
       }
     </p>
-  } else if session.airborne is none and not @stops.is_empty() {
+  } else if playback.airborne is none and not @stops.is_empty() {
     <details class="calls">
       <summary>"Call them back to an old stop"</summary>
       <div class="choices">
