@@ -12,10 +12,11 @@ import ./panel/roster { Roster }
 import ./panel/save_notice { SaveNotice }
 import ./playback
 import ./rules/game { Game, last_autumn }
+import ./saves
 import ./session
 
 view Page() {
-  if session.trouble is some(trouble) { <SaveNotice trouble={trouble}/> } else { <Desk/> }
+  if saves.trouble is some(trouble) { <SaveNotice trouble={trouble}/> } else { <Desk/> }
 }
 
 view Desk() {

@@ -4,7 +4,7 @@ import test_tabs { BrowserTab, css, open_tab, wait }
 import ./rules/game { Move }
 import ./rules/land { PlaceId }
 import ./rules/players { moves_for }
-import ./session { MapNumber, Save }
+import ./saves { MapNumber, Save }
 
 pub fn open_game(moves: [Move], seed: MapNumber = 17) -> BrowserTab {
   tab = open_tab("/")

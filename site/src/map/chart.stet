@@ -10,6 +10,7 @@ import ../rules/flock { is_remembered }
 import ../rules/forecast { forecast }
 import ../rules/game { Game }
 import ../rules/land { Place, PlaceId, coast, nest }
+import ../saves
 import ../session
 import ../words { describe }
 import ./labels { Labels, labels }
@@ -32,7 +33,7 @@ live route: List<PlaceId> = match (notebook.section, session.current.stage) {
   (_, :over) => session.current.journeys.last()?.track() else []
 }
 
-live names: Labels = labels(@route, session.opening.land)
+live names: Labels = labels(@route, saves.opening.land)
 
 pub view Chart(game: Game) {
   var zoom = Zoom()
@@ -41,7 +42,7 @@ pub view Chart(game: Game) {
     <Zoomable label="The flyway" most={3.0} zoom={edit @zoom}>
       <div class="layers" class.distant={@zoom.scale < 2.0}>
         <svg viewBox="0 0 1000 1000" role="img" aria-label="A map of the flyway">
-          <Scenery land={session.opening.land} seed={game.seed} season={game.date.season}/>
+          <Scenery land={saves.opening.land} seed={game.seed} season={game.date.season}/>
           if notebook.section == :flock and notebook.bird is some(bird) {
             <Recollection bird={bird} game={game}/>
           } else {
@@ -90,7 +91,7 @@ view LargeName(id: PlaceId) {
   middle = @names.large.get(id) else return
 
   <text class="large-name" class.home={id == nest or id == coast} transform={moved_to(middle)}>
-    {session.opening.land.name(id)}
+    {saves.opening.land.name(id)}
   </text>
 }
 
@@ -110,7 +111,7 @@ view Marker(id: PlaceId, place: Place, is_unknown: Bool = false) {
     class="place"
     role="presentation"
     class.home={place.kind == :home}
-    class.stormy={notebook.storm is some(storm) and storm.covers(id, session.opening.land)}
+    class.stormy={notebook.storm is some(storm) and storm.covers(id, saves.opening.land)}
     class.unknown={is_unknown}
     class.choosable={@is_choice}
     class.open={@is_choice and not @is_out_of_the_way}

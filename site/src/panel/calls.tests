@@ -3,7 +3,7 @@ import test_tabs { BrowserTab, css, open_tab, wait }
 import ../helpers { open_after, open_game, read_all }
 import ../map_17 { fox_bog, moon_mere }
 import ../rules/players { moves_for }
-import ../session { Save }
+import ../saves { Save }
 
 with test_tabs
 

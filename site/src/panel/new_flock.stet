@@ -1,13 +1,14 @@
 // Asks before starting over, and lets the player choose a map.
 import widgets/dialog
 import ../notebook
-import ../session { MapNumber }
+import ../saves { MapNumber }
+import ../session
 
 pub view NewFlock() {
   var seed: MapNumber? = MapNumber.of(1 + Random.below(9999))
 
   fn start() {
-    session.start_over(@seed else return)
+    saves.start_over(@seed else return)
     notebook.turn_to(:journal)
     notebook.close()
   }

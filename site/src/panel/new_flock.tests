@@ -5,7 +5,7 @@ import test_tabs { css, wait }
 import ../helpers { open_after, open_game, read_all }
 import ../rules/game { Game }
 import ../rules/players { moves_for }
-import ../session { Save }
+import ../saves { Save }
 
 with test_tabs
 

@@ -1,10 +1,10 @@
 // Stands in for the game while what's saved can't be played.
 import ../notebook
-import ../session { Trouble }
+import ../saves { Trouble }
 
 pub view SaveNotice(trouble: Trouble) {
   fn accept() {
-    session.accept_new_flock(trouble)
+    saves.accept_new_flock(trouble)
     notebook.turn_to(:journal)
     notebook.close()
   }

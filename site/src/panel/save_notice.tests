@@ -3,7 +3,7 @@ import test_tabs { BrowserTab, TabStorageArea, css, open_tab, wait }
 import ../helpers { fly, open_after, open_game, read_all }
 import ../rules/game { Game, Move }
 import ../rules/players { moves_for }
-import ../session { Save }
+import ../saves { Save }
 
 with test_tabs
 

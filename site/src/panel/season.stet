@@ -8,6 +8,7 @@ import ../rules/forecast { Offer, forecast }
 import ../rules/game { Game }
 import ../rules/land { Land }
 import ../rules/plan { Plan }
+import ../saves
 import ../session
 import ../words { km, place_names }
 import ./choice { Call, Choice }
@@ -101,7 +102,7 @@ view Restoration(game: Game) {
     <p class="alert success restored">
       <span>"You restored {game.land.name(marsh)}."</span>
       if playback.airborne is none {
-        <button class="small" on.click={session.undo(:restoration)}>"Undo"</button>
+        <button class="small" on.click={saves.undo(:restoration)}>"Undo"</button>
       }
     </p>
   } else if playback.airborne is none {
@@ -149,7 +150,7 @@ view Calls(game: Game, plan: Plan) {
     <p class="alert success called">
       <span>"You called them back to {game.land.name(stop)}."</span>
       if playback.airborne is none {
-        <button class="small" aria-label="Undo the call" on.click={session.undo(:call)}>
+        <button class="small" aria-label="Undo the call" on.click={saves.undo(:call)}>
           "Undo"
         </button>
       }

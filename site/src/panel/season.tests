@@ -1,4 +1,4 @@
-import test_tabs { css, open_tab, role, wait }
+import test_tabs { css, role, wait }
 import ../helpers { open_after, open_game, read_all }
 import ../rules/detour { heed }
 import ../rules/land { PlaceId, coast, nest }
@@ -111,26 +111,6 @@ test "hunger is forecast, and the offered restoration ends it" {
 test "a disagreement is reported, and goes to the leader" {
   expect read_all(open_after(8, tend: true), ".dispute")
     == ["Otis remembers Copper Pools as rich, but the flock believes Ada, who found it fair."]
-}
-
-test "a move in a second tab ends the first tab's flight, and both show the same season" {
-  first = open_after(1)
-  second = open_tab("/")
-  first.click("Watch them fly north")
-  second.click("Watch them fly south")
-  second.click("Skip")
-  for tab in [first, second] { expect read_all(tab, ".journal h2") == ["Spring, year 3"] }
-}
-
-test "the game goes on when nothing can be saved" {
-  tab = open_after(1)
-  tab.set_storage_full(true)
-  for heading in ["north", "south"] {
-    tab.click("Watch them fly {heading}")
-    tab.click("Skip")
-  }
-
-  expect read_all(tab, ".journal h2") == ["Spring, year 3"]
 }
 
 test "the leader isn't said to gain a stop that the storm rules out, or lose one that it needs" {

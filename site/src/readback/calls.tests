@@ -3,7 +3,7 @@ import ../helpers { read_all }
 import ../rules/game { Game }
 import ../rules/land { PlaceId }
 import ../rules/players { calling_moves }
-import ../session { MapNumber, Save }
+import ../saves { MapNumber, Save }
 import ./plain { between_homes, expect_line, in_km, is_known, length_of, show }
 import ./season { course_flown, hungry_km, senior }
 

@@ -6,7 +6,7 @@ import ../map/flight { flight_of }
 import ../rules/game { Game }
 import ../rules/land { PlaceId, coast, nest }
 import ../rules/players { moves_for }
-import ../session { MapNumber, Save }
+import ../saves { MapNumber, Save }
 import ./plain { after_each_journey, expect_line, in_km, length_of, points_of, show }
 
 with test_tabs

@@ -7,7 +7,7 @@ import ../rules/crane { Crane }
 import ../rules/game { Game }
 import ../rules/land { Land, PlaceId }
 import ../rules/players { careless_moves }
-import ../session { MapNumber, Save }
+import ../saves { MapNumber, Save }
 
 // A game that's played at random, as it's saved and as it stands after each move.
 pub fn after_each_move(seed: MapNumber) -> List<(Save, Game)> {

@@ -6,7 +6,7 @@ import ../rules/hopes { Hope }
 import ../rules/journey { Journey }
 import ../rules/land { Land }
 import ../rules/trip { Fate }
-import ../session { Save }
+import ../saves { Save }
 import ./plain {
   after_each_journey, between_homes, by_name, in_km, in_words, is_known, length_of, show,
 }

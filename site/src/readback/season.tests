@@ -4,7 +4,7 @@ import ../rules/crane { Crane }
 import ../rules/game { Game }
 import ../rules/land { PlaceId }
 import ../rules/plan { Plan }
-import ../session { MapNumber }
+import ../saves { MapNumber }
 import ./plain { after_each_journey, expect_line, in_km, in_words, is_known, show }
 
 with test_tabs

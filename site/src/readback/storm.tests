@@ -3,7 +3,7 @@ import ../helpers { open_after, read_all }
 import ../rules/game { Game }
 import ../rules/land { Land, PlaceId }
 import ../rules/players { calling_moves }
-import ../session { MapNumber, Save }
+import ../saves { MapNumber, Save }
 import ./plain { after_each_journey, in_words, show }
 
 with test_tabs
