@@ -2,15 +2,18 @@
 import ./rules/land { PlaceId }
 
 // What pressing there would do. To `choose` a place is to fly to it or restore it, as a click on
-// the map does. A marsh can be offered for a `call` as well, so each purpose is pointed at apart.
+// the map does.
 pub type Purpose = choose | call
 
-var pointed = Map<Purpose, PlaceId>()
+// A marsh can be offered for both, and the focus can be on one row while the pointer is on another.
+pub var choice: PlaceId? = none
+pub var call: PlaceId? = none
 
-pub fn place_to(purpose: Purpose) -> PlaceId? { @pointed.get(purpose) }
+pub fn point_at(place: PlaceId?, purpose: Purpose) {
+  match purpose {
+    :choose => @choice = place
+    :call => @call = place
+  }
+}
 
-pub fn point_at(place: PlaceId, purpose: Purpose) { @pointed[purpose] = place }
-
-pub fn leave(purpose: Purpose) { _ = @pointed.swap_remove(purpose) }
-
-pub fn clear() { @pointed = Map() }
+pub fn clear() { (@choice, @call) = (none, none) }

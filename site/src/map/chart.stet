@@ -115,14 +115,12 @@ view Marker(id: PlaceId, place: Place, is_unknown: Bool = false) {
     class.unknown={is_unknown}
     class.choosable={@is_choice}
     class.open={@is_choice and not @is_out_of_the_way}
-    class.pointed={
-      (@is_choice and pointer.place_to(:choose) == id) or pointer.place_to(:call) == id
-    }
+    class.pointed={(@is_choice and pointer.choice == id) or pointer.call == id}
     transform={moved_to(place.at)}
     data-tip="{place.name}: {describe(place)}{if is_unknown { ", unknown to the flock" } else { "" }}"
     on.click={pick()}
     on.pointerenter={if @is_choice { pointer.point_at(id, :choose) }}
-    on.pointerleave={pointer.leave(:choose)}
+    on.pointerleave={pointer.point_at(none, :choose)}
   >
     <circle class="halo" cy="-6" r="29"/>
     <Symbol kind={place.kind} food={place.food}/>

@@ -75,7 +75,7 @@ view Expected(outlook: Forecast, land: Land) {
 
 view Reach(from: PlaceId, range: Int, land: Land) {
   <circle class="reach" transform={moved_to(land.at(from))} r={range}/>
-  if pointer.place_to(:choose) is some(to) {
+  if pointer.choice is some(to) {
     <Route path={[from, to]} land={land} ink={:proposed}/>
   }
 }

@@ -11,14 +11,14 @@ pub view Choice(id: PlaceId, verb: Str, children: view()) {
 
   <button
     class="plain choice"
-    class.pointed={pointer.place_to(:choose) == id}
+    class.pointed={pointer.choice == id}
     aria-label="{verb} {@place.name}"
     aria-describedby="effect-{id}"
     on.click={session.choose(id)}
     on.pointerenter={pointer.point_at(id, :choose)}
-    on.pointerleave={pointer.leave(:choose)}
+    on.pointerleave={pointer.point_at(none, :choose)}
     on.focus={pointer.point_at(id, :choose)}
-    on.blur={pointer.leave(:choose)}
+    on.blur={pointer.point_at(none, :choose)}
   >
     <Label place={@place}/>
     <span class="effect" id="effect-{id}">children()</span>
@@ -31,13 +31,13 @@ pub view Call(id: PlaceId) {
 
   <button
     class="plain choice"
-    class.pointed={pointer.place_to(:call) == id}
+    class.pointed={pointer.call == id}
     aria-label="Call them back to {@place.name}"
     on.click={session.call(id)}
     on.pointerenter={pointer.point_at(id, :call)}
-    on.pointerleave={pointer.leave(:call)}
+    on.pointerleave={pointer.point_at(none, :call)}
     on.focus={pointer.point_at(id, :call)}
-    on.blur={pointer.leave(:call)}
+    on.blur={pointer.point_at(none, :call)}
   >
     <Label place={@place}/>
   </button>
