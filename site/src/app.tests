@@ -1,5 +1,5 @@
 import test_tabs { css, open_tab, wait }
-import ./helpers { marker, open_after, open_game, read_all }
+import ./helpers { marker, open_after, open_game, read_all, stored_text }
 import ./map_17 { led_game, sorrel_flats }
 import ./rules/game { Game }
 
@@ -34,11 +34,11 @@ test "a click on a place that's out of reach says why, and the guide opens and c
 test "a click on the map does nothing, and says nothing, unless the journal is open" {
   set_time_limit(120s)
   tab = open_game(led_game)
-  saved = tab.stored(:unsent, "cranes")
+  saved = stored_text(tab)
   for section in ["Atlas", "Flock"] {
     tab.click(section)
     tab.click(marker(sorrel_flats))
-    expect read_all(tab, ".toast") == [] and tab.stored(:unsent, "cranes") == saved
+    expect read_all(tab, ".toast") == [] and stored_text(tab) == saved
   }
 
   // There the first click restores it, and the second is refused.

@@ -1,6 +1,6 @@
 // A move must never be lost. The notice for a save that can't be played is tested in panel/.
-import test_tabs { css, open_blank_tab, open_tab, wait }
-import ./helpers { open_after, read_all }
+import test_tabs { css, open_tab, wait }
+import ./helpers { open_after, open_with, read_all, store_text }
 import ./map_17 { summer }
 import ./rules/players { moves_for }
 
@@ -46,10 +46,7 @@ test "whatever changes the game, it comes back that way after the browser is kil
   ]
 
   (on_disk, controls) = presses[each(0..presses.size)]
-  tab = open_blank_tab()
-  tab.store(:local, "cranes", on_disk)
-  tab.visit("/")
-  tab.set_frame_rate(5)
+  tab = open_with(on_disk, area: :local)
   found = tab.screen()
   for control in controls { tab.click(control) }
   wait(15s)
@@ -57,7 +54,7 @@ test "whatever changes the game, it comes back that way after the browser is kil
   expect left != found
 
   for key in tab.stored_keys(:local) { tab.store(:local, key, none, is_heard: false) }
-  tab.store(:local, "cranes", on_disk, is_heard: false)
+  store_text(tab, on_disk, area: :local, is_heard: false)
   tab.reload()
   expect tab.screen() == left
 }

@@ -1,16 +1,11 @@
 // A flight can't be taken back, so one press must never make a move that wasn't meant.
-import json
-import test_tabs { BrowserTab, css, wait }
-import ./helpers { open_after, open_game }
+import test_tabs { css, wait }
+import ./helpers { open_after, open_game, store_save, stored_save }
 import ./map_17 { summer }
 import ./rules/players { moves_for }
 import ./saves { Save }
 
 with test_tabs
-
-fn saved_moves(tab: BrowserTab) -> Int {
-  json.decode<Save>(tab.stored(:unsent, "cranes") else panic("nothing is saved")).moves.size
-}
 
 test "a double click on any control makes one move, and a click after it makes another" {
   set_time_limit(120s)
@@ -28,14 +23,14 @@ test "a double click on any control makes one move, and a click after it makes a
   ]
 
   for (moves, control) in controls {
-    tab.store(:unsent, "cranes", json.encode(Save(moves: moves)))
+    store_save(tab, Save(moves: moves))
     tab.double_click(control)
     wait(15s)
-    expect saved_moves(tab) == moves.size + 1
+    expect stored_save(tab).moves.size == moves.size + 1
   }
 
   tab.click("Watch them fly south")
-  expect saved_moves(tab) == led.size + 2
+  expect stored_save(tab).moves.size == led.size + 2
 }
 
 test "in a window of any size, no flight starts from where Skip has just been" {

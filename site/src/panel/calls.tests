@@ -1,6 +1,5 @@
-import json
 import test_tabs { BrowserTab, css, open_tab, wait }
-import ../helpers { open_after, open_game, read_all }
+import ../helpers { open_after, open_game, read_all, stored_save }
 import ../map_17 { fox_bog, moon_mere }
 import ../rules/players { moves_for }
 import ../saves { Save }
@@ -124,10 +123,10 @@ test "a double click on a call, or on its Undo, does just that, whatever moves u
     wait(1s)
     tab.double_click("Call them back to {name}")
     wait(1s)
-    expect tab.stored(:unsent, "cranes") == json.encode(Save(moves: moves + [:call(stop)]))
+    expect stored_save(tab) == Save(moves: moves + [:call(stop)])
     tab.double_click("Undo the call")
     wait(1s)
-    expect tab.stored(:unsent, "cranes") == json.encode(Save(moves: moves))
+    expect stored_save(tab) == Save(moves: moves)
   }
 }
 

@@ -1,8 +1,7 @@
 // Starting over can't be taken back, so it has to be meant.
-import json
 import random
 import test_tabs { css, wait }
-import ../helpers { open_after, open_game, read_all }
+import ../helpers { open_after, open_game, read_all, store_save, stored_save }
 import ../rules/game { Game }
 import ../rules/players { moves_for }
 import ../saves { Save }
@@ -37,11 +36,11 @@ test "from wherever Tab reaches, no run of Enter and Space loses a flight that w
     for _ in 0..8 {
       tab.press(["enter", "space"][rng.below(2)])
       wait([0ms, 150ms, 1s][rng.below(3)])
-      save = json.decode<Save>(tab.stored(:unsent, "cranes") else panic("nothing is saved"))
+      save = stored_save(tab)
       expect save.seed == 17 and save.moves.size >= moves.size and save.moves[..moves.size] == moves
     }
 
-    tab.store(:unsent, "cranes", json.encode(Save(moves: moves)))
+    store_save(tab, Save(moves: moves))
     tab.reload()
   }
 }

@@ -1,6 +1,8 @@
 import json
 import test_tabs { BrowserTab, TabStorageArea, css, open_tab, wait }
-import ../helpers { fly, open_after, open_game, read_all }
+import ../helpers {
+  fly, open_after, open_game, open_with, read_all, store_save, store_text, stored_save, stored_text,
+}
 import ../rules/game { Game, Move }
 import ../rules/players { moves_for }
 import ../saves { Save }
@@ -40,18 +42,11 @@ const unplayable: List<(Text, Text)> = [
 // The page used to save in `:local`.
 const areas: List<TabStorageArea> = [:local, :unsent]
 
-fn open_with(text: Str, area: TabStorageArea) -> BrowserTab {
-  tab = open_tab("/")
-  tab.store(area, "cranes", text, is_heard: false)
-  tab.reload()
-  tab
-}
-
 fn expect_notice(tab: BrowserTab, heading: Str, stored: Str, area: TabStorageArea = :unsent) {
   expect read_all(tab, "h2") == [heading] and tab.count(css("main button")) == 1
   expect tab.count(css(".chart, .roost, .standing, dialog")) == 0
-  expect tab.stored(area, "cranes") == stored
-  expect areas.count(it => tab.stored(it, "cranes") is not none) == 1
+  expect stored_text(tab, area: area) == stored
+  expect areas.count(it => stored_text(tab, area: it) is not none) == 1
 }
 
 fn expect_practice(tab: BrowserTab, flight: Int, map: Int) {
@@ -66,13 +61,13 @@ fn expect_practice(tab: BrowserTab, flight: Int, map: Int) {
 test "with nothing stored, the game opens on map 17 with no notice" {
   tab = open_tab("/")
   expect_practice(tab, 1, 17)
-  expect areas.all(area => tab.stored(area, "cranes") is none)
+  expect areas.all(area => stored_text(tab, area: area) is none)
 }
 
 // What's expected here was read from the page that wrote the save.
 test "a save from before there were calls opens with no notice, and the same flock and atlas" {
   set_time_limit(120s)
-  tab = open_with(from_before_calls, :local)
+  tab = open_with(from_before_calls, area: :local)
   expect read_all(tab, ".save-notice, .standing, .journal h2, .restored span")
     == ["Year 6 of 10 · 29 cranes", "Spring, year 6", "You restored Fox Bog."]
 
@@ -118,7 +113,7 @@ test "a save from before there were calls opens with no notice, and the same flo
 
 test "a game that was saved in `:local` goes on from there, and is gone once it's replaced" {
   set_time_limit(120s)
-  tab = open_with(from_before_calls, :local)
+  tab = open_with(from_before_calls, area: :local)
   for control in ["Watch them fly north", "Skip"] { tab.click(control) }
   tab.reload()
   expect read_all(tab, ".journal h2") == ["Autumn, year 6"]
@@ -133,25 +128,25 @@ test "a game that was saved in `:local` goes on from there, and is gone once it'
 }
 
 test "what a kill took comes back in place of an older save, which wasn't written over it" {
-  tab = open_with(each(from_before_calls, from_before_storms, "[broken"), :local)
+  tab = open_with(each(from_before_calls, from_before_storms, "[broken"), area: :local)
   wait(5s)
-  expect tab.stored(:unsent, "cranes") is none
-  tab.store(:unsent, "cranes", json.encode(Save(4, [:fly_to(2)])))
+  expect stored_text(tab) is none
+  store_save(tab, Save(4, [:fly_to(2)]))
   expect_practice(tab, 2, 4)
 }
 
 test "the first move goes on from what an older page has saved since this one opened" {
-  tab = open_with(json.encode(Save(17, [])), :local)
-  tab.store(:local, "cranes", json.encode(Save(17, [:fly_to(3)])), is_heard: each(true, false))
+  tab = open_with(json.encode(Save(17, [])), area: :local)
+  store_text(tab, json.encode(Save(17, [:fly_to(3)])), area: :local, is_heard: each(true, false))
   fly(tab, ["Hollow Fen"])
-  expect tab.stored(:unsent, "cranes") == json.encode(Save(17, [:fly_to(3), :fly_to(2)]))
+  expect stored_save(tab) == Save(17, [:fly_to(3), :fly_to(2)])
 }
 
 test "a save that can't be read stays until a new flock is accepted" {
   set_time_limit(120s)
   text = each("[broken", "nonsense", "")
   area = areas[each(0..areas.size)]
-  tab = open_with(text, area)
+  tab = open_with(text, area: area)
   expect_notice(tab, cannot_be_read, text, area: area)
   tab.reload()
   expect_notice(tab, cannot_be_read, text, area: area)
@@ -162,8 +157,8 @@ test "a save that can't be read stays until a new flock is accepted" {
 }
 
 test "an older game doesn't stand in for a save that can't be read, and goes when that does" {
-  tab = open_with(json.encode(Save(4, [:fly_to(2)])), :local)
-  tab.store(:unsent, "cranes", "[broken", is_heard: false)
+  tab = open_with(json.encode(Save(4, [:fly_to(2)])), area: :local)
+  store_text(tab, "[broken", is_heard: false)
   tab.reload()
   expect read_all(tab, "h2") == [cannot_be_read] and tab.count(css(".chart")) == 0
   tab.click("Raise a new flock")
@@ -176,7 +171,7 @@ test "a save from another edition stays until a new flock on the same map is acc
   set_time_limit(120s)
   text = each(from_the_first_edition, from_before_storms, from_a_later_edition)
   area = areas[each(0..areas.size)]
-  tab = open_with(text, area)
+  tab = open_with(text, area: area)
   expect_notice(tab, other_rules, text, area: area)
   tab.reload()
   expect_notice(tab, other_rules, text, area: area)
@@ -190,10 +185,10 @@ test "a save from another edition stays until a new flock on the same map is acc
 
 test "a double click on the offer doesn't go on to make the new flock's first move" {
   set_time_limit(120s)
-  tab = open_with(from_a_later_edition, :unsent)
+  tab = open_with(from_a_later_edition)
   for (width, height) in [(1280, 800), (1000, 500), (700, 1000), (390, 800), (390, 1100)] {
     tab.resize(width, height)
-    tab.store(:unsent, "cranes", from_a_later_edition)
+    store_text(tab, from_a_later_edition)
     wait(1s)
     tab.double_click("Raise a new flock on map 44")
     wait(5s)
@@ -206,7 +201,7 @@ test "another tab's unplayable save ends a flight, and takes away the dialog tha
   tab = open_after(1)
   tab.click("Watch them fly north")
   tab.click("New flock")
-  tab.store(:unsent, "cranes", text)
+  store_text(tab, text)
   expect_notice(tab, heading, text)
   wait(15s)
   expect_notice(tab, heading, text)
@@ -231,8 +226,8 @@ test "no control writes over an unplayable save that this tab hasn't heard of" {
   (text, heading) = unplayable[each(0..unplayable.size)]
   tab = open_game([])
   for (moves, controls) in presses {
-    tab.store(:unsent, "cranes", json.encode(Save(moves: moves)))
-    tab.store(:unsent, "cranes", text, is_heard: false)
+    store_save(tab, Save(moves: moves))
+    store_text(tab, text, is_heard: false)
     for control in controls { tab.click(control) }
     wait(1s)
     expect_notice(tab, heading, text)
@@ -240,16 +235,16 @@ test "no control writes over an unplayable save that this tab hasn't heard of" {
 }
 
 test "an offer that's out of date doesn't replace the game that another tab has begun" {
-  tab = open_with("[broken", areas[each(0..areas.size)])
+  tab = open_with("[broken", area: areas[each(0..areas.size)])
   begun = json.encode(Save(4, [:fly_to(2)]))
-  tab.store(:unsent, "cranes", begun, is_heard: false)
+  store_text(tab, begun, is_heard: false)
   tab.click("Raise a new flock")
   expect_practice(tab, 2, 4)
-  expect tab.stored(:unsent, "cranes") == begun
+  expect stored_text(tab) == begun
 }
 
 test "accepting in one tab opens the new flock in both" {
-  first = open_with("[broken", areas[each(0..areas.size)])
+  first = open_with("[broken", area: areas[each(0..areas.size)])
   second = open_tab("/")
   second.click("Raise a new flock")
   for tab in [first, second] { expect_practice(tab, 1, 17) }
@@ -259,7 +254,7 @@ test "a new flock can be played when it can't be saved" {
   set_time_limit(120s)
   tab = open_with(
     each("[broken", from_a_later_edition.replace("44", "17")),
-    areas[each(0..areas.size)],
+    area: areas[each(0..areas.size)],
   )
   tab.set_storage_full(true)
   tab.click(css(".save-notice button"))
@@ -276,7 +271,7 @@ test "moves that couldn't be saved aren't written later over another tab's unpla
   fly(tab, ["Hollow Fen"])
   tab.set_storage_full(false)
   is_heard = each(true, false)
-  tab.store(:unsent, "cranes", text, is_heard: is_heard)
+  store_text(tab, text, is_heard: is_heard)
   if not is_heard { fly(tab, ["Hollow Fen"]) }
   wait(2m)
   expect_notice(tab, heading, text)

@@ -1,6 +1,6 @@
 import test_tabs { css, open_tab }
-import ../helpers { read_all }
-import ./plain { after_each_journey, between_homes, expect_line, in_km, length_of, show }
+import ../helpers { read_all, store_save }
+import ./plain { after_each_journey, between_homes, expect_line, in_km, length_of }
 
 with test_tabs
 
@@ -11,7 +11,7 @@ test "every plate has its own date, length and stops, and is compared with yours
   set_time_limit(120s)
   tab = open_tab("/")
   (save, game) = after_each_journey(map_number)[18]
-  show(tab, save)
+  store_save(tab, save)
   tab.click("Atlas")
   (land, yours) = (game.land, game.journeys[0].course)
   var all_said = ""
@@ -46,7 +46,7 @@ test "every stop has a thread, from north to south, that marks the journeys whic
   set_time_limit(120s)
   tab = open_tab("/")
   (save, game) = after_each_journey(map_number)[18]
-  show(tab, save)
+  store_save(tab, save)
   tab.click("Atlas")
   (land, courses) = (game.land, game.journeys.map(journey => between_homes(journey.course)))
   var stops = land.ids().filter(id => courses.any(course => course.has(id)))

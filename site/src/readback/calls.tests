@@ -1,10 +1,10 @@
 import test_tabs { css, open_tab }
-import ../helpers { read_all }
+import ../helpers { read_all, store_save }
 import ../rules/game { Game }
 import ../rules/land { PlaceId }
 import ../rules/players { calling_moves }
 import ../saves { MapNumber, Save }
-import ./plain { between_homes, expect_line, in_km, is_known, length_of, show }
+import ./plain { between_homes, expect_line, in_km, is_known, length_of }
 import ./season { course_flown, hungry_km, senior }
 
 // Each call of a game, with the save and the game as they were just before it.
@@ -60,7 +60,7 @@ test "the list, and the journal, map and offers after a call, agree with the jou
   tab = open_tab("/")
   var all_said = ""
   for (save, game, stop) in before_each_call(17) {
-    show(tab, save)
+    store_save(tab, save)
     (land, name) = (game.land, game.land.name(stop))
     tab.click("Call them back to an old stop")
     expect read_all(tab, ".calls b")

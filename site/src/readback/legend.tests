@@ -1,6 +1,6 @@
 import test_tabs { BrowserTab, css, open_tab }
-import ../helpers { open_after, read_all }
-import ./plain { after_each_move, show }
+import ../helpers { open_after, read_all, store_save }
+import ./plain { after_each_move }
 
 with test_tabs
 
@@ -24,7 +24,7 @@ test "the key lists just what's drawn, after every move of a game" {
   tab = open_tab("/")
   var seen = Set<Text>()
   for (save, _) in after_each_move(42) {
-    show(tab, save)
+    store_save(tab, save)
     for section in ["Atlas", "Journal"] {
       tab.click(section)
       expect read_all(tab, ".legend li") == drawn(tab)

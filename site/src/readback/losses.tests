@@ -1,19 +1,19 @@
 // When birds are lost, the course that they set and the way that they went can differ. These tests
 // go by the birds' own routes.
 import test_tabs { BrowserTab, css, open_tab }
-import ../helpers { open_game, read_all }
+import ../helpers { open_game, read_all, store_save }
 import ../map/flight { flight_of }
 import ../rules/game { Game }
 import ../rules/land { PlaceId, coast, nest }
 import ../rules/players { moves_for }
 import ../saves { MapNumber, Save }
-import ./plain { after_each_journey, expect_line, in_km, length_of, points_of, show }
+import ./plain { after_each_journey, expect_line, in_km, length_of, points_of }
 
 with test_tabs
 
 // Checks all that's shown of the latest journey, and returns the route that's drawn for it.
 fn expect_true_record(tab: BrowserTab, save: Save, game: Game) -> List<PlaceId> {
-  show(tab, save)
+  store_save(tab, save)
   (land, journey) = (game.land, game.journeys[game.journeys.size - 1])
   routes = journey.trips.map(trip => trip.crane.route)
   drawn = tab.attribute(css(".route-flown"), "points")
@@ -78,7 +78,7 @@ test "a stop that was left out is reported, isn't drawn, and isn't one that the 
   game = Game(509).after(save.moves)
   tab = open_game(save.moves[..save.moves.size - 1], seed: 509)
   expect tab.has_text(css(".intent"), "They'll spot Widow's Bog")
-  show(tab, save)
+  store_save(tab, save)
   expect read_all(tab, ".roll span") == ["8 set out", "7 arrived", "1 died"]
   expect read_all(tab, ".report li") == [
     "Effie fell to a bobcat on dry ground at Drover's Mill.",

@@ -1,7 +1,6 @@
 // The tests in this folder follow whole games, and read back what the page says at each moment.
 // They work out what it should say from the game's records, by these plain helpers and never by the
 // page's own, so that one slip can't change both.
-import json
 import test_tabs { BrowserTab, css }
 import ../rules/crane { Crane }
 import ../rules/game { Game }
@@ -26,9 +25,6 @@ pub fn after_each_journey(seed: MapNumber) -> List<(Save, Game)> {
     ((save, game)) => not game.journeys.is_empty() and save.moves.last() is not some(:restore(_))
   )
 }
-
-// The page takes this for another tab's move.
-pub fn show(tab: BrowserTab, save: Save) { tab.store(:unsent, "cranes", json.encode(save)) }
 
 pub fn in_km(distance: Int) -> Text { "{distance.with_commas()} km" }
 

@@ -1,7 +1,7 @@
 import test_tabs { BrowserTab, css, open_tab }
-import ../helpers { read_all }
+import ../helpers { read_all, store_save }
 import ../rules/land { Land, PlaceId, coast }
-import ./plain { after_each_move, by_name, expect_line, show }
+import ./plain { after_each_move, by_name, expect_line }
 
 with test_tabs
 
@@ -19,7 +19,7 @@ test "the gauges add up the summer's flights" {
   tab = open_tab("/")
   for (save, game) in after_each_move(each(2, 5, 7)) {
     if game.stage is not :practice(_) { break }
-    show(tab, save)
+    store_save(tab, save)
     outings = game.flock[0].route
     picnics = outings.count(place => game.land.food(place) != :dry)
     range = 140 + 5 * picnics + 15 * (outings.size - picnics)
@@ -38,7 +38,7 @@ test "each leg of the led journey counts the hungry chicks, and names those that
   tab = open_tab("/")
   for (save, game) in after_each_move(each(5, 7)) {
     :leading(escort) = game.stage else continue
-    show(tab, save)
+    store_save(tab, save)
     (land, trips, here) = (game.land, escort.trips, escort.course[escort.course.size - 1])
     energy = trips.map(trip => trip.reserve).sorted()[0]
     keeping_up = trips.count(trip => trip.crane.route.size == escort.course.size)

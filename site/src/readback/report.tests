@@ -1,5 +1,5 @@
 import test_tabs { BrowserTab, css, open_tab }
-import ../helpers { read_all }
+import ../helpers { read_all, store_save }
 import ../rules/crane { Crane }
 import ../rules/game { Game }
 import ../rules/hopes { Hope }
@@ -7,9 +7,7 @@ import ../rules/journey { Journey }
 import ../rules/land { Land }
 import ../rules/trip { Fate }
 import ../saves { Save }
-import ./plain {
-  after_each_journey, between_homes, by_name, in_km, in_words, is_known, length_of, show,
-}
+import ./plain { after_each_journey, between_homes, by_name, in_km, in_words, is_known, length_of }
 
 with test_tabs
 
@@ -126,7 +124,7 @@ fn other_news(journey: Journey, earlier: Game, game: Game) -> List<Text> {
 
 // Checks the report of the latest journey, and returns what it says.
 fn expect_report(tab: BrowserTab, save: Save, game: Game) -> Text {
-  show(tab, save)
+  store_save(tab, save)
   earlier = Game(save.seed).after(save.moves[..save.moves.size - 1])
   journey = game.journeys[earlier.journeys.size]
   expect read_all(tab, ".roll span") == roll_call(journey)
@@ -164,7 +162,7 @@ test "the year, the flock's picture and the map keep up with each journey" {
   set_time_limit(120s)
   tab = open_tab("/")
   for (save, game) in after_each_journey(36) {
-    show(tab, save)
+    store_save(tab, save)
     year = min((game.journeys.size + 3) / 2, 10)
     cranes = game.flock.size.with_noun("crane", "cranes")
     expect read_all(tab, ".standing") == ["Year {year} of 10 · {cranes}"]
@@ -193,7 +191,7 @@ test "the ending counts the eight that arrived, and not the eleven that set out"
   set_time_limit(120s)
   tab = open_tab("/")
   (save, game) = after_each_journey(58)[18]
-  show(tab, save)
+  store_save(tab, save)
   expect read_all(tab, ".roll span")[..2] == ["11 set out", "8 arrived"]
 
   (yours, theirs) = (game.journeys[0].course, game.journeys[18].course)

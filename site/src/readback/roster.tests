@@ -1,8 +1,8 @@
 import test_tabs { css, open_tab, role }
-import ../helpers { read_all }
+import ../helpers { read_all, store_save }
 import ../rules/crane { Crane }
 import ../rules/game { Game }
-import ./plain { after_each_journey, expect_line, show }
+import ./plain { after_each_journey, expect_line }
 
 // The founders also made five practice stops.
 fn stops_made(bird: Crane, game: Game) -> Int {
@@ -27,7 +27,7 @@ test "each bird's row, profile and map are its own" with test_tabs {
   (save, game) = after_each_journey(36)[9]
   expect game.flock[0].band.id < 8 and game.flock.any(bird => bird.band.generation == 3)
   expect game.flock.any(bird => bird.route.is_empty())
-  show(tab, save)
+  store_save(tab, save)
   tab.click("Flock")
   ranked = game.flock.sorted_by(bird => -stops_made(bird, game))
   expect read_all(tab, ".roster .link") == ranked.map(bird => bird.name())

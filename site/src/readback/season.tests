@@ -1,11 +1,11 @@
 import test_tabs { css, open_tab }
-import ../helpers { read_all }
+import ../helpers { read_all, store_save }
 import ../rules/crane { Crane }
 import ../rules/game { Game }
 import ../rules/land { PlaceId }
 import ../rules/plan { Plan }
 import ../saves { MapNumber }
-import ./plain { after_each_journey, expect_line, in_km, in_words, is_known, show }
+import ./plain { after_each_journey, expect_line, in_km, in_words, is_known }
 
 with test_tabs
 
@@ -75,7 +75,7 @@ test "each season's page names the leader, its change of route, and the hunger a
   var all_said = "", most_hungry_legs = 0
   for (save, game) in after_each_journey(each(35, 36)) {
     :wild(plan) = game.stage else break
-    show(tab, save)
+    store_save(tab, save)
     (land, course) = (game.land, course_flown(game))
     expect read_all(tab, ".intent") == [intent(plan, course, game)]
     expect_line(tab, ".route-expected", course, land)
@@ -103,7 +103,7 @@ test "the journal names every stop that the next journey will lose or gain" {
   for seed in [4, 8] {
     for (save, game) in after_each_journey(MapNumber(seed)) {
       if game.stage is :over { break }
-      show(tab, save)
+      store_save(tab, save)
       (last, next) = (game.journeys[game.journeys.size - 1].way, course_flown(game))
       said = read_all(tab, ".intent, .omen").join(" ")
       for stop in game.land.ids().filter(id => last.has(id) != next.has(id)) {
@@ -125,7 +125,7 @@ test "each offer to restore a marsh says what restoring it really does" {
   var all_said = ""
   for (save, game) in after_each_journey(36) {
     :wild(plan) = game.stage else break
-    show(tab, save)
+    store_save(tab, save)
     if tab.count(css("details[open]")) == 0 { tab.click("Other marshes") }
     hunger = hungry_km(course_flown(game), game)
     poor = game.land.marshes().filter(id => game.land.food(id) != :rich)
@@ -173,7 +173,7 @@ test "a quarrel is reported whenever memories conflict, and it's one of the shar
   set_time_limit(120s)
   tab = open_tab("/")
   for (save, game) in after_each_journey(36)[..18] {
-    show(tab, save)
+    store_save(tab, save)
     var gaps = Map<Text, Int>()
     for junior in game.flock {
       for place, food in junior.memory {

@@ -1,10 +1,10 @@
 import test_tabs { css, open_tab, wait }
-import ../helpers { open_after, read_all }
+import ../helpers { open_after, read_all, store_save }
 import ../rules/game { Game }
 import ../rules/land { Land, PlaceId }
 import ../rules/players { calling_moves }
 import ../saves { MapNumber, Save }
-import ./plain { after_each_journey, in_words, show }
+import ./plain { after_each_journey, in_words }
 
 with test_tabs
 
@@ -24,7 +24,7 @@ test "the map shows a storm from the spring of years 5, 7 and 9 until their autu
   tab = open_tab("/")
   var center = "", shown = List<Int>()
   for (save, game) in after_each_journey(15) {
-    show(tab, save)
+    store_save(tab, save)
     if tab.count(css(".chart .storm")) == 0 { continue }
     :wild(plan) = game.stage else panic("there's a storm after the end")
     if game.date.season == :spring { center = center_for(plan.path, game.land) }
@@ -56,7 +56,7 @@ test "the atlas shows each storm with the journey that it blew on, and with no o
 
   // It's the spring of year 9, so the last storm has been foretold.
   (save, game) = after_each_journey(15)[14]
-  show(tab, save)
+  store_save(tab, save)
   tab.click("Atlas")
   for i, journey in game.journeys {
     tab.click(journey.date.title())
@@ -77,7 +77,7 @@ test "autumn's journal and offers agree with the journey that's then flown" {
   for seed in [18, 25, 42] {
     for (save, game) in after_each_journey(MapNumber(seed)) {
       center = game.storm?.center else continue
-      show(tab, save)
+      store_save(tab, save)
       said = read_all(tab, ".omen").join("")
       if game.date.season == :spring {
         expect said.starts_with("A storm will come in autumn")
@@ -127,7 +127,7 @@ test "whenever they know no way round, the journal names where one would leave a
       save.moves.push(move)
       _ = game.play(move)
       (some(storm), :wild(plan)) = (game.storm, game.stage) else continue
-      show(tab, save)
+      store_save(tab, save)
       said = read_all(tab, ".omen, .storm-warning").join(" ")
       (_, some(rest)) = said.cut_text("no way round") else continue
 
