@@ -1,8 +1,7 @@
 // A move must never be lost. The notice for a save that can't be played is tested in panel/.
-import test_tabs { css, open_tab, wait }
+import test_tabs { BrowserTab, open_tab, wait }
+import ./controls { controls }
 import ./helpers { open_after, open_with, read_all, store_text }
-import ./map_17 { summer }
-import ./rules/players { moves_for }
 
 with test_tabs
 
@@ -26,29 +25,10 @@ test "a save with a part that's missing or wrong isn't taken for a new game" {
 
 // A killed browser may have kept nothing that the page did to `:local`. What it keeps of `:unsent`
 // is tried by test/killed_browser.mjs.
-test "whatever changes the game, it comes back that way after the browser is killed" {
-  set_time_limit(120s)
-  (led, later) = (moves_for(17, journeys: 1), moves_for(17, journeys: 3))
-  presses: List<(Text?, List<Text>)> = [
-    (none, ["Fly to Hollow Fen"]),
-    (json.encode(Save(moves: summer)), [css("#place-2")]),
-    (json.encode(Save(moves: led)), ["Restore Fox Bog"]),
-    (json.encode(Save(moves: led)), ["Watch them fly north"]),
-    (json.encode(Save(moves: led + [:restore(17)])), ["Undo"]),
-    (
-      json.encode(Save(moves: later)),
-      ["Call them back to an old stop", "Call them back to Pilgrim Oak"],
-    ),
-    (json.encode(Save(moves: later + [:call(6)])), ["Undo the call"]),
-    (json.encode(Save(moves: later)), ["New flock", "Hatch the eggs"]),
-    ("[broken", ["Raise a new flock"]),
-    (`{"edition":2,"seed":44,"moves":[]}`, ["Raise a new flock on map 44"]),
-  ]
-
-  (on_disk, controls) = presses[each(0..presses.size)]
+fn expect_to_outlast_a_kill(on_disk: Text?, change: fn(BrowserTab)) {
   tab = open_with(on_disk, area: :local)
   found = tab.screen()
-  for control in controls { tab.click(control) }
+  change(tab)
   wait(15s)
   left = tab.screen()
   expect left != found
@@ -57,6 +37,28 @@ test "whatever changes the game, it comes back that way after the browser is kil
   store_text(tab, on_disk, area: :local, is_heard: false)
   tab.reload()
   expect tab.screen() == left
+}
+
+test "whatever changes the game, it comes back that way after the browser is killed" {
+  set_time_limit(120s)
+  control = controls()[each(0..controls().size)]
+  on_disk = if control.moves.is_empty() {
+    none
+  } else {
+    some(json.encode(Save(moves: control.moves)))
+  }
+
+  expect_to_outlast_a_kill(on_disk, tab => control.press(tab))
+}
+
+test "so does a new flock that's raised in place of a save that can't be played" {
+  set_time_limit(120s)
+  (on_disk, offer) = each(
+    ("[broken", "Raise a new flock"),
+    (`{"edition":2,"seed":44,"moves":[]}`, "Raise a new flock on map 44"),
+  )
+
+  expect_to_outlast_a_kill(on_disk, tab => tab.click(offer))
 }
 
 test "a move in a second tab ends the first tab's flight, and both show the same season" {

@@ -1,10 +1,10 @@
 import json
 import test_tabs { BrowserTab, TabStorageArea, css, open_tab, wait }
+import ../controls { controls }
 import ../helpers {
   fly, open_after, open_game, open_with, read_all, store_save, store_text, stored_save, stored_text,
 }
-import ../rules/game { Game, Move }
-import ../rules/players { moves_for }
+import ../rules/game { Game }
 import ../saves { Save }
 
 with test_tabs
@@ -211,24 +211,12 @@ test "another tab's unplayable save ends a flight, and takes away the dialog tha
 
 test "no control writes over an unplayable save that this tab hasn't heard of" {
   set_time_limit(120s)
-  (led, later) = (moves_for(17, journeys: 1), moves_for(17, journeys: 3))
-  presses: List<(List<Move>, List<Text>)> = [
-    ([], ["Fly to Hollow Fen"]),
-    ([], [css("#place-2")]),
-    ([], ["New flock", "Hatch the eggs"]),
-    (led, ["Restore Fox Bog"]),
-    (led, ["Watch them fly north"]),
-    (led + [:restore(17)], ["Undo"]),
-    (later, ["Call them back to an old stop", "Call them back to Pilgrim Oak"]),
-    (later + [:call(6)], ["Undo the call"]),
-  ]
-
   (text, heading) = unplayable[each(0..unplayable.size)]
   tab = open_game([])
-  for (moves, controls) in presses {
-    store_save(tab, Save(moves: moves))
+  for control in controls() {
+    store_save(tab, Save(moves: control.moves))
     store_text(tab, text, is_heard: false)
-    for control in controls { tab.click(control) }
+    control.press(tab)
     wait(1s)
     expect_notice(tab, heading, text)
   }

@@ -1,36 +1,30 @@
 // A flight can't be taken back, so one press must never make a move that wasn't meant.
 import test_tabs { css, wait }
+import ./controls { controls }
 import ./helpers { open_after, open_game, store_save, stored_save }
-import ./map_17 { summer }
-import ./rules/players { moves_for }
+import ./map_17 { led_game }
 import ./saves { Save }
 
 with test_tabs
 
-test "a double click on any control makes one move, and a click after it makes another" {
+test "a double click on any control presses it once, and a click after that counts" {
   set_time_limit(120s)
   tab = open_game([])
   tab.set_reduced_motion(each(false, true))
-  led = moves_for(17, journeys: 1)
-  controls: List<(List<Move>, Text)> = [
-    ([], "Fly to Hollow Fen"),
-    ([], css("#place-2")),
-    (summer[..4].list(), css("#place-2")),
-    (summer, "Fly to Hollow Fen"),
-    (led[..led.size - 1].list(), "Fly to Winter Bay"),
-    (led, "Restore Fox Bog"),
-    (led, "Watch them fly north"),
-  ]
-
-  for (moves, control) in controls {
-    store_save(tab, Save(moves: moves))
-    tab.double_click(control)
+  for control in controls() {
+    store_save(tab, Save(moves: control.moves))
+    control.open(tab)
+    wait(1s)
+    tab.double_click(control.target)
     wait(15s)
-    expect stored_save(tab).moves.size == moves.size + 1
+    expect stored_save(tab).moves.size == control.moves.size + control.gain
   }
 
+  store_save(tab, Save(moves: led_game))
+  tab.double_click("Watch them fly north")
+  wait(15s)
   tab.click("Watch them fly south")
-  expect stored_save(tab).moves.size == led.size + 2
+  expect stored_save(tab).moves == led_game + [:migrate, :migrate]
 }
 
 test "in a window of any size, no flight starts from where Skip has just been" {
