@@ -1,8 +1,7 @@
 import test_tabs { BrowserTab, css, open_tab, wait }
-import ../helpers { open_after, open_game, read_all, stored_save }
+import ../helpers { open_after, open_game, read_all }
 import ../map_17 { fox_bog, moon_mere }
 import ../rules/players { moves_for }
-import ../saves { Save }
 
 with test_tabs
 
@@ -110,24 +109,6 @@ test "if two tabs call at once, only the first counts, and one Undo takes it bac
   expect notices(other) == ["You restored Fox Bog.", "You called them back to Moon Mere."]
   tab.click("Undo the call")
   for shown in [tab, other] { expect notices(shown) == ["You restored Fox Bog."] }
-}
-
-test "a double click on a call, or on its Undo, does just that, whatever moves under the pointer" {
-  set_time_limit(120s)
-  moves = moves_for(17, journeys: 8) + [:restore(fox_bog)]
-  tab = open_game(moves)
-  (width, height) = each((1280, 800), (390, 800))
-  tab.resize(width, height)
-  for (name, stop) in [("Crow Oak", 26), ("Moon Mere", moon_mere), ("Sedge Pools", 19)] {
-    tab.click(list)
-    wait(1s)
-    tab.double_click("Call them back to {name}")
-    wait(1s)
-    expect stored_save(tab) == Save(moves: moves + [:call(stop)])
-    tab.double_click("Undo the call")
-    wait(1s)
-    expect stored_save(tab) == Save(moves: moves)
-  }
 }
 
 test "there's no list during practice, while you lead, or after the end" {

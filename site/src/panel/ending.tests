@@ -1,4 +1,4 @@
-import test_tabs { css, wait }
+import test_tabs { css }
 import ../helpers { open_after, open_game, read_all }
 import ../rules/players { moves_for }
 
@@ -47,25 +47,4 @@ test "a neglected flock dies out, and every page still draws" {
     == [Hope.thriving.title, Hope.straight.title, Hope.weathered.title]
   tab.click("Flock")
   expect tab.is_visible("No cranes are left.")
-}
-
-test "starting over needs a real map number, can be canceled, and stops a flight" {
-  tab = open_after(1)
-  tab.click("New flock")
-  for mistake in ["", "0", "ten"] {
-    tab.type("Map number", "5")
-    tab.type("Map number", mistake)
-    expect tab.is_disabled("Hatch the eggs")
-  }
-
-  tab.click("Cancel")
-
-  tab.click("Watch them fly north")
-  tab.click("New flock")
-  tab.type("Map number", "4")
-  expect tab.has_text(css("dialog"), "Your flock on map 17 will be lost")
-  tab.click("Hatch the eggs")
-  expect read_all(tab, ".place text") == Game(4).land.places.map(place => place.name)
-  wait(15s)
-  expect read_all(tab, ".journal h2") == ["Practice flight 1 of 5"]
 }

@@ -69,3 +69,24 @@ test "the last map is 9999, and Enter starts nothing beyond it" {
   expect read_all(tab, ".journal h2") == ["Practice flight 1 of 5"]
   expect read_all(tab, ".choice b") == ["Heron Fen", "Lantern Mill"]
 }
+
+test "starting over needs a real map number, can be canceled, and stops a flight" {
+  tab = open_after(1)
+  tab.click("New flock")
+  for mistake in ["", "0", "ten"] {
+    tab.type("Map number", "5")
+    tab.type("Map number", mistake)
+    expect tab.is_disabled("Hatch the eggs")
+  }
+
+  tab.click("Cancel")
+
+  tab.click("Watch them fly north")
+  tab.click("New flock")
+  tab.type("Map number", "4")
+  expect tab.has_text(css("dialog"), "Your flock on map 17 will be lost")
+  tab.click("Hatch the eggs")
+  expect read_all(tab, ".place text") == Game(4).land.places.map(place => place.name)
+  wait(15s)
+  expect read_all(tab, ".journal h2") == ["Practice flight 1 of 5"]
+}

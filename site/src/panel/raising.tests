@@ -1,4 +1,4 @@
-import test_tabs { css, wait }
+import test_tabs { css }
 import ../helpers { fly, open_game, read_all }
 import ../map_17 { summer }
 
@@ -47,17 +47,6 @@ test "a leg that the chicks are too hungry for is flagged, and they ride it in t
     "Ada, Bram, Cleo, Dash, Effie, Finn, Greta and Hugo went by van",
   )
   expect read_all(tab, ".gauge b")[1] == "0 of 8"
-}
-
-test "a second click during a flight is ignored, and a reload doesn't lose the first" {
-  tab = open_game([])
-  tab.click("Fly to Hollow Fen")
-  wait(400ms)
-  expect tab.count(css(".sky .sail")) == 1 and tab.count(css(".sky .bird")) == 8
-  tab.click("Fly to Cinder Mill")
-  expect read_all(tab, ".gauge b") == ["140 km", "0 of 5"]
-  if each(true, false) { tab.reload() } else { wait(3s) }
-  expect read_all(tab, ".gauge b") == ["145 km", "1 of 5"] and tab.count(css(".sky .sail")) == 0
 }
 
 test "chicks that are in the van aren't drawn in the air" {

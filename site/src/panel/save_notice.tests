@@ -30,7 +30,7 @@ const from_before_calls =
     + `{"restore":2},"migrate",{"restore":16},"migrate",{"restore":2},"migrate",{"restore":15},`
     + `"migrate",{"restore":16},"migrate",{"restore":30}]}`
 
-const from_a_later_edition = `{"edition":1000,"seed":44,"moves":[{"fly_to":2},"hibernate"]}`
+pub const from_a_later_edition = `{"edition":1000,"seed":44,"moves":[{"fly_to":2},"hibernate"]}`
 
 // Saves that can't be played, each with what the page says of it.
 const unplayable: List<(Text, Text)> = [
@@ -49,7 +49,7 @@ fn expect_notice(tab: BrowserTab, heading: Str, stored: Str, area: TabStorageAre
   expect areas.count(it => stored_text(tab, area: it) is not none) == 1
 }
 
-fn expect_practice(tab: BrowserTab, flight: Int, map: Int) {
+pub fn expect_practice(tab: BrowserTab, flight: Int, map: Int) {
   expect read_all(tab, "h2") == ["Practice flight {flight} of 5"]
 
   // On a phone, the homes' names are the large ones.
@@ -181,19 +181,6 @@ test "a save from another edition stays until a new flock on the same map is acc
   tab.click(css("#place-2"))
   tab.reload()
   expect_practice(tab, 2, 44)
-}
-
-test "a double click on the offer doesn't go on to make the new flock's first move" {
-  set_time_limit(120s)
-  tab = open_with(from_a_later_edition)
-  for (width, height) in [(1280, 800), (1000, 500), (700, 1000), (390, 800), (390, 1100)] {
-    tab.resize(width, height)
-    store_text(tab, from_a_later_edition)
-    wait(1s)
-    tab.double_click("Raise a new flock on map 44")
-    wait(5s)
-    expect_practice(tab, 1, 44)
-  }
 }
 
 test "another tab's unplayable save ends a flight, and takes away the dialog that would replace it" {

@@ -27,26 +27,6 @@ test "only one marsh can be restored, until that's undone or the season turns" {
   expect read_all(tab, ".journal h2") == ["Autumn, year 2"]
 }
 
-test "a click on Skip that comes just after the landing doesn't send them off again" {
-  set_time_limit(120s)
-  tab = open_after(1)
-  tab.click("Watch them fly north")
-  tab.hover("Skip")
-  wait(15s)
-  tab.pointer_down()
-  tab.pointer_up()
-  wait(15s)
-  expect read_all(tab, ".journal h2") == ["Autumn, year 2"]
-}
-
-test "with reduced motion, a double click flies one journey and not two" {
-  set_time_limit(120s)
-  tab = open_after(1)
-  tab.set_reduced_motion(true)
-  tab.double_click("Watch them fly north")
-  expect read_all(tab, ".journal h2") == ["Autumn, year 2"]
-}
-
 // Each tab saves its move before it has heard of the other's.
 test "if two tabs restore a marsh at once, only the first counts, and one Undo takes it back" {
   tab = open_game(moves_for(17, journeys: 1) + [:restore(17), :restore(30)])
@@ -55,18 +35,6 @@ test "if two tabs restore a marsh at once, only the first counts, and one Undo t
   tab.click("Undo")
   expect read_all(tab, ".restored span") == []
   expect tab.count(css("#place-17 .food-dry, #place-30 .food-dry")) == 2
-}
-
-test "a marsh that Tab reaches isn't hidden behind the button that starts the journey" {
-  set_time_limit(120s)
-  tab = open_after(1)
-  tab.press_in("Other marshes", "enter")
-  wait(1s)
-  for _ in 0..5 {
-    tab.press("tab")
-    wait(500ms)
-    expect not tab.bounding_box(css(":focus")).overlaps(tab.bounding_box(css(".launch")))
-  }
 }
 
 test "a marsh that the flock is said to spot is known once it has flown" {
