@@ -1,6 +1,6 @@
 import test_tabs { css, open_tab, wait }
 import ./helpers { marker, open_after, open_game, read_all, stored_text }
-import ./map_17 { led_game, sorrel_flats }
+import ./map_17 { gallows_slough, hollow_fen, led_game, sorrel_flats }
 import ./rules/game { Game }
 
 with test_tabs
@@ -16,7 +16,7 @@ test "the map names every place, and draws each marsh as wet as it is" {
 test "a click on a place that's out of reach says why, and the guide opens and closes" {
   set_time_limit(120s)
   tab = open_tab("/")
-  tab.click(css("#place-17"))
+  tab.click(marker(sorrel_flats))
   expect tab.is_visible("The ultralight can't climb over the mountains.")
   tab.click("Guide")
   expect tab.texts(css("dialog li small")) == ["0 km", "110 km", "220 km", "380 km"]
@@ -76,7 +76,7 @@ test "in a window of any size, Tab never goes to a choice that's covered" {
 }
 
 test "moves that make no sense are passed over" {
-  tab = open_game([:migrate, :fly_to(999), :restore(-4), :fly_to(2)])
+  tab = open_game([:migrate, :fly_to(999), :restore(-4), :fly_to(hollow_fen)])
   expect tab.is_visible("Practice flight 2 of 5")
 }
 
@@ -116,8 +116,8 @@ test "on a phone, the key and the names on their route can be read, and none cov
   expect names.all(name => names.count(other => other.overlaps(name)) == 1)
 
   // The small names come back once they're large enough.
-  expect not tab.is_visible(css("#place-15 text"))
+  expect not tab.is_visible(css("#place-{gallows_slough} text"))
   tab.click("Zoom in")
   wait(1s)
-  expect tab.is_visible(css("#place-15 text")) and tab.texts(css(".large-name")) == []
+  expect tab.is_visible(css("#place-{gallows_slough} text")) and tab.texts(css(".large-name")) == []
 }

@@ -1,18 +1,21 @@
 import test_tabs { wait }
 import ./helpers { marker, open_after, open_game, read_all }
-import ./map_17 { cattail_mere, copper_pools, hollow_fen, led_game, rush_bog, summer }
-import ./rules/players { moves_for }
+import ./map_17 {
+  cattail_mere, cinder_mill, copper_pools, elk_flats, fox_bog, hollow_fen, led_game, rush_bog,
+  sorrel_flats, summer,
+}
 
 test "each kind of mistake has its own explanation" {
   start = Game(17)
-  expect refusal(35, start) == "Elk Flats is 216 km away, and the chicks' range is 140 km."
-  expect refusal(17, start) == "The ultralight can't climb over the mountains."
-  expect refusal(nest, start.after(summer + [:fly_to(2)])) == "You've already been to Cradle Marsh."
+  expect refusal(elk_flats, start) == "Elk Flats is 216 km away, and the chicks' range is 140 km."
+  expect refusal(sorrel_flats, start) == "The ultralight can't climb over the mountains."
+  expect refusal(nest, start.after(summer + [:fly_to(hollow_fen)]))
+    == "You've already been to Cradle Marsh."
 
-  restored = start.after(moves_for(17, journeys: 1) + [:restore(17)])
-  expect refusal(17, restored) == "Sorrel Flats is as rich as a marsh can be."
-  expect refusal(30, restored).starts_with("You've restored a marsh this season.")
-  expect refusal(3, restored) == "Cinder Mill isn't a marsh that you can restore."
+  restored = start.after(led_game + [:restore(sorrel_flats)])
+  expect refusal(sorrel_flats, restored) == "Sorrel Flats is as rich as a marsh can be."
+  expect refusal(fox_bog, restored).starts_with("You've restored a marsh this season.")
+  expect refusal(cinder_mill, restored) == "Cinder Mill isn't a marsh that you can restore."
 }
 
 test "a click across the lake, or on a dead end, says why and flies nowhere" with test_tabs {

@@ -1,3 +1,4 @@
+import ../map_17 { bishops_pools, elk_flats }
 import ../rules/players { moves_for }
 import ../rules/samples { pan, small_land }
 
@@ -16,7 +17,7 @@ test "the leader flies in front, and a stray is drawn by way of its refuge" {
   :wild(plan) = earlier.stage else panic("there's no plan")
   expect flight.flyers[0].id == plan.leader
 
-  (lumi, milo, elk_flats, bishops_pools) = (11, 12, 35, 25)
+  (lumi, milo) = (11, 12)
   strays = flight.flyers.filter(flyer => flyer.stops != flight.course)
   expect strays.map(flyer => flyer.id) == [lumi, milo]
   expect strays[0].stops.has(elk_flats) and strays[1].stops.has(bishops_pools)

@@ -1,6 +1,9 @@
 import test_tabs { BrowserTab, css, open_tab, wait }
-import ../helpers { open_after, open_game, read_all }
-import ../map_17 { fox_bog, moon_mere }
+import ../helpers { marker, open_after, open_game, read_all }
+import ../map_17 {
+  copper_pools, crow_oak, fox_bog, hollow_fen, lark_mere, led_game, moon_mere, pilgrim_oak,
+  sedge_pools, sorrel_flats,
+}
 import ../rules/players { moves_for }
 
 with test_tabs
@@ -40,7 +43,7 @@ test "a call and a restoration both outlast a reload, and each has its own Undo 
   tab.click(list)
 
   // The marsh is on the list, but a click on the map restores it.
-  tab.click(css("#place-{moon_mere}"))
+  tab.click(marker(moon_mere))
   expect notices(tab) == [restored]
   tab.click("Call them back to Moon Mere")
   way = their_way(tab)
@@ -50,7 +53,7 @@ test "a call and a restoration both outlast a reload, and each has its own Undo 
   tab.click(css(".restored button"))
   expect notices(tab) == [called] and tab.count(css("#place-{moon_mere} .food-thin")) == 1
   expect their_way(tab) == way
-  tab.click(css("#place-{moon_mere}"))
+  tab.click(marker(moon_mere))
   tab.click("Undo the call")
   expect notices(tab) == [restored] and tab.count(css("#place-{moon_mere} .food-rich")) == 1
 
@@ -104,7 +107,9 @@ test "the focus can pick out a call while the pointer picks out an offer" {
 
 // Each tab saves its move before it has heard of the other's.
 test "if two tabs call at once, only the first counts, and one Undo takes it back in both" {
-  tab = open_game(moves_for(17, journeys: 8) + [:call(moon_mere), :restore(fox_bog), :call(26)])
+  tab = open_game(
+    moves_for(17, journeys: 8) + [:call(moon_mere), :restore(fox_bog), :call(crow_oak)]
+  )
   other = open_tab("/")
   expect notices(other) == ["You restored Fox Bog.", "You called them back to Moon Mere."]
   tab.click("Undo the call")
@@ -125,9 +130,7 @@ test "in the first spring, the list has just the stops that the leader missed" {
 
 test "when a call costs them their way round, the journal names the places that one would join" {
   set_time_limit(120s)
-  (hollow_fen, pilgrim_oak, copper_pools) = (2, 6, 13)
-  (lark_mere, sorrel_flats, sedge_pools) = (16, 17, 19)
-  var moves = moves_for(17, journeys: 1)
+  var moves = led_game
   for marsh in [sorrel_flats, sedge_pools, copper_pools, moon_mere, lark_mere, hollow_fen] {
     if marsh == copper_pools { moves.push(:call(pilgrim_oak)) }
     moves.extend([:restore(marsh), :migrate])
@@ -142,7 +145,7 @@ test "when a call costs them their way round, the journal names the places that 
 
   for control in ["Watch them fly north", "Skip"] { tab.click(control) }
   wait(1s)
-  tab.click(css("#place-{lark_mere}"))
+  tab.click(marker(lark_mere))
   expect read_all(tab, ".journal h2, .restored span")
     == ["Autumn, year 5", "You restored Lark Mere."]
   expect read_all(tab, ".storm-warning") == [

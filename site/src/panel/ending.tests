@@ -1,5 +1,6 @@
 import test_tabs { css }
 import ../helpers { open_after, open_game, read_all }
+import ../map_17 { your_stops }
 import ../rules/players { moves_for }
 
 with test_tabs
@@ -10,8 +11,7 @@ test "a tended flock outlives its founders, and the ending counts what they forg
   expect read_all(tab, ".journal h2") == ["They know the way"]
   expect tab.has_text(css(".epilogue"), "1,829 km. This autumn 36 cranes")
   expect tab.has_text(css(".epilogue"), "in 1,030 km")
-  taught = [2, 26, 8, 4, 6, 16, 17, 13, 20, 11, 19, 15]
-  faint = taught.sum(id => tab.count(css("#place-{id}.unknown")))
+  faint = your_stops.sum(id => tab.count(css("#place-{id}.unknown")))
   expect faint > 0 and tab.has_text(css(".epilogue"), "Of your 12 stops, {faint} have passed")
 
   // Twenty-nine arrived in the spring of year 6, and thirty-eight that autumn, when one of three

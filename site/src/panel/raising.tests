@@ -1,6 +1,6 @@
 import test_tabs { css }
-import ../helpers { fly, open_game, read_all }
-import ../map_17 { summer }
+import ../helpers { fly, marker, open_game, read_all }
+import ../map_17 { hollow_fen, lark_mere, summer }
 
 with test_tabs
 
@@ -21,9 +21,9 @@ test "a click on the map flies there, unless it's out of range" {
   set_time_limit(120s)
   tab = open_game([])
   tab.set_reduced_motion(true)
-  tab.click(css("#place-16"))
+  tab.click(marker(lark_mere))
   expect read_all(tab, ".gauge b") == ["140 km", "0 of 5"]
-  tab.click(css("#place-2"))
+  tab.click(marker(hollow_fen))
   expect read_all(tab, ".gauge b") == ["145 km", "1 of 5"]
 }
 
@@ -38,7 +38,7 @@ test "the legs on offer are those in range that haven't been visited" {
 }
 
 test "a leg that the chicks are too hungry for is flagged, and they ride it in the van" {
-  tab = open_game(List.filled(5, :fly_to(2)))
+  tab = open_game(List.filled(5, :fly_to(hollow_fen)))
   fly(tab, ["Cinder Mill", "Alder Mill"])
   expect tab.has_text("Fly to Fox Bog", "8 too hungry for 130 km")
   fly(tab, ["Fox Bog"])
@@ -50,7 +50,7 @@ test "a leg that the chicks are too hungry for is flagged, and they ride it in t
 }
 
 test "chicks that are in the van aren't drawn in the air" {
-  tab = open_game(List.filled(5, :fly_to(2)))
+  tab = open_game(List.filled(5, :fly_to(hollow_fen)))
   fly(tab, ["Cinder Mill", "Alder Mill"])
   tab.click("Fly to Fox Bog")
   expect tab.count(css(".sky .van")) == 1 and tab.count(css(".sky .bird")) == 0

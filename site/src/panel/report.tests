@@ -1,6 +1,6 @@
 import test_tabs { becomes_true, css, wait }
 import ../helpers { open_after, open_game, read_all }
-import ../map_17 { place_named }
+import ../map_17 { copper_pools, led_game, place_named, sorrel_flats, thistle_oak }
 import ../rules/game { Move }
 import ../rules/players { moves_for }
 
@@ -47,9 +47,8 @@ test "a journey's outcome isn't given away while the birds are in the air" {
 // Quill had the energy for the flock's leg to Gallows Slough.
 test "a bird that starves while straying is named as a stray, and the atlas has no stop there" {
   set_time_limit(120s)
-  (thistle_oak, copper_pools, sorrel_flats) = (11, 13, 17)
   tab = open_game(
-    moves_for(17, journeys: 1) + [
+    led_game + [
       :migrate,
       :restore(copper_pools),
       :migrate,

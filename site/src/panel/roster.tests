@@ -1,6 +1,6 @@
 import test_tabs { css }
 import ../helpers { fly, open_after, open_game, read_all }
-import ../map_17 { summer }
+import ../map_17 { copper_pools, summer }
 
 with test_tabs
 
@@ -23,9 +23,9 @@ test "a new chick knows only the nest, and two elders can remember one marsh dif
   set_time_limit(120s)
   tab = open_after(8, tend: true)
   tab.click("Flock")
-  expect tab.count(css("#place-13 .food-fair")) == 1
+  expect tab.count(css("#place-{copper_pools} .food-fair")) == 1
   tab.click("Otis")
-  expect tab.count(css("#place-13 .food-rich")) == 1
+  expect tab.count(css("#place-{copper_pools} .food-rich")) == 1
   expect tab.has_text(css(".profile"), "in year 4, in generation 2.")
   tab.click("Sol")
   expect read_all(tab, ".place text") == ["Cradle Marsh"]

@@ -2,8 +2,10 @@ import json
 import test_tabs { BrowserTab, TabStorageArea, css, open_tab, wait }
 import ../controls { controls }
 import ../helpers {
-  fly, open_after, open_game, open_with, read_all, store_save, store_text, stored_save, stored_text,
+  fly, marker, open_after, open_game, open_with, read_all, store_save, store_text, stored_save,
+  stored_text,
 }
+import ../map_17 { cinder_mill, hollow_fen, place_named }
 import ../rules/game { Game }
 import ../saves { Save }
 
@@ -137,9 +139,14 @@ test "what a kill took comes back in place of an older save, which wasn't writte
 
 test "the first move goes on from what an older page has saved since this one opened" {
   tab = open_with(json.encode(Save(17, [])), area: :local)
-  store_text(tab, json.encode(Save(17, [:fly_to(3)])), area: :local, is_heard: each(true, false))
+  store_text(
+    tab,
+    json.encode(Save(17, [:fly_to(cinder_mill)])),
+    area: :local,
+    is_heard: each(true, false),
+  )
   fly(tab, ["Hollow Fen"])
-  expect stored_save(tab) == Save(17, [:fly_to(3), :fly_to(2)])
+  expect stored_save(tab) == Save(17, [:fly_to(cinder_mill), :fly_to(hollow_fen)])
 }
 
 test "a save that can't be read stays until a new flock is accepted" {
@@ -178,7 +185,7 @@ test "a save from another edition stays until a new flock on the same map is acc
   tab.click("Raise a new flock on map 44")
   expect_practice(tab, 1, 44)
   wait(1s)
-  tab.click(css("#place-2"))
+  tab.click(marker(place_named("Heron Fen", 44)))
   tab.reload()
   expect_practice(tab, 2, 44)
 }

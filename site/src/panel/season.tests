@@ -1,5 +1,6 @@
 import test_tabs { css, role, wait }
-import ../helpers { open_after, open_game, read_all }
+import ../helpers { marker, open_after, open_game, read_all }
+import ../map_17 { fox_bog, led_game, sorrel_flats }
 import ../rules/detour { heed }
 import ../rules/land { PlaceId, coast, nest }
 import ../rules/plan { Change }
@@ -8,17 +9,17 @@ import ../rules/lettered { a, b, c, e, f, flock_with_scout, g, lettered_land, m,
 
 with test_tabs
 
-const pilgrim_oak = "191.4,500.6"
-
 test "only one marsh can be restored, until that's undone or the season turns" {
   set_time_limit(120s)
   tab = open_after(1)
   tab.click("Restore Sorrel Flats")
-  tab.click(css("#place-30"))
-  expect tab.count(css("#place-17 .food-rich")) == 1 and tab.count(css("#place-30 .food-dry")) == 1
+  tab.click(marker(fox_bog))
+  expect tab.count(css("#place-{sorrel_flats} .food-rich")) == 1
+    and tab.count(css("#place-{fox_bog} .food-dry")) == 1
   tab.click("Undo")
-  tab.click(css("#place-30"))
-  expect tab.count(css("#place-17 .food-dry")) == 1 and tab.is_visible("You restored Fox Bog.")
+  tab.click(marker(fox_bog))
+  expect tab.count(css("#place-{sorrel_flats} .food-dry")) == 1
+    and tab.is_visible("You restored Fox Bog.")
 
   tab.click("Watch them fly north")
   expect not tab.is_visible(role(:button, "Undo")) and tab.is_disabled("Watch them fly north")
@@ -29,12 +30,12 @@ test "only one marsh can be restored, until that's undone or the season turns" {
 
 // Each tab saves its move before it has heard of the other's.
 test "if two tabs restore a marsh at once, only the first counts, and one Undo takes it back" {
-  tab = open_game(moves_for(17, journeys: 1) + [:restore(17), :restore(30)])
+  tab = open_game(led_game + [:restore(sorrel_flats), :restore(fox_bog)])
   expect read_all(tab, ".restored span") == ["You restored Sorrel Flats."]
-  expect tab.count(css("#place-17 .food-rich, #place-30 .food-dry")) == 2
+  expect tab.count(css("#place-{sorrel_flats} .food-rich, #place-{fox_bog} .food-dry")) == 2
   tab.click("Undo")
   expect read_all(tab, ".restored span") == []
-  expect tab.count(css("#place-17 .food-dry, #place-30 .food-dry")) == 2
+  expect tab.count(css("#place-{sorrel_flats} .food-dry, #place-{fox_bog} .food-dry")) == 2
 }
 
 test "a marsh that the flock is said to spot is known once it has flown" {
@@ -43,17 +44,18 @@ test "a marsh that the flock is said to spot is known once it has flown" {
   tab.click("Restore Fox Bog")
   expect tab.has_text(css(".intent"), "They'll spot Fox Bog from the air")
   tab.click("Watch them fly north")
-  expect tab.count(css("#place-30.unknown")) == 1
+  expect tab.count(css("#place-{fox_bog}.unknown")) == 1
   wait(15s)
-  expect tab.count(css("#place-30.unknown")) == 0
+  expect tab.count(css("#place-{fox_bog}.unknown")) == 0
 }
 
 test "the corner that the journal says they'll cut is gone from their line, but not from yours" {
   tab = open_after(2)
   expect read_all(tab, ".intent") == ["Ada leads, and means to cut the corner at Pilgrim Oak."]
+  at_pilgrim_oak = "191.4,500.6"
   yours = tab.attribute(css(".route-faded"), "points") else ""
-  expect yours.contains(pilgrim_oak)
-  expect tab.attribute(css(".route-expected"), "points") == yours.replace(" {pilgrim_oak}", "")
+  expect yours.contains(at_pilgrim_oak)
+  expect tab.attribute(css(".route-expected"), "points") == yours.replace(" {at_pilgrim_oak}", "")
 }
 
 test "a leader that went by van isn't said to retrace the stop that it missed" {
