@@ -4,19 +4,16 @@ import ../rules/game { Game }
 import ../rules/land { PlaceId }
 import ../rules/players { calling_moves }
 import ../saves { MapNumber, Save }
-import ./plain { between_homes, expect_line, in_km, is_known, length_of }
+import ./plain { between_homes, expect_line, in_km, is_known, length_of, replay }
 import ./season { course_flown, hungry_km, senior }
 
 // Each call of a game, with the save and the game as they were just before it.
 fn before_each_call(seed: MapNumber) -> List<(Save, Game, PlaceId)> {
-  var save = Save(seed), game = Game(seed), moments = List<(Save, Game, PlaceId)>()
-  for move in calling_moves(seed) {
-    if move is :call(stop) { moments.push((save, game, stop)) }
-    save.moves.push(move)
-    _ = game.play(move)
-  }
-
-  moments
+  moves = calling_moves(seed)
+  replay(seed, moves).filter_map(((save, game)) => {
+    some(:call(stop)) = moves.get(save.moves.size) else return none
+    (save, game, stop)
+  })
 }
 
 fn cut_stops(game: Game) -> List<PlaceId> {

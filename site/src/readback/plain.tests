@@ -3,15 +3,15 @@
 // page's own, so that one slip can't change both.
 import test_tabs { BrowserTab, css }
 import ../rules/crane { Crane }
-import ../rules/game { Game }
+import ../rules/game { Game, Move }
 import ../rules/land { Land, PlaceId }
 import ../rules/players { careless_moves }
 import ../saves { MapNumber, Save }
 
-// A game that's played at random, as it's saved and as it stands after each move.
-pub fn after_each_move(seed: MapNumber) -> List<(Save, Game)> {
+// A game as it's saved and as it stands after each of these moves.
+pub fn replay(seed: MapNumber, moves: [Move]) -> List<(Save, Game)> {
   var save = Save(seed), game = Game(seed), moments = List<(Save, Game)>()
-  for move in careless_moves(seed) {
+  for move in moves {
     save.moves.push(move)
     _ = game.play(move)
     moments.push((save, game))
@@ -19,6 +19,9 @@ pub fn after_each_move(seed: MapNumber) -> List<(Save, Game)> {
 
   moments
 }
+
+// The moments of a game that's played at random.
+pub fn after_each_move(seed: MapNumber) -> List<(Save, Game)> { replay(seed, careless_moves(seed)) }
 
 pub fn after_each_journey(seed: MapNumber) -> List<(Save, Game)> {
   after_each_move(seed).filter(

@@ -1,10 +1,9 @@
 import test_tabs { css, open_tab, wait }
 import ../helpers { open_after, read_all, store_save }
-import ../rules/game { Game }
 import ../rules/land { Land, PlaceId }
 import ../rules/players { calling_moves }
-import ../saves { MapNumber, Save }
-import ./plain { after_each_journey, in_words }
+import ../saves { MapNumber }
+import ./plain { after_each_journey, in_words, replay }
 
 with test_tabs
 
@@ -122,10 +121,7 @@ test "whenever they know no way round, the journal names where one would leave a
   tab = open_tab("/")
   var in_spring = 0, unlike_the_leg_flown = 0
   for seed in [1, 2, 3, 4, 5, 6, 7, 8, 12, 22] {
-    var save = Save(MapNumber(seed)), game = Game(seed)
-    for move in calling_moves(seed) {
-      save.moves.push(move)
-      _ = game.play(move)
+    for (save, game) in replay(MapNumber(seed), calling_moves(seed)) {
       (some(storm), :wild(plan)) = (game.storm, game.stage) else continue
       store_save(tab, save)
       said = read_all(tab, ".omen, .storm-warning").join(" ")
