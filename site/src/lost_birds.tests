@@ -61,7 +61,7 @@ test "a chick that loses its leader finishes the leg, and stays behind if there'
     losing(0, :exhausted, a, [wild_bird(0, due_south), wild_bird(1, [])], hard_going(350.0, :fair))
   journey = game.journeys[2]
   expect journey.trips[1].crane.memory.keys() == [nest, a, b]
-  expect journey.tally() == Tally { departed: 2, arrived: 0, settled: 1, died: 1 }
+  expect journey.tally() == Tally { departed: 2, arrived: 0, stayed: 1, died: 1 }
   expect latest_report(game) == [
     "Ada died of hunger after leaving A.",
     "Bram stayed behind at B.",
@@ -75,7 +75,7 @@ test "a chick that loses its leader finishes the leg, and stays behind if there'
 test "a chick that loses its leader dies on dry ground, lost and not starved" {
   game =
     losing(0, :exhausted, a, [wild_bird(0, due_south), wild_bird(1, [])], hard_going(350.0, :dry))
-  expect game.journeys[2].tally() == Tally { departed: 2, arrived: 0, settled: 0, died: 2 }
+  expect game.journeys[2].tally() == Tally { departed: 2, arrived: 0, stayed: 0, died: 2 }
   expect latest_report(game) == [
     "Ada died of hunger after leaving A.",
     "Bram died at B, lost.",
@@ -87,7 +87,7 @@ test "a stop is left out once the only bird that knew it is lost" {
   game = losing(greta, :caught, a, only_greta_knows_c(), hard_going(150.0, :fair))
   journey = game.journeys[2]
   expect game.flock.all(bird => bird.route == [nest, a, b, coast] and not bird.remembers(c))
-  expect journey.tally() == Tally { departed: 8, arrived: 7, settled: 0, died: 1 }
+  expect journey.tally() == Tally { departed: 8, arrived: 7, stayed: 0, died: 1 }
   expect latest_report(game)
     == ["Greta fell to a bobcat on dry ground at A.", "They left out C, which only Greta knew."]
   expect journey.track() == [nest, a, b, coast]

@@ -1,10 +1,10 @@
 // Tells what the flock will do about a storm, in sentences.
 import ./rules/crane { Crane, name_of }
-import ./rules/detour { reroute }
 import ./rules/flock { belief }
 import ./rules/land { Land, PlaceId }
 import ./rules/plan { Plan }
 import ./rules/storm { Storm }
+import ./rules/way_round { StormResponse, reroute }
 import ./words { listed, place_names }
 
 // What they'd do if they flew this spring's plan southward, with today's memories. The storm is
@@ -22,19 +22,19 @@ pub fn foretelling(storm: Storm, spring: Plan, flock: [Crane], land: Land) -> Te
 
 // How the storm changes this autumn's journey. The course has any marsh that they'll drop in on.
 pub fn response(plan: Plan, course: [PlaceId], flock: [Crane], land: Land) -> Text? {
-  detour = try plan.detour
+  StormResponse { storm, usual, passage } = try plan.storm_response
   var text = "The storm has come."
-  match detour.passage {
+  match passage {
     :round(from, [], to) => text.add(" They'll go round it, straight {span(from, to, land)}.")
     :round(_, via, _) => text.add(" They'll go round it by {vouched_for(via, flock, land)}.")
-    :clear | :through(_, _) => if warning(plan, course, land) is none {
+    :clear | :through(_, _) => if storm.legs_hit(course, land).is_empty() {
       text.add(" Their course keeps clear of it.")
     }
   }
 
   // A stop that they only thought of adding this season has never been mentioned, as a call has.
   unmentioned = if plan.change is :call(_, _) { none } else { plan.change.added() }
-  skipped = detour.usual.filter(stop => not course.has(stop) and unmentioned != stop)
+  skipped = usual.filter(stop => not course.has(stop) and unmentioned != stop)
   if not skipped.is_empty() {
     text.add(" They'll skip {place_names(skipped, land)} because of it.")
   }
@@ -43,10 +43,10 @@ pub fn response(plan: Plan, course: [PlaceId], flock: [Crane], land: Land) -> Te
 }
 
 pub fn warning(plan: Plan, course: [PlaceId], land: Land) -> Text? {
-  detour = try plan.detour
-  hit = detour.storm.legs_hit(course, land)
+  StormResponse { storm, passage, .. } = try plan.storm_response
+  hit = storm.legs_hit(course, land)
   if hit.is_empty() { return none }
-  :through(start, end) = detour.passage else panic("a course that was clear touches the storm")
+  :through(start, end) = passage else panic("a course that was clear touches the storm")
   spans = hit.map(((from, to)) => span(from, to, land))
   "They know no way round {span(start, end, land)}, and will fly through the storm {listed(spans)}. "
     + "Each bird has one chance in three of dying on {if hit.size == 1 { "that leg" } else { "each of those legs" }}."

@@ -1,9 +1,9 @@
-import ./rules/detour { heed }
 import ./rules/land { coast, nest }
 import ./rules/migration { course }
 import ./rules/plan { Change }
 import ./rules/samples { veteran }
 import ./rules/lettered { a, b, c, due_south, e, f, flock_with_scout, lettered_land, m, over_b, p }
+import ./rules/way_round { heed }
 
 // All that the journal says of the storm in autumn, when this is the usual way.
 fn said(usual: [PlaceId], birds: [Crane], land: Land, change: Change = :repeat) -> List<Text> {

@@ -77,7 +77,7 @@ test "the storm is foretold in spring, stays where it is, and does no harm until
   )
 }
 
-test "they go round by what Finn remembers, and the detour outlives the storm" {
+test "they go round by what Finn remembers, and the way round outlives the storm" {
   year = quiet_year()
   expect plan_of(year.autumn).path == round_the_west
   expect year.journal() == [
@@ -120,7 +120,7 @@ test "with no way round they're warned, and the report names those that the stor
     "They know no way round from A to C, and will fly through the storm from A to C. Each bird has one chance in three of dying on that leg.",
   ]
 
-  expect year.journey().tally() == Tally { departed: 10, arrived: 7, settled: 0, died: 3 }
+  expect year.journey().tally() == Tally { departed: 10, arrived: 7, stayed: 0, died: 3 }
   dead = year.journey().trips.filter(trip => trip.fate != :arrived).map(trip => trip.crane)
   expect dead.all(bird => bird.route == [nest, a])
   expect latest_report(year.next_spring) == [

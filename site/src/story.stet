@@ -46,7 +46,7 @@ pub fn forgotten(journey: Journey, land: Land) -> List<Text> {
 
 // Names the birds that didn't make the same stops as the rest, or were lost on the way to another.
 pub fn wanderings(journey: Journey, land: Land) -> List<Text> {
-  if journey.plan is none {
+  if journey.was_led() {
     riders = journey.arrivals().filter(crane => crane.route != journey.course)
     return if riders.is_empty() { [] } else { ["{names(riders)} rode part of the way in the van."] }
   }

@@ -53,7 +53,7 @@ pub view Outlook(game: Game) {
 pub view History(game: Game, upto: Int) {
   shown = game.journeys.get(upto) else return
 
-  if shown.plan is none {
+  if shown.was_led() {
     <Route path={shown.course} land={game.land} ink={:yours}/>
   } else {
     for i in 1..upto {

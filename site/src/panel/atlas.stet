@@ -38,7 +38,7 @@ fn comparison(journey: Journey, led: Journey, land: Land) -> Text {
   track = journey.track()
   (length, led_length) = (land.length(track), land.length(led.course))
   yours = stopovers(led.course).size
-  if journey.plan is none {
+  if journey.was_led() {
     learned = taught(led).size
     out_of = if learned < yours { " of your {yours}" } else { "" }
     return "You led them {km(length)}, and taught them {learned}{out_of} stops."
@@ -78,7 +78,7 @@ view Plate(index: Size, journey: Journey, led: Journey, land: Land) {
         <circle class="storm" transform={moved_to(storm.center)} r={storm_km}/>
       }
       <polyline class="taught" points={through(led.course, land)}/>
-      <polyline class="flown" class.yours={journey.plan is none} points={through(@track, land)}/>
+      <polyline class="flown" class.yours={journey.was_led()} points={through(@track, land)}/>
       for stop in stopovers(@track) {
         <circle
           class.yours={led.course.has(stop)}

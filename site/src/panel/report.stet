@@ -11,8 +11,8 @@ pub view Report(journey: Journey, land: Land, news: [Text] = []) {
       <i>{journey.date.title()}</i>
       <span><b>"{@tally.departed}"</b> " set out"</span>
       <span><b>"{@tally.arrived}"</b> " arrived"</span>
-      if @tally.settled > 0 {
-        <span class="warning"><b>"{@tally.settled}"</b> " stayed behind"</span>
+      if @tally.stayed > 0 {
+        <span class="warning"><b>"{@tally.stayed}"</b> " stayed behind"</span>
       }
       if @tally.died > 0 { <span class="danger"><b>"{@tally.died}"</b> " died"</span> }
     </p>

@@ -1,11 +1,11 @@
 import test_tabs { css, role, wait }
 import ../helpers { marker, open_after, open_game, read_all }
 import ../map_17 { fox_bog, led_game, sorrel_flats }
-import ../rules/detour { heed }
 import ../rules/land { PlaceId, coast, nest }
 import ../rules/plan { Change }
 import ../rules/players { moves_for }
 import ../rules/lettered { a, b, c, e, f, flock_with_scout, g, lettered_land, m, over_b }
+import ../rules/way_round { heed }
 
 with test_tabs
 

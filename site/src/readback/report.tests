@@ -78,7 +78,7 @@ fn gaps_in_memory(journey: Journey, land: Land) -> List<Text> {
   lines
 }
 
-fn detours(journey: Journey, land: Land) -> List<Text> {
+fn riders_or_strays(journey: Journey, land: Land) -> List<Text> {
   var riders = List<Crane>(), strays = List<Text>()
   for trip in journey.trips {
     bird = trip.crane
@@ -131,7 +131,7 @@ fn expect_report(tab: BrowserTab, save: Save, game: Game) -> Text {
   expect read_all(tab, ".report li.danger").sorted() == losses(journey, game.land).sorted()
   expect read_all(tab, ".report li:not(.danger)")
     == gaps_in_memory(journey, game.land)
-      + detours(journey, game.land)
+      + riders_or_strays(journey, game.land)
       + family_news(journey, game)
       + other_news(journey, earlier, game)
   read_all(tab, ".report li").join(" ")

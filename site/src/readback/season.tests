@@ -58,14 +58,14 @@ fn intent(plan: Plan, course: [PlaceId], game: Game) -> Text {
     if not last.has(id) { refuges.push(land.name(id)) }
   }
 
-  detour = match (missed.size, refuges.size) {
+  last_time = match (missed.size, refuges.size) {
     (0, 0) => ""
     (_, 0) => " Last time, it missed {in_words(missed)}."
     else => " Last time, it missed {in_words(missed)}, and strayed to {in_words(refuges)}."
   }
 
   spotted = course.filter(stop => not path.has(stop))
-  "{elder.name()} leads, and means to {aim}.{detour}"
+  "{elder.name()} leads, and means to {aim}.{last_time}"
     + spotted.map(stop => " They'll spot {land.name(stop)} from the air, and drop in.").join("")
 }
 
@@ -143,7 +143,7 @@ test "each offer to restore a marsh says what restoring it really does" {
       }
 
       effect = match relief {
-        _ if is_in_storm and plan.detour is not none => "in the storm"
+        _ if is_in_storm and plan.storm() is not none => "in the storm"
         _ if relief > 0 => "{in_km(relief)} less hunger"
         _ if relief < 0 => "{in_km(-relief)} more hunger"
         _ if plan.path.has(marsh) => "on their route"

@@ -1,7 +1,7 @@
-import ./detour { heed }
 import ./land { coast, nest }
 import ./samples { fen, pan, pond, small_land, veteran }
 import ./lettered { a, c, due_south, e, f, flock_with_scout, lettered_land, m, over_b, p }
+import ./way_round { heed }
 
 test "the marsh that would end the flock's hunger is offered first" {
   var land = small_land()

@@ -2,7 +2,6 @@
 import json { Json }
 import random { Rng }
 import ./crane { Crane }
-import ./detour { heed, heeds }
 import ./escort { Escort }
 import ./family
 import ./journey { Date, Journey, accounts_for, first_autumn }
@@ -12,6 +11,7 @@ import ./plan { Plan, called_to, goes_back_to, has_no_home_midway, is_old_stop, 
 import ./school { School }
 import ./storm { Storm, foretell, is_storm_year }
 import ./survey
+import ./way_round { heed, heeds }
 import ./weather { Shift }
 
 // Raise this with any change that makes the same moves play out differently, so that games which

@@ -58,6 +58,9 @@ pub fn Journey.new(
   Journey { date, plan, course, way, trips }
 }
 
+// Whether it's the first journey, on which the chicks followed the player.
+pub fn Journey.was_led(self) -> Bool { @plan is none }
+
 // The way that the journey really went. That's the ultralight's course, or else the route of the
 // bird that got furthest, and of those the one that strayed least.
 pub fn Journey.track(self) -> List<PlaceId> {
@@ -67,7 +70,7 @@ pub fn Journey.track(self) -> List<PlaceId> {
     any trip in @trips { trip.crane.route == result }
   }
 
-  if @plan is none { return @course }
+  if @was_led() { return @course }
   routes = @trips.map(trip => trip.crane.route)
   routes.max_by(route => (route.size, route.count(stop => @course.has(stop)))) else @course
 }
@@ -79,16 +82,17 @@ pub fn Journey.left_out(self) -> List<PlaceId> {
   @course[..furthest].filter(stop => planned.has(stop) and not @way.has(stop))
 }
 
-pub data Tally { departed: Int, arrived: Int, settled: Int, died: Int }
+// Those that `stayed` behind either gave up or were stranded.
+pub data Tally { departed: Int, arrived: Int, stayed: Int, died: Int }
 
 pub fn Journey.tally(self) -> Tally {
   claim result.departed == @trips.size
-  claim result.departed == result.arrived + result.settled + result.died
+  claim result.departed == result.arrived + result.stayed + result.died
 
   Tally {
     departed: @trips.size,
     arrived: @trips.count(trip => trip.fate == :arrived),
-    settled: @trips.count(trip => trip.fate is :settled | :stranded),
+    stayed: @trips.count(trip => trip.fate is :settled | :stranded),
     died: @trips.count(trip => trip.fate is :exhausted | :downed | :caught | :lost),
   }
 }

@@ -84,7 +84,7 @@ pub fn migrate(flock: [Crane], plan: Plan, land: Land, date: Date, edit rng: Rng
 // storm.
 proof fn lands_clear(trips: [Trip], way: [PlaceId], path: [PlaceId], plan: Plan, land: Land) {
   require carries_out(path, plan, land) and (every stop in way { path.has(stop) })
-  require plan.detour is none or (every trip in trips { trip.keeps_to(way, path, land, false) })
+  require plan.storm() is none or (every trip in trips { trip.keeps_to(way, path, land, false) })
   claim if plan.storm() is some(storm) and storm.spares(plan.path, land) {
     every trip in trips { storm.spares(trip.crane.route, land) }
   }
@@ -104,7 +104,7 @@ spec fn is_under_way(
     way,
     path,
     land,
-    plan.detour is none and date.year - band.hatch_year <= 1 and band.id != plan.leader,
+    plan.storm() is none and date.year - band.hatch_year <= 1 and band.id != plan.leader,
   )
     and is_downed_fairly(trip, way, plan, land)
     and trip.crane.recalls_truly(land)
@@ -154,7 +154,7 @@ fn fly_together(
     }
 
     may_stray =
-      plan.detour is none and trip.crane.age(date.year) <= 1 and trip.crane.band.id != plan.leader
+      plan.storm() is none and trip.crane.age(date.year) <= 1 and trip.crane.band.id != plan.leader
     follow(edit trip, stop, path, may_stray, land, edit rng)
   }
 
@@ -221,7 +221,7 @@ pub spec fn keeps_together(flown: Journey, plan: Plan, land: Land) -> Bool {
       flown.way,
       flown.course,
       land,
-      plan.detour is none and flown.date.year - band.hatch_year <= 1 and band.id != plan.leader,
+      plan.storm() is none and flown.date.year - band.hatch_year <= 1 and band.id != plan.leader,
     )
   }
 }
@@ -299,15 +299,15 @@ pub fn course(plan: Plan, flock: [Crane], land: Land) -> List<PlaceId> {
     land.food(marsh) == :rich and belief(flock, marsh)?.food != :rich and not plan.path.has(marsh)
   })
 
-  var best = plan.path, least_detour = Int.max_value()
+  var best = plan.path, least_added = Int.max_value()
   for i in 1..plan.path.size {
     (from, to) = (plan.path[i - 1], plan.path[i])
     for marsh in surprises {
       if plan.is_stormy(from, marsh, land) or plan.is_stormy(marsh, to, land) { continue }
-      detour = land.length([from, marsh, to]) - land.km(from, to)
-      if detour < least_detour and land.leg(from, to).distance_to(land.at(marsh)) <= sight_km {
+      added_km = land.length([from, marsh, to]) - land.km(from, to)
+      if added_km < least_added and land.leg(from, to).distance_to(land.at(marsh)) <= sight_km {
         best = plan.path[..i] + [marsh] + plan.path[i..]
-        least_detour = detour
+        least_added = added_km
       }
     }
   }

@@ -1,11 +1,11 @@
 import ./crane { Band, hatch }
-import ./detour { heed }
 import ./geometry { Point }
 import ./journey { Tally }
 import ./land { Food, coast, nest }
 import ./samples { fen, long_way, mill, oak, pan, pond, small_land, veteran }
 import ./lettered { a, b, c, due_south, e, f, flock_with_scout, lettered_land, m, over_b, p }
 import ./trip { Fate }
+import ./way_round { heed }
 
 const by_the_marshes = Plan { path: [nest, pond, fen, coast], leader: 0, change: :repeat }
 const straight = Plan { path: [nest, coast], leader: 0, change: :repeat }
@@ -22,7 +22,7 @@ fn flown(plan: Plan, land: Land, year: Int) -> Journey {
 
 test "grown birds that eat well and roost in water all arrive, together" {
   journey = flown(by_the_marshes, small_land(), 5)
-  expect journey.tally() == Tally { departed: 200, arrived: 200, settled: 0, died: 0 }
+  expect journey.tally() == Tally { departed: 200, arrived: 200, stayed: 0, died: 0 }
   expect journey.arrivals().all(crane => crane.route == by_the_marshes.path)
 }
 
@@ -46,7 +46,7 @@ test "hunger ends some trips, and those birds learn nothing further on" {
   expect hunger(by_the_marshes.path, family(land), land) == [0, 0, 300 - (360 - 256 + 110)]
 
   journey = flown(by_the_marshes, land, 5)
-  expect journey.tally().settled > 0 and journey.tally().died > 0 and journey.tally().arrived > 140
+  expect journey.tally().stayed > 0 and journey.tally().died > 0 and journey.tally().arrived > 140
   for trip in journey.trips {
     expect trip.last_stop() == if trip.fate == :arrived { coast } else { fen }
     expect trip.crane.remembers(coast) == (trip.fate == :arrived or trip.crane.band.id == 0)
@@ -72,7 +72,7 @@ test "a hungry bird can't stay behind at the home that it left, or on dry ground
   land.places[fen].food = :dry
   path: List<PlaceId> = each([nest, coast], [coast, nest], [nest, fen, coast], [nest, mill, coast])
   tally = flown(Plan { ..straight, path }, land, 5).tally()
-  expect tally.died > 10 and tally.settled == 0
+  expect tally.died > 10 and tally.stayed == 0
 }
 
 test "a flock drops in on a marsh that it didn't know, if that's rich and in sight" {
@@ -257,14 +257,14 @@ test "a rich marsh tempts them only if the legs to and from it are both clear" {
   birds = flock_with_scout([e, f], land)
   plan = heed(over_b, Plan { ..straight, path: due_south }, birds, land)
   land.places[m].food = :rich
-  expect course(Plan { ..plan, detour: none }, birds, land).has(m)
+  expect course(Plan { ..plan, storm_response: none }, birds, land).has(m)
   expect course(plan, birds, land) == plan.path
 
   // Here it's just outside the storm, but the leg from it to the further of E and F isn't.
   land.places[m].at = Point { x: 320.0, y: each(400.0, 600.0) }
   expect not over_b.covers(m, land)
   on_one_leg = Plan { ..plan, path: [e, f] }
-  expect course(Plan { ..on_one_leg, detour: none }, birds, land) == [e, m, f]
+  expect course(Plan { ..on_one_leg, storm_response: none }, birds, land) == [e, m, f]
   expect course(on_one_leg, birds, land) == [e, f]
 
   land.places[p].food = :rich

@@ -1,10 +1,10 @@
 // How a flock chooses its way. It starts from the route that its leader last flew, and dares one
 // change to it at most, so a tradition wears smooth slowly.
 import ./crane { Crane, chick_endurance }
-import ./detour { Detour }
 import ./flock { belief, defers_to, is_remembered, leader }
 import ./land { Food, Land, PlaceId, coast, legs, nest, stopovers }
 import ./storm { Storm }
+import ./way_round { StormResponse }
 
 // Young birds tend to fall behind on a leg that's longer than this.
 pub const easy_leg_km = 300
@@ -21,18 +21,19 @@ pub type Change =
   | call(stop: PlaceId, at: Size)
 
 // The whole way, from one home to the other, and how it differs from the leader's last route. It
-// has a detour just when a storm will blow during the journey.
-pub data Plan { path: List<PlaceId>, leader: Size, change: Change, detour: Detour? = none }
+// has a response just when a storm will blow during the journey, even one that it's clear of.
+pub data Plan { path: List<PlaceId>, leader: Size, change: Change, storm_response: StormResponse? = none }
 
-pub fn Plan.storm(self) -> Storm? { @detour?.storm }
+// The storm that will blow during the journey, if any.
+pub fn Plan.storm(self) -> Storm? { @storm_response?.storm }
 
 // Whether a storm will blow on this journey, and this leg touches it.
 pub fn Plan.is_stormy(self, from: PlaceId, to: PlaceId, land: Land) -> Bool {
-  @detour is some(detour) and detour.storm.touches(from, to, land)
+  @storm_response is some(response) and response.storm.touches(from, to, land)
 }
 
 // The way that they'd have gone in fair weather.
-pub fn Plan.usual(self) -> List<PlaceId> { @detour?.usual else @path }
+pub fn Plan.usual(self) -> List<PlaceId> { @storm_response?.usual else @path }
 
 // Returns none if the flock has lost the memory of either home.
 pub fn plan(flock: [Crane], land: Land, from: PlaceId, to: PlaceId, may_change: Bool) -> Plan? {
@@ -53,7 +54,7 @@ pub fn plan(flock: [Crane], land: Land, from: PlaceId, to: PlaceId, may_change: 
   }
 
   claim if result is some(made) { may_change or made.change == :repeat }
-  claim if result is some(made) { made.detour is none and made.change is not :call(_, _) }
+  claim if result is some(made) { made.storm() is none and made.change is not :call(_, _) }
 
   if not is_remembered(flock, from) or not is_remembered(flock, to) { return none }
   elder = try leader(flock)
@@ -90,7 +91,7 @@ pub fn called_to(stop: PlaceId, flock: [Crane], land: Land, from: PlaceId, to: P
   }
 
   claim result.follows_leader_of(flock, from, to) and has_no_home_midway(result.path)
-  claim result.detour is none and result.change.called() == stop
+  claim result.storm() is none and result.change.called() == stop
   claim goes_back_to(stop, result.path, flock, land, from, to)
 
   elder = leader(flock) else panic("there's no bird to call")

@@ -1,4 +1,4 @@
-// Where and when storms blow. How a flock gets round one is in detour.stet.
+// Where and when storms blow. How a flock gets round one is in way_round.stet.
 import ./geometry { Point }
 import ./land { Land, PlaceId, coast, legs, nest }
 

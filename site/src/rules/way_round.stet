@@ -12,11 +12,12 @@ pub type Passage =
   | round(from: PlaceId, via: List<PlaceId>, to: PlaceId)
   | through(from: PlaceId, to: PlaceId)
 
-pub data Detour { storm: Storm, usual: List<PlaceId>, passage: Passage }
+// What a plan makes of a storm. `usual` is the path that it had before.
+pub data StormResponse { storm: Storm, usual: List<PlaceId>, passage: Passage }
 
 // The plan that they'll fly in place of this one, when the storm blows.
 pub fn heed(storm: Storm, usual: Plan, flock: [Crane], land: Land) -> Plan {
-  proved require usual.detour is none and runs_between_homes(usual.path)
+  proved require usual.storm() is none and runs_between_homes(usual.path)
   claim result.leader == usual.leader and result.change == usual.change
   claim result.usual() == usual.path and identical(result.storm(), storm)
   claim runs_between_homes(result.path) and result.path.first() == usual.path.first()
@@ -24,7 +25,7 @@ pub fn heed(storm: Storm, usual: Plan, flock: [Crane], land: Land) -> Plan {
   claim heeds(result.path, usual.path, storm, flock, land)
 
   (path, passage) = reroute(usual.path, storm, flock, land)
-  Plan { ..usual, path, detour: Detour { storm, usual: usual.path, passage } }
+  Plan { ..usual, path, storm_response: StormResponse { storm, usual: usual.path, passage } }
 }
 
 pub fn reroute(
