@@ -1,4 +1,4 @@
-// Tells what the flock will do about a storm, in sentences.
+// Tells what the flock will do on its next journey, in sentences. What it did is in story.stet.
 import ./rules/crane { Crane, name_of }
 import ./rules/flock { belief }
 import ./rules/land { Land, PlaceId }
@@ -6,6 +6,22 @@ import ./rules/plan { Plan }
 import ./rules/storm { Storm }
 import ./rules/way_round { StormResponse, reroute }
 import ./words { listed, place_names }
+
+// A storm can undo either half of the season's change, so this tells only what's left of it.
+pub fn intent(plan: Plan, land: Land) -> Text {
+  aim = match plan.change {
+    :call(stop, _) if plan.path.has(stop) => "go back to {land.name(stop)}"
+    :call(stop, _) => "go back to {land.name(stop)}, but the storm is in the way"
+    :swap(stop, other) if plan.path.has(other) and not plan.path.has(stop) =>
+      "try {land.name(other)} in place of {land.name(stop)}"
+    :cut(stop) | :swap(stop, _) if not plan.path.has(stop) => "cut the corner at {land.name(stop)}"
+    :add(other, _) | :swap(_, other) if plan.path.has(other) => "add a stop at {land.name(other)}"
+    _ if plan.path != plan.usual() => "retrace its last journey where the storm allows"
+    else => "retrace its last journey"
+  }
+
+  "{name_of(plan.leader)} leads, and means to {aim}."
+}
 
 // What they'd do if they flew this spring's plan southward, with today's memories. The storm is
 // centered on their own plan, so only a call can take that clear of it.

@@ -2,7 +2,9 @@ import ./rules/land { coast, nest }
 import ./rules/migration { course }
 import ./rules/plan { Change }
 import ./rules/samples { veteran }
-import ./rules/lettered { a, b, c, due_south, e, f, flock_with_scout, lettered_land, m, over_b, p }
+import ./rules/lettered {
+  a, b, c, due_south, e, f, flock_with_scout, g, lettered_land, m, over_b, p,
+}
 import ./rules/way_round { heed }
 
 // All that the journal says of the storm in autumn, when this is the usual way.
@@ -10,6 +12,25 @@ fn said(usual: [PlaceId], birds: [Crane], land: Land, change: Change = :repeat) 
   plan = heed(over_b, Plan { path: usual, leader: 0, change }, birds, land)
   flown = course(plan, birds, land)
   [response(plan, flown, birds, land), warning(plan, flown, land)].filter_map(line => line)
+}
+
+test "the leader isn't said to gain a stop that the storm rules out, or lose one that it needs" {
+  retrace = "retrace its last journey where the storm allows"
+  (usual, change, aim): (List<PlaceId>, Change, Text) = each(
+    ([nest, a, b, c, coast], :repeat, retrace),
+    ([nest, a, m, b, c, coast], :add(m, b), retrace),
+    ([nest, a, b, c, coast], :cut(e), retrace),
+    ([nest, a, m, c, coast], :swap(b, m), "cut the corner at B"),
+    ([nest, a, b, c, coast], :swap(e, a), "add a stop at A"),
+    ([nest, a, b, c, coast], :swap(g, a), "try A in place of G"),
+    ([nest, a, e, f, c, coast], :repeat, "retrace its last journey"),
+    ([nest, a, e, b, c, coast], :call(e, 1), "go back to E"),
+    ([nest, a, m, b, c, coast], :call(m, 1), "go back to M, but the storm is in the way"),
+  )
+
+  land = lettered_land()
+  plan = heed(over_b, Plan { path: usual, leader: 0, change }, flock_with_scout([e, f], land), land)
+  expect intent(plan, land) == "Ada leads, and means to {aim}."
 }
 
 test "spring's journal gives the way round from north to south, or says that there's none" {

@@ -1,11 +1,12 @@
-// Tells what happened, in sentences.
+// Tells what happened, in sentences. What is still to come is in omens.stet.
 import ./rules/crane { Crane }
+import ./rules/flock { leader }
 import ./rules/game { Game }
 import ./rules/hopes { Hope }
 import ./rules/journey { Journey }
 import ./rules/land { Land }
 import ./rules/trip { Trip }
-import ./words { listed, names }
+import ./words { listed, names, place_names }
 
 // Names every bird that didn't arrive, and says what became of it.
 pub fn losses(journey: Journey, land: Land) -> List<Text> {
@@ -44,14 +45,16 @@ pub fn forgotten(journey: Journey, land: Land) -> List<Text> {
   lines
 }
 
-// Names the birds that didn't make the same stops as the rest, or were lost on the way to another.
-pub fn wanderings(journey: Journey, land: Land) -> List<Text> {
-  if journey.was_led() {
-    riders = journey.arrivals().filter(crane => crane.route != journey.course)
-    return if riders.is_empty() { [] } else { ["{names(riders)} rode part of the way in the van."] }
-  }
+// Names the chicks that missed a stop of the journey that the player led.
+pub fn van_riders(journey: Journey) -> List<Text> {
+  if not journey.was_led() { return [] }
+  riders = journey.arrivals().filter(crane => crane.route != journey.course)
+  if riders.is_empty() { [] } else { ["{names(riders)} rode part of the way in the van."] }
+}
 
-  strays = journey.trips.filter_map(trip => {
+// Names the birds that stopped at a marsh off the course, or were lost on the way to one.
+pub fn strays(journey: Journey, land: Land) -> List<Text> {
+  tales = journey.trips.filter_map(trip => {
     refuges = trip.crane.route.filter(stop => not journey.course.has(stop))
     var ways = List<Text>()
     if not refuges.is_empty() {
@@ -65,7 +68,24 @@ pub fn wanderings(journey: Journey, land: Land) -> List<Text> {
     if ways.is_empty() { none } else { "{trip.crane.name()} {ways.join(" then ")}" }
   })
 
-  if strays.is_empty() { [] } else { ["Strayed on the way: {listed(strays)}."] }
+  if tales.is_empty() { [] } else { ["Strayed on the way: {listed(tales)}."] }
+}
+
+// A plan starts from the leader's own route, which the van or a stray night may have made different
+// from the flock's.
+pub fn leaders_missed_stops(game: Game) -> Text? {
+  (elder, latest) = (try leader(game.flock), try game.journeys.last())
+  missed = latest.way.filter(stop => not elder.route.has(stop))
+  refuges = elder.route.filter(stop => not latest.way.has(stop))
+  if missed.is_empty() { return none }
+
+  strayed = if refuges.is_empty() {
+    ""
+  } else {
+    ", and strayed to {place_names(refuges, game.land)}"
+  }
+
+  "Last time, it missed {place_names(missed, game.land)}{strayed}."
 }
 
 // What has happened since the last journey. Only the marshes on its way are worth a mention.

@@ -3,14 +3,14 @@ import ./rules/players { calling_moves, careless_moves }
 // All that the report says of the latest journey's birds, for tests that don't open the page.
 pub fn latest_report(game: Game) -> List<Text> {
   (journey, land) = (game.journeys[game.journeys.size - 1], game.land)
-  losses(journey, land) + forgotten(journey, land) + wanderings(journey, land)
+  losses(journey, land) + forgotten(journey, land) + van_riders(journey) + strays(journey, land)
 }
 
 // What the report says after this bird's name among the strays, if it's there.
 fn said_of(bird: Crane, journey: Journey, land: Land) -> Text? {
-  line = try wanderings(journey, land).first()
-  strays = line.replace("Strayed on the way: ", "").replace(" and ", ", ").replace(".", "")
-  for stray in strays.split_text(", ") {
+  line = try strays(journey, land).first()
+  tales = line.replace("Strayed on the way: ", "").replace(" and ", ", ").replace(".", "")
+  for stray in tales.split_text(", ") {
     if stray.strip_prefix("{bird.name()} t") is some(rest) { return "t{rest}" }
   }
 

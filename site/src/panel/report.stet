@@ -19,7 +19,7 @@ pub view Report(journey: Journey, land: Land, news: [Text] = []) {
     <ul>
       for line in story.losses(journey, land) { <li class="danger">{line}</li> }
       for line in story.forgotten(journey, land) { <li>{line}</li> }
-      for line in story.wanderings(journey, land) + news { <li>{line}</li> }
+      for line in story.van_riders(journey) + story.strays(journey, land) + news { <li>{line}</li> }
     </ul>
   </div>
 }

@@ -3,13 +3,13 @@ import icons { Icon }
 import ../omens
 import ../playback
 import ../rules/crane { name_of }
-import ../rules/flock { leader, sharpest_dispute }
+import ../rules/flock { sharpest_dispute }
 import ../rules/forecast { Offer, forecast }
 import ../rules/game { Game }
-import ../rules/land { Land }
 import ../rules/plan { Plan }
 import ../saves
 import ../session
+import ../story
 import ../words { km, place_names }
 import ./choice { Call, Choice }
 
@@ -18,8 +18,8 @@ pub view SeasonAhead(game: Game, plan: Plan) {
 
   <h2>{game.date.title()}</h2>
   <p class="intent">
-    {intent(plan, game.land)}
-    if leaders_detour(game) is some(detour) { " Last time, it {detour}." }
+    {omens.intent(plan, game.land)}
+    if story.leaders_missed_stops(game) is some(missed) { " {missed}" }
     if @outlook.course.first_where(stop => not plan.path.has(stop)) is some(marsh) {
       " They'll spot {game.land.name(marsh)} from the air, and drop in."
     }
@@ -60,39 +60,6 @@ pub view SeasonAhead(game: Game, plan: Plan) {
       <button disabled>"Skip"</button>
     }
   </footer>
-}
-
-// A storm can undo either half of the season's change, so this tells only what's left of it.
-fn intent(plan: Plan, land: Land) -> Text {
-  aim = match plan.change {
-    :call(stop, _) if plan.path.has(stop) => "go back to {land.name(stop)}"
-    :call(stop, _) => "go back to {land.name(stop)}, but the storm is in the way"
-    :swap(stop, other) if plan.path.has(other) and not plan.path.has(stop) =>
-      "try {land.name(other)} in place of {land.name(stop)}"
-    :cut(stop) | :swap(stop, _) if not plan.path.has(stop) => "cut the corner at {land.name(stop)}"
-    :add(other, _) | :swap(_, other) if plan.path.has(other) => "add a stop at {land.name(other)}"
-    _ if plan.path != plan.usual() => "retrace its last journey where the storm allows"
-    else => "retrace its last journey"
-  }
-
-  "{name_of(plan.leader)} leads, and means to {aim}."
-}
-
-// A plan starts from the leader's own route, which the van or a stray night may have made different
-// from the flock's.
-fn leaders_detour(game: Game) -> Text? {
-  (elder, latest) = (try leader(game.flock), try game.journeys.last())
-  missed = latest.way.filter(stop => not elder.route.has(stop))
-  refuges = elder.route.filter(stop => not latest.way.has(stop))
-  if missed.is_empty() { return none }
-
-  strayed = if refuges.is_empty() {
-    ""
-  } else {
-    ", and strayed to {place_names(refuges, game.land)}"
-  }
-
-  "missed {place_names(missed, game.land)}{strayed}"
 }
 
 view Restoration(game: Game) {

@@ -1,11 +1,7 @@
 import test_tabs { css, role, wait }
 import ../helpers { marker, open_after, open_game, read_all }
 import ../map_17 { fox_bog, led_game, sorrel_flats }
-import ../rules/land { PlaceId, coast, nest }
-import ../rules/plan { Change }
 import ../rules/players { moves_for }
-import ../rules/lettered { a, b, c, e, f, flock_with_scout, g, lettered_land, m, over_b }
-import ../rules/way_round { heed }
 
 with test_tabs
 
@@ -81,23 +77,4 @@ test "hunger is forecast, and the offered restoration ends it" {
 test "a disagreement is reported, and goes to the leader" {
   expect read_all(open_after(8, tend: true), ".dispute")
     == ["Otis remembers Copper Pools as rich, but the flock believes Ada, who found it fair."]
-}
-
-test "the leader isn't said to gain a stop that the storm rules out, or lose one that it needs" {
-  retrace = "retrace its last journey where the storm allows"
-  (usual, change, aim): (List<PlaceId>, Change, Text) = each(
-    ([nest, a, b, c, coast], :repeat, retrace),
-    ([nest, a, m, b, c, coast], :add(m, b), retrace),
-    ([nest, a, b, c, coast], :cut(e), retrace),
-    ([nest, a, m, c, coast], :swap(b, m), "cut the corner at B"),
-    ([nest, a, b, c, coast], :swap(e, a), "add a stop at A"),
-    ([nest, a, b, c, coast], :swap(g, a), "try A in place of G"),
-    ([nest, a, e, f, c, coast], :repeat, "retrace its last journey"),
-    ([nest, a, e, b, c, coast], :call(e, 1), "go back to E"),
-    ([nest, a, m, b, c, coast], :call(m, 1), "go back to M, but the storm is in the way"),
-  )
-
-  land = lettered_land()
-  plan = heed(over_b, Plan { path: usual, leader: 0, change }, flock_with_scout([e, f], land), land)
-  expect intent(plan, land) == "Ada leads, and means to {aim}."
 }
