@@ -11,7 +11,7 @@ import ./plan { Plan, called_to, goes_back_to, has_no_home_midway, is_old_stop, 
 import ./school { School }
 import ./storm { Storm, foretell, is_storm_year }
 import ./survey
-import ./way_round { heed, heeds }
+import ./way_round { heed, heeds, runs_between_homes }
 import ./weather { Shift }
 
 // Raise this with any change that makes the same moves play out differently, so that games which
@@ -335,12 +335,10 @@ fn Game.call(edit self, stop: PlaceId) -> Bool {
       and goes_back_to(stop, next.usual(), @flock, @land, @date.season.from, @date.season.to)
   }
 
-  :wild(next) = @stage else return false
   if not @calls().has(stop) { return false }
 
   usual = called_to(stop, @flock, @land, @date.season.from, @date.season.to)
-  @stage =
-    :wild(if next.storm() is some(storm) { heed(storm, usual, @flock, @land) } else { usual })
+  @stage = :wild(for_the_weather(usual, @date, @storm, @flock, @land))
   true
 }
 
@@ -351,7 +349,8 @@ fn Game.migrate(edit self) -> Bool {
   true
 }
 
-// Records a journey, and lets the months pass until it's time for the next.
+// Records a journey, and lets the months pass until it's time for the next. A storm is gone
+// with the game's end, even one that was foretold and never blew.
 fn Game.finish(edit self, take journey: Journey) {
   proved require accounts_for(journey.trips, @flock) and journey.date == @date
   proved require @stage is not :over
@@ -371,32 +370,60 @@ fn Game.finish(edit self, take journey: Journey) {
   }
 
   var rng = dice(@seed, @journeys.size + 1, 0)
-  foretold = @storm.take()
-  @stage = :over
   @news = carry_on(edit @flock, journey, @ever_hatched, edit rng)
   @ever_hatched += @news.hatched.size
+  is_last = @date == last_autumn or journey.tally().arrived == 0
   @journeys.push(journey)
-  if @date == last_autumn or journey.tally().arrived == 0 { return }
+  if is_last {
+    (@stage, @storm) = (:over, none)
+    return
+  }
 
   @news.shifts = weather.pass_season(edit @land, edit rng)
   @date = @date.next()
 
   // On their first journey alone, they repeat what they were shown.
   may_change = @journeys.size > 1
-  usual = plan(@flock, @land, @date.season.from, @date.season.to, may_change) else return
-  if @date.season == :autumn {
-    @storm = foretold
-  } else if is_storm_year(@date.year) {
-    @storm = foretell(usual.path, @land)
+  (@stage, @storm) = season_ahead(@date, @storm, @flock, @land, may_change)
+}
+
+// The stage that a season opens at, and its storm. It's over if no bird has lived through the
+// winter.
+fn season_ahead(
+  date: Date,
+  foretold: Storm?,
+  flock: [Crane],
+  land: Land,
+  may_change: Bool,
+) -> (Stage, Storm?) {
+  usual = plan(flock, land, date.season.from, date.season.to, may_change) else return (:over, none)
+  storm: Storm? = match date.season {
+    :spring if is_storm_year(date.year) => foretell(usual.path, land)
+    :spring => none
+    :autumn => foretold
   }
 
-  @stage = :wild(
-    if @date.season == :autumn and @storm is some(storm) {
-      heed(storm, usual, @flock, @land)
-    } else {
-      usual
-    }
-  )
+  (:wild(for_the_weather(usual, date, storm, flock, land)), storm)
+}
+
+// The plan that they'll fly in place of their usual one. The year's storm blows only in autumn.
+fn for_the_weather(
+  take usual: Plan,
+  date: Date,
+  storm: Storm?,
+  flock: [Crane],
+  land: Land,
+) -> Plan {
+  proved require usual.storm() is none and runs_between_homes(usual.path)
+  claim if result.storm() is some(blowing) {
+    heeds(result.path, result.usual(), blowing, flock, land)
+  }
+
+  if date.season == :autumn and storm is some(blowing) {
+    heed(blowing, usual, flock, land)
+  } else {
+    usual
+  }
 }
 
 // Turns the flock that set out on a journey into the one that will make the next.

@@ -67,10 +67,15 @@ pub fn migrate(flock: [Crane], plan: Plan, land: Land, date: Date, edit rng: Rng
 
   spec aloft = trips
   strand(edit trips, land)
+
+  // Stranding changes no route, so a bird that hadn't strayed still hasn't. That's what
+  // `lands_clear` needs.
   prove every i, trip in trips {
-    trip.keeps_to(way, path, land, false) == aloft[i].keeps_to(way, path, land, false)
+    trip.keeps_to(way, path, land, may_stray: false)
+      == aloft[i].keeps_to(way, path, land, may_stray: false)
   }
 
+  // Nor does it change who set off on each leg, so what the loop showed of the legs still holds.
   prove every leg in 1..way.size {
     every place: PlaceId { was_known(place, leg, trips) == was_known(place, leg, aloft) }
   }
@@ -84,7 +89,8 @@ pub fn migrate(flock: [Crane], plan: Plan, land: Land, date: Date, edit rng: Rng
 // storm.
 proof fn lands_clear(trips: [Trip], way: [PlaceId], path: [PlaceId], plan: Plan, land: Land) {
   require carries_out(path, plan, land) and (every stop in way { path.has(stop) })
-  require plan.storm() is none or (every trip in trips { trip.keeps_to(way, path, land, false) })
+  require plan.storm() is none
+    or (every trip in trips { trip.keeps_to(way, path, land, may_stray: false) })
   claim if plan.storm() is some(storm) and storm.spares(plan.path, land) {
     every trip in trips { storm.spares(trip.crane.route, land) }
   }
@@ -109,7 +115,7 @@ spec fn is_under_way(
     and is_downed_fairly(trip, way, plan, land)
     and trip.crane.recalls_truly(land)
     and trip.ends_plausibly(land)
-    and trip.fate is not :stranded | :lost
+    and not trip.fate.is_for_want_of_a_guide()
     and path.last() == trip.goal
 }
 
@@ -241,7 +247,7 @@ pub spec fn goes_by_memory(flown: Journey, plan: Plan) -> Bool {
         and is_next_leg(leg, flown.way, flown.trips, flown.course, plan)
     })
     and (every trip in flown.trips {
-      trip.fate is not :stranded | :lost or not trip.departed.remembers(trip.goal)
+      not trip.fate.is_for_want_of_a_guide() or not trip.departed.remembers(trip.goal)
     })
 }
 
@@ -361,16 +367,14 @@ fn fly_leg(edit trip: Trip, to: PlaceId, land: Land, edit rng: Rng) {
 
   // A bird that gives up or starves on this leg learns nothing of where it was going, though its
   // trip records that.
-  claim if trip.fate is :settled | :exhausted {
+  claim if trip.fate.is_from_hunger() {
     identical(trip.crane, old trip.crane) and trip.short_of == to
   } else {
     trip.crane.has_stopped_at(to, old trip.crane, land)
   }
 
   // Hunger never stops a bird that has eaten enough for the leg.
-  claim if trip.fate is :settled | :exhausted {
-    old trip.reserve < land.km((old trip).last_stop(), to)
-  }
+  claim if trip.fate.is_from_hunger() { old trip.reserve < land.km((old trip).last_stop(), to) }
 
   km = land.km(trip.last_stop(), to)
   if rng.chance(hunger_risk(km - trip.reserve)) {

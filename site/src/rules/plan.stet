@@ -22,7 +22,12 @@ pub type Change =
 
 // The whole way, from one home to the other, and how it differs from the leader's last route. It
 // has a response just when a storm will blow during the journey, even one that it's clear of.
-pub data Plan { path: List<PlaceId>, leader: Size, change: Change, storm_response: StormResponse? = none }
+pub data Plan {
+  path: List<PlaceId>,
+  leader: Size,
+  change: Change,
+  storm_response: StormResponse? = none,
+}
 
 // The storm that will blow during the journey, if any.
 pub fn Plan.storm(self) -> Storm? { @storm_response?.storm }

@@ -37,12 +37,6 @@ pub fn School.choices(self, land: Land) -> List<PlaceId> {
 // Flies out to a place and home again.
 pub fn School.practice(edit self, place: PlaceId, edit chicks: List<Crane>, land: Land) {
   claim chicks.size == old chicks.size
-  claim every i in 0..chicks.size {
-    every other: PlaceId {
-      chicks[i].remembers(other) == (other == place or (old chicks)[i].remembers(other))
-    }
-  }
-
   claim every i in 0..chicks.size { chicks[i].has_stopped_at(place, (old chicks)[i], land) }
 
   lesson = lesson_at(land, place)

@@ -7,6 +7,19 @@ import ./land { Land, PlaceId }
 // dies. One that's `downed` died in a storm.
 pub type Fate = flying | arrived | settled | exhausted | downed | caught | stranded | lost
 
+// These name the kinds of fate for the claims. The code lists its own, so that one slip can't
+// change both.
+pub spec fn Fate.is_from_hunger(self) -> Bool { self is :settled | :exhausted }
+
+// The bird set off on a leg, and never landed at its end.
+pub spec fn Fate.is_mid_leg(self) -> Bool { @is_from_hunger() or self == :downed }
+
+// The bird dropped out, whether or not the rest went on.
+pub spec fn Fate.is_mishap(self) -> Bool { @is_mid_leg() or self == :caught }
+
+// The bird could have gone on, but none that was left knew the way.
+pub spec fn Fate.is_for_want_of_a_guide(self) -> Bool { self is :stranded | :lost }
+
 pub type Trip {
   // The bird as it was when it left, and as it is now.
   pub readonly departed: Crane,
@@ -18,7 +31,7 @@ pub type Trip {
   // The place that it was making for, if hunger stopped it on the way.
   pub readonly short_of: PlaceId? = none,
 }
-  claim (@short_of is not none) == (@fate is :settled | :exhausted)
+  claim (@short_of is not none) == @fate.is_from_hunger()
   claim @crane.band == @departed.band
   // It learns the stops that it really makes and no others, and it forgets nothing.
   claim every place: PlaceId {
@@ -47,7 +60,7 @@ pub fn Trip.last_stop(self) -> PlaceId { @crane.route[@crane.route.size - 1] }
 
 // Whether the bird was still traveling when this leg began. The first leg is 1.
 pub spec fn Trip.set_off_on(self, leg: Int) -> Bool {
-  @crane.route.size > leg or (@crane.route.size == leg and @fate is :settled | :exhausted | :downed)
+  @crane.route.size > leg or (@crane.route.size == leg and @fate.is_mid_leg())
 }
 
 // Whether the bird made one stop each night, for as long as it lasted. That's the flock's stop, or
@@ -65,8 +78,8 @@ pub spec fn Trip.keeps_to(
       stop == way[night]
         or (may_stray and night > 0 and land.is_marsh(stop) and not course.has(stop))
     })
-    and (@fate is :settled | :exhausted | :downed | :caught or route.size == way.size)
-    and (@fate is not :settled | :exhausted | :downed or route.size < way.size)
+    and (@fate.is_mishap() or route.size == way.size)
+    and (not @fate.is_mid_leg() or route.size < way.size)
     and (if @short_of is some(stop) {
       way.get(route.size) == stop or (may_stray and land.is_marsh(stop) and not course.has(stop))
     })
@@ -106,7 +119,7 @@ pub fn Trip.ride_in_van(edit self) {
 
 pub fn Trip.end_early(edit self, fate: Fate, short_of: PlaceId? = none) {
   proved require fate is not :flying | :arrived
-  proved require (short_of is not none) == (fate is :settled | :exhausted)
+  proved require (short_of is not none) == fate.is_from_hunger()
   claim identical(self, Trip { ..old self, fate, short_of })
 
   @fate = fate

@@ -96,7 +96,7 @@ fn without_stormy_stops(path: [PlaceId], storm: Storm, land: Land) -> List<Place
   [path[0]] + stops + [path[path.size - 1]]
 }
 
-fn runs_between_homes(path: [PlaceId]) -> Bool {
+pub fn runs_between_homes(path: [PlaceId]) -> Bool {
   claim not result or has_no_home_midway(path)
 
   [from, .., to] = path else return false
