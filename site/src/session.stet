@@ -2,13 +2,19 @@
 import ./map/flight { flight_of }
 import ./playback
 import ./pointer
-import ./rules/forecast { Offer }
+import ./rules/forecast { Forecast, Offer }
 import ./rules/game { Game, Move }
 import ./rules/land { PlaceId }
 import ./saves
 
 // The game that the page shows, which waits for the birds to land.
 pub live current: Game = playback.earlier else saves.latest
+
+// What can be foreseen of the next journey, whenever they're to fly it alone.
+pub live outlook: Forecast? = match @current.stage {
+  :wild(plan) => forecast.forecast(plan, @current.flock, @current.land)
+  else => none
+}
 
 pub live offers: List<Offer> = match @current.stage {
   :wild(plan) if not @current.restorations.has(@current.date) =>

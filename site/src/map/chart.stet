@@ -7,7 +7,6 @@ import ../pointer
 import ../refusals { refusal }
 import ../rules/crane { Crane }
 import ../rules/flock { is_remembered }
-import ../rules/forecast { forecast }
 import ../rules/game { Game }
 import ../rules/land { Place, PlaceId, coast, nest }
 import ../saves
@@ -29,7 +28,7 @@ live route: List<PlaceId> = match (notebook.section, session.current.stage) {
   (:flock, _) if notebook.bird is some(bird) => bird.route
   (:atlas, _) => session.current.journeys.get(notebook.plate)?.track() else []
   (_, :leading(escort)) => escort.course
-  (_, :wild(plan)) => forecast(plan, session.current.flock, session.current.land).course
+  (_, :wild(_)) => session.outlook?.course else []
   (_, :over) => session.current.journeys.last()?.track() else []
 }
 

@@ -1,7 +1,7 @@
 // The map's key. It's under the map and not on it, so that it stays readable at any size.
 import ../notebook
-import ../rules/forecast { forecast }
 import ../rules/game { Game }
+import ../session
 
 table Mark | label: Str {
   reach    | "their range"
@@ -42,7 +42,7 @@ fn outlook_marks(game: Game) -> List<Mark> {
   match game.stage {
     :practice(_) => [:reach]
     :leading(escort) => if escort.course.size < 2 { [:reach] } else { [:reach, :yours] }
-    :wild(plan) if forecast(plan, game.flock, game.land).hungry_km() > 0 => [
+    :wild(_) if session.outlook is some(outlook) and outlook.hungry_km() > 0 => [
       :faded, :expected, :sight, :hunger,
     ]
     :wild(_) => [:faded, :expected, :sight]

@@ -1,10 +1,11 @@
 // The lines that are drawn over the map.
 import ../pointer
-import ../rules/forecast { Forecast, forecast }
+import ../rules/forecast { Forecast }
 import ../rules/game { Game }
 import ../rules/land { Land, PlaceId, nest }
 import ../rules/migration { sight_km }
 import ../rules/storm { Storm, storm_km }
+import ../session
 import ./paths { moved_to, through, xy }
 
 pub type Ink = yours | proposed | faded | expected | flown | worn
@@ -42,7 +43,7 @@ pub view Outlook(game: Game) {
     }
     :wild(plan) => {
       <polyline class="sight" points={through(plan.path, game.land)} stroke-width={2.0 * sight_km}/>
-      <Expected outlook={forecast(plan, game.flock, game.land)} land={game.land}/>
+      if session.outlook is some(outlook) { <Expected outlook={outlook} land={game.land}/> }
       <Route path={game.journeys[0].course} land={game.land} ink={:faded}/>
     }
     :over => <History game={game} upto={game.journeys.size - 1}/>

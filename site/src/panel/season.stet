@@ -4,7 +4,7 @@ import ../omens
 import ../playback
 import ../rules/crane { name_of }
 import ../rules/flock { sharpest_dispute }
-import ../rules/forecast { Offer, forecast }
+import ../rules/forecast { Offer }
 import ../rules/game { Game }
 import ../rules/plan { Plan }
 import ../saves
@@ -14,23 +14,23 @@ import ../words { km, place_names }
 import ./choice { Call, Choice }
 
 pub view SeasonAhead(game: Game, plan: Plan) {
-  live outlook = forecast(plan, game.flock, game.land)
+  outlook = session.outlook else return
 
   <h2>{game.date.title()}</h2>
   <p class="intent">
     {omens.intent(plan, game.land)}
     if story.leaders_missed_stops(game) is some(missed) { " {missed}" }
-    if @outlook.course.first_where(stop => not plan.path.has(stop)) is some(marsh) {
+    if outlook.course.first_where(stop => not plan.path.has(stop)) is some(marsh) {
       " They'll spot {game.land.name(marsh)} from the air, and drop in."
     }
   </p>
   if game.date.season == :spring and game.storm is some(storm) {
     <p class="omen">{omens.foretelling(storm, plan, game.flock, game.land)}</p>
   }
-  if omens.response(plan, @outlook.course, game.flock, game.land) is some(response) {
+  if omens.response(plan, outlook.course, game.flock, game.land) is some(response) {
     <p class="omen">{response}</p>
   }
-  if omens.warning(plan, @outlook.course, game.land) is some(warning) {
+  if omens.warning(plan, outlook.course, game.land) is some(warning) {
     <p class="alert danger storm-warning">{warning}</p>
   }
   if sharpest_dispute(game.flock, game.land.marshes()) is some(quarrel) {
@@ -40,10 +40,10 @@ pub view SeasonAhead(game: Game, plan: Plan) {
       "but the flock believes {elder}, who found it {quarrel.believed.food.name}."
     </p>
   }
-  if @outlook.hungry_km() > 0 {
+  if outlook.hungry_km() > 0 {
     <p class="alert danger hunger-warning">
-      "The weakest will fly {km(@outlook.hungry_km())} hungry, on the way to "
-      "{place_names(@outlook.shortfalls.map(shortfall => shortfall.to), game.land)}. Some may not make it."
+      "The weakest will fly {km(outlook.hungry_km())} hungry, on the way to "
+      "{place_names(outlook.shortfalls.map(shortfall => shortfall.to), game.land)}. Some may not make it."
     </p>
   }
   <Restoration game={game}/>
