@@ -1,49 +1,28 @@
 // The places that can be picked from the journal.
 import ../map/symbols { InlineSymbol }
-import ../pointer
-import ../rules/land { Place, PlaceId }
+import ../pointer { Purpose }
+import ../rules/land { PlaceId }
 import ../session
 import ../words { describe }
 
-// A place that can be picked on the map too. The children say what picking it would do.
-pub view Choice(id: PlaceId, verb: Str, children: view()) {
+// The children say what choosing the place would do, and a call has none.
+pub view Choice(id: PlaceId, verb: Str, purpose: Purpose = :choose, children: view()) {
   live place = session.current.land.places[id]
+  live is_call = purpose == :call
 
   <button
     class="plain choice"
-    class.pointed={pointer.choice == id}
+    class.pointed={if @is_call { pointer.call == id } else { pointer.choice == id }}
     aria-label="{verb} {@place.name}"
-    aria-describedby="effect-{id}"
-    on.click={session.choose(id)}
-    on.pointerenter={pointer.point_at(id, :choose)}
-    on.pointerleave={pointer.point_at(none, :choose)}
-    on.focus={pointer.point_at(id, :choose)}
-    on.blur={pointer.point_at(none, :choose)}
+    aria-describedby={if @is_call { none } else { some("effect-{id}") }}
+    on.click={if @is_call { session.call(id) } else { session.choose(id) }}
+    on.pointerenter={pointer.point_at(id, purpose)}
+    on.pointerleave={pointer.point_at(none, purpose)}
+    on.focus={pointer.point_at(id, purpose)}
+    on.blur={pointer.point_at(none, purpose)}
   >
-    <Label place={@place}/>
-    <span class="effect" id="effect-{id}">children()</span>
+    <InlineSymbol kind={@place.kind} food={@place.food}/>
+    <span class="name"><b>{@place.name}</b> " " <small>{describe(@place)}</small></span>
+    if not @is_call { <span class="effect" id="effect-{id}">children()</span> }
   </button>
-}
-
-// An old stop that the flock can be called back to.
-pub view Call(id: PlaceId) {
-  live place = session.current.land.places[id]
-
-  <button
-    class="plain choice"
-    class.pointed={pointer.call == id}
-    aria-label="Call them back to {@place.name}"
-    on.click={session.call(id)}
-    on.pointerenter={pointer.point_at(id, :call)}
-    on.pointerleave={pointer.point_at(none, :call)}
-    on.focus={pointer.point_at(id, :call)}
-    on.blur={pointer.point_at(none, :call)}
-  >
-    <Label place={@place}/>
-  </button>
-}
-
-view Label(place: Place) {
-  <InlineSymbol kind={place.kind} food={place.food}/>
-  <span class="name"><b>{place.name}</b> " " <small>{describe(place)}</small></span>
 }

@@ -11,7 +11,7 @@ import ../saves
 import ../session
 import ../story
 import ../words { km, place_names }
-import ./choice { Call, Choice }
+import ./choice { Choice }
 
 pub view SeasonAhead(game: Game, plan: Plan) {
   outlook = session.outlook else return
@@ -126,7 +126,7 @@ view Calls(game: Game, plan: Plan) {
     <details class="calls">
       <summary>"Call them back to an old stop"</summary>
       <div class="choices">
-        for stop in @stops { <Call id={stop}/> }
+        for stop in @stops { <Choice id={stop} verb="Call them back to" purpose={:call}/> }
       </div>
     </details>
   }
