@@ -18,61 +18,6 @@
 
 body, .desk { background: var(--paper) }
 
-/* The map is square and, with its key, as tall as the window, and the journal scrolls beside it. */
-.desk {
-  display: grid;
-  grid-template-columns: min(100dvh - 2rem - var(--key-height), 100vw - 28rem) minmax(24rem, 36rem);
-  justify-content: center;
-  align-items: start;
-  align-content: start;
-  min-height: 100dvh;
-  gap: 1.5rem;
-  padding: 1rem;
-}
-
-.desk > :first-child { position: sticky; top: 1rem }
-
-/* The bar that starts a journey sticks to the foot of the window, so the focus has to stop above it. */
-html { scroll-padding-bottom: 4.5rem }
-
-@media (max-width: 56rem) {
-  .desk { grid-template-columns: minmax(0, 40rem); gap: 1rem; padding: .6rem }
-  .desk > :first-child { position: relative; top: 0 }
-}
-
-/* On a tall phone the map stays in view, so that a flight can be watched from anywhere in the journal. */
-@media (max-width: 56rem) and (max-aspect-ratio: 3 / 5) {
-  .desk > :first-child { position: sticky; z-index: 5 }
-  html { scroll-padding-top: calc(100vw + 2 * var(--key-height)) }
-}
-
-/* In any other narrow window, it floats over the journal while they fly, small enough to leave room
-   for Skip, and veils what's beside it. A blank of its usual size keeps the journal from moving. */
-@media (max-width: 56rem) and (min-aspect-ratio: 3 / 5) {
-  .desk.watching::before { content: ""; aspect-ratio: 1; margin-bottom: var(--key-height) }
-
-  .desk.watching > :first-child {
-    position: fixed;
-    inset: .6rem 0 auto;
-    z-index: 5;
-    width: min(100% - 1.2rem, 40rem, 100dvh - 4.5rem - var(--key-height));
-    margin-inline: auto;
-    box-shadow: 0 0 0 100vw color-mix(in srgb, var(--paper) 90%, transparent);
-    clip-path: inset(-.6rem -100vw);
-  }
-}
-
-@media (max-width: 56rem) {
-  .desk.watching .launch { position: fixed; inset: auto 0 0; z-index: 6; padding-inline: max(.6rem, 50% - 20rem) }
-}
-
-/* Birds can pass under these, and on a small map they reach as far as Winter Bay. */
-.watching .zoomable-buttons:not(:hover, :focus-within) { opacity: .4 }
-
-@container (max-width: 28rem) {
-  .watching .zoomable:has(.distant) .zoomable-buttons { visibility: hidden }
-}
-
 .notebook, .page { display: flex; flex-direction: column; flex: 1; align-self: stretch; gap: .7rem }
 .notebook > header { display: flex; align-items: center; gap: .2rem }
 .notebook :is(h1, h2, h3, p, ul, ol, dl) { margin: 0 }

@@ -10,7 +10,9 @@ summary { font-weight: normal; color: var(--muted-foreground) }
 .launch button { min-height: 2.75rem }
 .launch .primary { flex: 1; font-size: 1rem }
 
-/* On a phone it would cover the forecast and the marshes, which should be seen first. */
+/* On a phone it would cover the forecast and the marshes, which should be seen first. While they
+   fly it holds to the foot of the window, above the floating map, so that Skip stays in view. */
 @media (max-width: 56rem) {
   .launch { position: static }
+  .launch.flying { position: fixed; inset: auto 0 0; z-index: 6; padding-inline: max(.6rem, 50% - 20rem) }
 }

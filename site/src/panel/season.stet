@@ -48,7 +48,7 @@ pub view SeasonAhead(game: Game, plan: Plan) {
   }
   <Restoration game={game}/>
   <Calls game={game} plan={plan} key={game.date}/>
-  <footer class="launch">
+  <footer class="launch" class.flying={playback.airborne is not none}>
     <button class="primary" disabled={playback.airborne is not none} on.click={session.migrate()}>
       <Icon name={icons.bird}/>
       "Watch them fly {game.date.season.heading}"
@@ -126,7 +126,9 @@ view Calls(game: Game, plan: Plan) {
     <details class="calls">
       <summary>"Call them back to an old stop"</summary>
       <div class="choices">
-        for stop in @stops { <Choice id={stop} verb="Call them back to" purpose={:call}/> }
+        for stop in @stops {
+          <Choice id={stop} verb="Call them back to" purpose={:call}/>
+        }
       </div>
     </details>
   }
