@@ -5,7 +5,7 @@ import ./rules/game { Game }
 import ./rules/journey { Date }
 import ./rules/land { coast, nest }
 import ./rules/lettered { a, b, c, due_south, e, f, flock_you_led, over_b, t }
-import ./rules/staging { autumn, plan_of, season_after, spring, was_uneventful }
+import ./rules/staging { plan_of, season_after, spring, was_uneventful }
 
 fn foretelling(game: Game) -> Text {
   omens.foretelling(game.storm else panic("there's no storm"), plan_of(game), game.flock, game.land)

@@ -3,7 +3,7 @@ import ./geometry { Point }
 import ./journey { Tally }
 import ./land { Food, coast, nest }
 import ./samples { fen, long_way, mill, oak, pan, pond, small_land, veteran }
-import ./lettered { a, b, c, due_south, e, f, flock_with_scout, lettered_land, m, over_b, p }
+import ./lettered { a, c, due_south, e, f, flock_with_scout, lettered_land, m, over_b, p }
 import ./trip { Fate }
 import ./way_round { heed }
 
