@@ -297,3 +297,9 @@ It uses the look, icons, tabs, dialog, toasts, tooltips, data_table and zoomable
 like a paper map. The atlas's threads are a chart, so they aren't a data_table. It leaves out
 tree_view, because routes pass through the whole flock and not down a family tree, and shortcuts,
 because every move is a button that Tab reaches.
+
+## Known limits
+
+- In high contrast, the atlas's "Stops, journey by journey" is blank.
+- While you lead, a chick's profile overstates how far it can fly.
+- The journal can say that the storm is in the way of a called stop, and then that they'll drop in there.
